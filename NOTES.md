@@ -1,0 +1,20 @@
+# Notes
+
+## Open questions about the spec
+- **Do the revised limits cover the whole plan year?** We take it that they do, so invoices that
+  were paid before the revision count against them, and against the revised lists of services. If a
+  funder lets earlier spending stand, the family leaves those invoices out and enters what's left.
+- **May a plan pay a late cancellation fee?** Funders differ. We take it that the family pays.
+- **What decides between paying privately and canceling?** The spec doesn't say. The family gives a
+  private budget: the most that it wants to pay itself over the plan year.
+- **Do priorities outrank a cancellation fee?** We take it that they don't. A session that can no
+  longer be canceled for free is funded before one that can, whatever its service.
+
+## Rules that must always hold
+1. No category pays more than its revised limit.
+2. No category pays for a service that it doesn't allow.
+3. A session that we marked essential is never proposed for cancellation.
+4. Each invoice's funded and family-paid parts add up to it exactly.
+5. If we cancel by the date that we're given, we aren't charged a fee.
+6. We're never left to pay, or told to cancel, while the plan could have paid by moving spending.
+7. We're never told to go over our private budget for a session that's cheaper to cancel.
