@@ -1,0 +1,75 @@
+// Records which category pays how much of each expense. Money only enters the ledger through
+// `pay`, so the code that decides where it should go can't break a plan's rules.
+import ./plan { Amount, Category, Expense, Money, PlanYear }
+
+// Expenses and categories are identified by their positions in these lists.
+pub type Ledger {
+  pub readonly year: PlanYear,
+  pub readonly categories: List<Category>,
+  pub readonly expenses: List<Expense>,
+  pub readonly shares: List<List<Amount>>,  // By expense, and then by category.
+  pub readonly spent: List<Amount>,         // By category.
+}
+  claim @shares.size == @expenses.size and @spent.size == @categories.size
+  claim every row in @shares { row.size == @categories.size }
+
+  // No category pays more than its limit.
+  claim every c in 0..@categories.size { @spent[c] == @shares.sum(row => share_at(row, c)) }
+  claim every c in 0..@categories.size { @spent[c] <= @categories[c].limit }
+
+  // No category pays for a service that it doesn't allow, or for a day outside the year.
+  claim every e in 0..@expenses.size {
+    every c in 0..@categories.size {
+      if @shares[e][c] > 0 {
+        @categories[c].services.has(@expenses[e].service)
+          and @year.starts <= @expenses[e].date <= @year.ends
+      }
+    }
+  }
+
+  // No expense is paid more than once over.
+  claim every e in 0..@expenses.size { @shares[e].sum() <= @expenses[e].amount }
+
+pub spec fn share_at(row: [Amount], category: Int) -> Money { row.get(category) else 0 }
+
+// Returns a ledger in which nothing is funded yet.
+pub fn Ledger.new(
+  year: PlanYear,
+  take categories: List<Category>,
+  take expenses: List<Expense>,
+) -> Ledger {
+  zeros = List<Amount>.filled(categories.size, 0)
+  Ledger { year, shares: List.filled(expenses.size, zeros), spent: zeros, categories, expenses }
+}
+
+pub fn Ledger.may_pay(self, expense: Size, category: Size) -> Bool {
+  @year.has(@expenses[expense].date) and @categories[category].allows(@expenses[expense].service)
+}
+
+// What the category has left.
+pub fn Ledger.room(self, category: Size) -> Amount {
+  @categories[category].limit - @spent[category]
+}
+
+// The part of the expense that no category pays.
+pub fn Ledger.unfunded(self, expense: Size) -> Amount {
+  @expenses[expense].amount - @shares[expense].sum()
+}
+
+// Has the category pay as much of `wanted` as the plan's rules let it.
+pub fn Ledger.pay(edit self, expense: Size, category: Size, wanted: Amount) {
+  if not @may_pay(expense, category) { return }
+
+  amount = min(wanted, min(@room(category), @unfunded(expense)))
+  @shares[expense][category] += amount
+  @spent[category] += amount
+}
+
+// Gives part of what the category pays for the expense back to the category.
+pub fn Ledger.withdraw(edit self, expense: Size, category: Size, amount: Amount) {
+  require expense < @shares.size and category < @spent.size
+  require amount <= @shares[expense][category]
+
+  @shares[expense][category] -= amount
+  @spent[category] -= amount
+}

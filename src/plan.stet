@@ -1,0 +1,19 @@
+// A funding plan, and the expenses that it may be asked to pay for.
+import time { Date }
+
+pub type Money = Decimal(2)
+pub type Amount = Money where it >= 0, "can't be negative"
+pub type Name = Text where not it.is_blank(), "can't be blank"
+
+// Both days belong to the year.
+pub data PlanYear { starts: Date, ends: Date } where starts <= ends, "ends before it starts"
+
+// `limit` is for the whole plan year, so it includes whatever has been spent already.
+pub data Category { name: Name, limit: Amount, services: List<Name> }
+
+// An invoice or a session, as far as funding goes.
+pub data Expense { service: Name, date: Date, amount: Amount }
+
+pub fn PlanYear.has(self, date: Date) -> Bool { @starts <= date <= @ends }
+
+pub fn Category.allows(self, service: Str) -> Bool { @services.any(allowed => allowed == service) }
