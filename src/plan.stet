@@ -11,6 +11,9 @@ pub data PlanYear { starts: Date, ends: Date } where starts <= ends, "ends befor
 // `limit` is for the whole plan year, so it includes whatever has been spent already.
 pub data Category { name: Name, limit: Amount, services: List<Name> }
 
+// The part of an invoice that a category has paid.
+pub data Share { category: Name, amount: Amount }
+
 // An invoice or a session, as far as funding goes.
 pub data Expense { service: Name, date: Date, amount: Amount }
 

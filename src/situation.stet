@@ -1,0 +1,137 @@
+// All that a family enters, and the mistakes in it that would spoil the advice.
+import time { Date }
+import unicode
+import ./notice { Provider }
+import ./plan { Amount, Category, Money, Name, PlanYear, Share }
+
+pub data Situation {
+  plan_year: PlanYear,
+  original_plan: List<Category>,
+  revised_plan: List<Category>,
+  providers: List<Provider> = [],
+  invoices: List<Invoice> = [],
+  sessions: List<Session> = [],
+  priorities: List<Name> = [],  // Services, with the most important first.
+  private_budget: Amount = 0,   // The most that the family wants to pay itself over the year.
+}
+
+// A paid invoice for one service. `date` is the day of the service. Whatever hasn't been `claimed`
+// from the plan was paid by the family.
+pub data Invoice {
+  number: Name,
+  provider: Name,
+  service: Name,
+  date: Date,
+  amount: Amount,
+  claimed: List<Share> = [],
+}
+
+// A booked session that hasn't been paid for.
+pub data Session {
+  provider: Name,
+  service: Name,
+  date: Date,
+  price: Amount,
+  essential: Bool = false,
+}
+
+pub type Problem =
+  | repeated_category(Text)
+  | repeated_provider(Text)
+  | repeated_invoice(Text)
+  | spelled_two_ways(Text, Text)
+  | unknown_category(invoice: Text, category: Text)
+  | unknown_provider(Text)
+  | unknown_priority(Text)
+  | overclaimed(invoice: Text)
+  | notice_too_long(provider: Text)
+  | total_too_large
+
+Problem is Shown {
+  fn text(self) -> Text {
+    match self {
+      :repeated_category(name) => "a plan has two categories named \"{name}\""
+      :repeated_provider(name) => "two providers are named \"{name}\""
+      :repeated_invoice(number) => "invoice {number} is entered twice for the same service and day"
+      :spelled_two_ways(one, other) => "\"{one}\" is also spelled \"{other}\""
+      :unknown_category(invoice, category) =>
+        "invoice {invoice} was claimed from \"{category}\", which is in neither plan"
+      :unknown_provider(name) => "a session is with \"{name}\", who isn't among the providers"
+      :unknown_priority(name) =>
+        "the priority \"{name}\" isn't a service in any plan, invoice or session"
+      :overclaimed(invoice) => "more was claimed for invoice {invoice} than its amount"
+      :notice_too_long(provider) => "the notice for \"{provider}\" reaches back before the year 0"
+      :total_too_large => "the invoices and sessions come to too much to add up"
+    }
+  }
+}
+
+// Fails with the first mistake that it finds.
+pub fn Situation.validate(self) fails Problem {
+  for categories in [@original_plan, @revised_plan] {
+    if first_repeat(categories.map(each => each.name)) is some(name) {
+      fail :repeated_category(name)
+    }
+  }
+
+  if first_repeat(@providers.map(each => each.name)) is some(name) { fail :repeated_provider(name) }
+  if first_repeat(@invoices.map(each => (each.number, each.provider, each.service, each.date)))
+      is some(key) {
+    fail :repeated_invoice(key.0)
+  }
+
+  categories = @original_plan + @revised_plan
+  category_names = categories.map(each => each.name)
+  services = categories.flat_map(each => each.services)
+    + @invoices.map(each => each.service)
+    + @sessions.map(each => each.service)
+  check_spelling(category_names)
+  check_spelling(services + @priorities)
+  for service in @priorities {
+    if not services.has(service) { fail :unknown_priority(service) }
+  }
+
+  for invoice in @invoices { invoice.check_claims(category_names) }
+  for session in @sessions { _ = @last_free_day(session) }
+
+  var total: Money = 0
+  for amount in @invoices.map(each => each.amount) + @sessions.map(each => each.price) {
+    total = total.checked_add(amount) else fail :total_too_large
+  }
+}
+
+pub fn Situation.provider_of(self, session: Session) -> read Provider fails Problem {
+  @providers.first_where(each => each.name == session.provider)
+    else fail :unknown_provider(session.provider)
+}
+
+pub fn Situation.last_free_day(self, session: Session) -> Date fails Problem {
+  @provider_of(session).last_free_day(session.date) else fail :notice_too_long(session.provider)
+}
+
+fn Invoice.check_claims(self, category_names: [Name]) fails Problem {
+  var unclaimed = @amount
+  for share in @claimed {
+    if not category_names.has(share.category) { fail :unknown_category(@number, share.category) }
+    if share.amount > unclaimed { fail :overclaimed(@number) }
+    unclaimed -= share.amount
+  }
+}
+
+// Names are compared exactly, so "Speech" would go unfunded by a category that allows "speech".
+fn check_spelling(names: [Name]) fails Problem {
+  var spellings = Map<Text, Text>()
+  for name in names {
+    first = spellings.get_or_insert(unicode.name_key(name), name)
+    if first != name { fail :spelled_two_ways(first, name) }
+  }
+}
+
+fn first_repeat<T: Key + Copy + Owned>(items: [T]) -> T? {
+  var seen = Set<T>()
+  for item in items {
+    if not seen.add(item) { return item }
+  }
+
+  none
+}

@@ -1,0 +1,75 @@
+import ./samples { category, invoice, session, situation_with }
+
+fn sound() -> Situation {
+  Situation {
+    ..situation_with([category("Therapy", 100, "speech")]),
+    invoices: [invoice("1", "speech", 50, claimed_from: "Therapy")],
+    sessions: [session("swimming", 30, "2027-07-01")],
+    priorities: ["speech", "swimming"],
+  }
+}
+
+test "a service that no plan covers isn't a mistake, and nor is a category that was dropped" {
+  sound().validate()
+  Situation { ..sound(), revised_plan: [] }.validate()
+}
+
+test "a category or a provider can't be entered twice" {
+  twice = [category("Therapy", 1, ""), category("Therapy", 2, "")]
+  expect Situation { ..sound(), original_plan: twice }.validate() fails :repeated_category(
+    "Therapy"
+  )
+  expect Situation { ..sound(), revised_plan: twice }.validate() fails :repeated_category("Therapy")
+  expect Situation {
+    ..sound(),
+    providers: sound().providers + sound().providers,
+  }.validate() fails :repeated_provider("Clinic")
+}
+
+test "an invoice may have several lines, but not the same one twice" {
+  var entered = sound()
+  entered.invoices.push(invoice("1", "physio", 50))
+  entered.invoices.push(invoice("1", "speech", 50, on: "2027-03-08"))
+  entered.validate()
+  entered.invoices.push(invoice("1", "speech", 20))
+  expect entered.validate() fails :repeated_invoice("1")
+}
+
+test "a name has to be spelled one way" {
+  expect Situation {
+    ..sound(),
+    sessions: [session("Speech ", 1, "2027-07-01")],
+  }.validate() fails :spelled_two_ways("speech", "Speech ")
+
+  expect Situation {
+    ..sound(),
+    revised_plan: [category("therapy", 1, "")],
+  }.validate() fails :spelled_two_ways("Therapy", "therapy")
+}
+
+test "a name has to refer to something" {
+  expect Situation { ..sound(), priorities: ["speach"] }.validate() fails :unknown_priority(
+    "speach"
+  )
+  expect Situation { ..sound(), providers: [] }.validate() fails :unknown_provider("Clinic")
+  expect Situation {
+    ..sound(),
+    invoices: [invoice("1", "speech", 5, claimed_from: "Core")],
+  }.validate() fails :unknown_category("1", "Core")
+}
+
+test "an invoice's claims can't come to more than it does" {
+  var entered = sound()
+  entered.invoices[0].claimed.push(Share { category: "Therapy", amount: 0.01 })
+  expect entered.validate() fails :overclaimed("1")
+}
+
+test "numbers that can't be worked with are refused" {
+  var entered = sound()
+  entered.invoices[0].amount = Money.units(Int.max_value())
+  expect entered.validate() fails :total_too_large
+
+  entered = sound()
+  entered.providers[0].notice_days = 1_000_000
+  expect entered.validate() fails :notice_too_long("Clinic")
+}
