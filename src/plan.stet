@@ -15,8 +15,12 @@ pub data Category { name: Name, limit: Amount, services: List<Name> }
 pub data Share { category: Name, amount: Amount }
 
 // An invoice or a session, as far as funding goes.
-pub data Expense { service: Name, date: Date, amount: Amount }
+pub data Expense { service: Name, date: Date, amount: Amount, claimed: List<Share> = [] }
 
 pub fn PlanYear.has(self, date: Date) -> Bool { @starts <= date <= @ends }
 
 pub fn Category.allows(self, service: Str) -> Bool { @services.any(allowed => allowed == service) }
+
+pub fn Expense.claimed_from(self, category: Str) -> Amount {
+  @claimed.sum(share => if share.category == category { share.amount } else { 0 })
+}

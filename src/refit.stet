@@ -5,18 +5,39 @@
 import ./ledger { Ledger }
 import ./plan { Amount }
 
-// Part of an expense goes from one category to another, which leaves room in the first.
-type Shift { expense: Size, from: Size, to: Size }
+// Moving money that has been claimed means paperwork for the family, so it's the last resort.
+type Movable = unclaimed_money | any_money
+
+// Up to `most` of an expense can go from one category to another, which leaves room in the first.
+type Shift { expense: Size, from: Size, to: Size, most: Amount }
 
 // A way to make room in `payer`. The first shift goes to `spare`, which has room, and each later
 // one goes into the room that the one before it left. With no shifts, `spare` is `payer`.
 type Route { payer: Size, spare: Size, shifts: List<Shift> }
 
-// Funds as much of the expense as can be done without any other expense getting less.
-pub fn fund(edit ledger: Ledger, expense: Size) {
-  while ledger.unfunded(expense) > 0 {
-    route = shortest_route(ledger, expense) else return
-    amount = min(ledger.unfunded(expense), capacity(ledger, route))
+// Funds what has been claimed already: where it was claimed if it still fits, or else elsewhere.
+// Expenses are taken in the given order.
+pub fn fund_claims(edit ledger: Ledger, order: [Size]) {
+  for expense in order {
+    for category in 0..ledger.categories.size {
+      ledger.pay(expense, category, claimed(ledger, expense, category))
+    }
+  }
+
+  for expense in order {
+    entry = ledger.expenses[expense]
+    fund(edit ledger, expense, leaving: entry.amount - entry.claimed.sum(share => share.amount))
+  }
+}
+
+// Funds the expense until only `leaving` is unfunded, or as nearly as can be done without any other
+// expense getting less.
+pub fn fund(edit ledger: Ledger, expense: Size, leaving: Amount = 0) {
+  while ledger.unfunded(expense) > leaving {
+    route = shortest_route(ledger, expense, :unclaimed_money)
+      else shortest_route(ledger, expense, :any_money)
+      else return
+    amount = min(ledger.unfunded(expense) - leaving, capacity(ledger, route))
     for shift in route.shifts {
       ledger.withdraw(shift.expense, shift.from, amount)
       ledger.pay(shift.expense, shift.to, amount)
@@ -26,18 +47,28 @@ pub fn fund(edit ledger: Ledger, expense: Size) {
   }
 }
 
+fn claimed(ledger: Ledger, expense: Size, category: Size) -> Amount {
+  ledger.expenses[expense].claimed_from(ledger.categories[category].name)
+}
+
+// How much of what the category pays for the expense may be moved out of it.
+fn movable_amount(ledger: Ledger, expense: Size, category: Size, movable: Movable) -> Amount {
+  share = ledger.shares[expense][category]
+  match movable {
+    :any_money => share
+    :unclaimed_money => share - min(share, claimed(ledger, expense, category))
+  }
+}
+
 // The most room that the route can make.
 fn capacity(ledger: Ledger, route: Route) -> Amount {
   var amount = ledger.room(route.spare)
-  for shift in route.shifts {
-    amount = min(amount, ledger.shares[shift.expense][shift.from])
-  }
-
+  for shift in route.shifts { amount = min(amount, shift.most) }
   amount
 }
 
 // Searches breadth first, from the categories that may pay for the expense to one that has room.
-fn shortest_route(ledger: Ledger, expense: Size) -> Route? {
+fn shortest_route(ledger: Ledger, expense: Size, movable: Movable) -> Route? {
   count = ledger.categories.size
   var is_reached = List.filled_by(count, category => ledger.may_pay(expense, category))
   var reached_by = List<Shift?>.filled(count, none), waiting = Deque<Size>()
@@ -48,12 +79,13 @@ fn shortest_route(ledger: Ledger, expense: Size) -> Route? {
   }
 
   while waiting.pop_front() is some(from) {
-    for other, shares in ledger.shares {
-      if shares[from] == 0 { continue }
+    for other in 0..ledger.expenses.size {
+      most = movable_amount(ledger, other, from, movable)
+      if most == 0 { continue }
       for to in 0..count {
         if is_reached[to] or not ledger.may_pay(other, to) { continue }
         is_reached[to] = true
-        reached_by[to] = Shift { expense: other, from, to }
+        reached_by[to] = Shift { expense: other, from, to, most }
         if ledger.room(to) > 0 { return route_to(to, reached_by) }
         waiting.push_back(to)
       }

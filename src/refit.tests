@@ -1,5 +1,5 @@
 import ./model { Service, SmallCategory, Step, amount_of, categories_of, most_fundable }
-import ./plan { Category, Expense }
+import ./plan { Category, Expense, Share }
 import ./samples { category, expense, year_2027 }
 
 fn funded_in_order(categories: [Category], expenses: [Expense]) -> Ledger {
@@ -52,4 +52,36 @@ test "each expense gets all that any allocation could add for it" (
       == most_fundable(year_2027(), categories, expenses[..at + 1])
         - most_fundable(year_2027(), categories, expenses[..at])
   }
+}
+
+fn claimed_expense(service: Str, amount: Amount, from: Str, part: Amount) -> Expense {
+  Expense { ..expense(service, amount), claimed: [Share { category: from, amount: part }] }
+}
+
+test "a claim that still fits stays, even if an earlier one has lost its category" {
+  var ledger = Ledger.new(
+    year_2027(),
+    [category("A", 20, "speech"), category("B", 100, "speech physio")],
+    [claimed_expense("speech", 100, "Dropped", 100), claimed_expense("physio", 100, "B", 90)],
+  )
+  fund_claims(edit ledger, [0, 1])
+  expect ledger.shares == [[20, 10], [0, 90]]
+}
+
+test "money that hasn't been claimed is moved before money that has" {
+  var ledger = Ledger.new(
+    year_2027(),
+    [category("A", 100, "speech device"), category("B", 100, "speech")],
+    [
+      claimed_expense("speech", 50, "A", 50),
+      expense("speech", 50),
+      expense("device", 50),
+      expense("device", 20),
+    ],
+  )
+  fund_claims(edit ledger, [0])
+  for at in 1..3 { fund(edit ledger, at) }
+  expect ledger.shares == [[50, 0], [0, 50], [50, 0], [0, 0]]
+  fund(edit ledger, 3)
+  expect ledger.shares == [[30, 20], [0, 50], [50, 0], [20, 0]]
 }
