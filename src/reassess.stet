@@ -1,18 +1,39 @@
 // The library's entry point, which fits a family's invoices and sessions into its revised plan.
+import time { Date }
+import ./bookings { Candidate }
 import ./ledger { Ledger, share_at }
 import ./plan { Amount, Category, Expense, Money }
 import ./refit
-import ./situation { Invoice, Problem, Situation }
+import ./situation { Invoice, Problem, Session, Situation }
 
 // The lists are in the order that the family entered them.
-pub data Reassessment { invoices: List<InvoiceFunding> }
+pub data Reassessment { invoices: List<InvoiceFunding>, bookings: List<Booking> }
 
 // `funded` has an amount for each category of the revised plan, in that plan's order.
 pub data InvoiceFunding { invoice: Invoice, funded: List<Amount>, family_paid: Amount }
 
+pub type Decision =
+  | keep           // The plan pays all of it.
+  | pay_privately  // It goes ahead, and the family pays some or all of it.
+  | cancel
+
+// If the session is canceled, `family_paid` is the fee for doing that today.
+pub data Booking {
+  session: Session,
+  decision: Decision,
+  funded: List<Amount>,
+  family_paid: Amount,
+  last_free_day: Date,
+}
+
 // What a category of the revised plan pays in all.
 pub fn Reassessment.spent(self, category: Size) -> Money {
-  @invoices.sum(each => each.funded[category])
+  @invoices.sum(each => each.funded[category]) + @bookings.sum(each => each.funded[category])
+}
+
+// What the family pays over the year, if it follows the advice.
+pub fn Reassessment.family_paid(self) -> Money {
+  @invoices.sum(each => each.family_paid) + @bookings.sum(each => each.family_paid)
 }
 
 spec fn only_allowed(funded: [Amount], categories: [Category], service: Str) -> Bool {
@@ -21,7 +42,7 @@ spec fn only_allowed(funded: [Amount], categories: [Category], service: Str) -> 
   }
 }
 
-pub fn reassess(situation: Situation) -> Reassessment fails Problem {
+pub fn reassess(situation: Situation, today: Date) -> Reassessment fails Problem {
   // Every invoice is in the answer, and its funded and family-paid parts add up to it.
   claim if succeeds {
     result.invoices.size == situation.invoices.size and every at, each in result.invoices {
@@ -30,47 +51,129 @@ pub fn reassess(situation: Situation) -> Reassessment fails Problem {
     }
   }
 
+  // Every session is in the answer, and an essential one is never canceled.
+  claim if succeeds {
+    result.bookings.size == situation.sessions.size and every at, each in result.bookings {
+      each.session == situation.sessions[at]
+        and not (each.session.essential and each.decision == :cancel)
+    }
+  }
+
+  // A session that's kept costs the family nothing, and canceling one costs less than its price.
+  claim if succeeds {
+    every each in result.bookings {
+      match each.decision {
+        :keep => each.funded.sum() == each.session.price and each.family_paid == 0
+        :pay_privately => each.funded.sum() + each.family_paid == each.session.price
+        :cancel => each.family_paid < each.session.price
+      }
+    }
+  }
+
   // No category pays for a service that it doesn't allow.
   claim if succeeds {
-    every each in result.invoices {
-      only_allowed(each.funded, situation.revised_plan, each.invoice.service)
-    }
+    result.invoices.all(
+      each => only_allowed(each.funded, situation.revised_plan, each.invoice.service)
+    )
+      and result.bookings.all(
+        each => only_allowed(each.funded, situation.revised_plan, each.session.service)
+      )
   }
 
   // No category pays more than its revised limit.
   claim if succeeds {
     every c, category in situation.revised_plan {
-      result.invoices.sum(each => share_at(each.funded, c)) <= category.limit
+      result.invoices.sum(each => share_at(each.funded, c))
+          + result.bookings.sum(each => share_at(each.funded, c))
+        <= category.limit
     }
   }
 
   situation.validate()
+  candidates = candidates_of(situation, today)
   var ledger = Ledger.new(situation.plan_year, situation.revised_plan, expenses_of(situation))
   fund_invoices(edit ledger, situation.invoices)
 
-  Reassessment {
+  var allowance: Money = situation.private_budget
+  for at in 0..situation.invoices.size { allowance -= ledger.unfunded(at) }
+  goes_ahead = bookings.choose(edit ledger, candidates, allowance)
+
+  answer = Reassessment {
     invoices: List.filled_by(situation.invoices.size, at => InvoiceFunding {
       invoice: situation.invoices[at],
       funded: ledger.shares[at],
       family_paid: ledger.unfunded(at),
     }),
+    bookings: List.filled_by(
+      candidates.size,
+      at => booking_of(ledger, situation.sessions[at], candidates[at], goes_ahead[at]),
+    ),
   }
+
+  prove ledger.shares
+    == answer.invoices.map(each => each.funded) + answer.bookings.map(each => each.funded)
+  answer
 }
 
+// The invoices, followed by the sessions.
 fn expenses_of(situation: Situation) -> List<Expense> {
-  situation.invoices.map(each => Expense {
+  invoices = situation.invoices.map(each => Expense {
     service: each.service,
     date: each.date,
     amount: each.amount,
     claimed: each.claimed,
   })
+
+  sessions = situation.sessions.map(each => Expense {
+    service: each.service,
+    date: each.date,
+    amount: each.price,
+  })
+
+  invoices + sessions
+}
+
+fn candidates_of(situation: Situation, today: Date) -> List<Candidate> fails Problem {
+  claim if succeeds {
+    result.size == situation.sessions.size and every at, each in result {
+      each.expense == situation.invoices.size + at
+        and each.price == situation.sessions[at].price
+        and each.is_essential == situation.sessions[at].essential
+    }
+  }
+
+  var candidates = List<Candidate>()
+  for at, session in situation.sessions {
+    candidates.push(Candidate {
+      expense: situation.invoices.size + at,
+      rank: situation.rank(session.service),
+      date: session.date,
+      price: session.price,
+      last_free_day: situation.last_free_day(session),
+      fee: situation.provider_of(session).fee(session.price, session.date, today),
+      is_essential: session.essential,
+    })
+  }
+
+  candidates
 }
 
 // Claims come first, so that the family doesn't repay one invoice only to claim another.
 fn fund_invoices(edit ledger: Ledger, invoices: [Invoice]) {
-  oldest_first = positions(invoices.size).sorted_by(at => invoices[at].date)
+  claim ledger.categories == (old ledger).categories and ledger.expenses == (old ledger).expenses
+
+  oldest_first = List<Size>.filled_by(invoices.size, at => at).sorted_by(at => invoices[at].date)
   refit.fund_claims(edit ledger, oldest_first)
   for at in oldest_first { refit.fund(edit ledger, at) }
 }
 
-fn positions(count: Size) -> List<Size> { List<Size>.filled_by(count, at => at) }
+fn booking_of(ledger: Ledger, session: Session, candidate: Candidate, goes_ahead: Bool) -> Booking {
+  unfunded = ledger.unfunded(candidate.expense)
+  Booking {
+    session,
+    decision: if not goes_ahead { :cancel } else if unfunded == 0 { :keep } else { :pay_privately },
+    funded: ledger.shares[candidate.expense],
+    family_paid: if goes_ahead { unfunded } else { candidate.fee },
+    last_free_day: candidate.last_free_day,
+  }
+}

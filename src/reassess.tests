@@ -1,7 +1,23 @@
-import ./samples { category, invoice, situation_with }
+import ./samples { category, date, invoice, session, situation_with }
+
+fn on_june_1(entered: Situation) -> Reassessment { reassess(entered, date("2027-06-01")) }
+
+fn advice(entered: Situation) -> List<(Decision, Amount)> {
+  on_june_1(entered).bookings.map(each => (each.decision, each.family_paid))
+}
+
+// One category allows both services. A session before June 8 costs half its price to cancel.
+fn booked(limit: Amount, sessions: [Session], private_budget: Amount = 0) -> Situation {
+  Situation {
+    ..situation_with([category("Core", limit, "device physio")]),
+    sessions,
+    priorities: ["device"],
+    private_budget,
+  }
+}
 
 test "a cut falls on the latest invoices, whatever order they're entered in" {
-  answer = reassess(Situation {
+  answer = on_june_1(Situation {
     ..situation_with([category("Therapy", 150, "speech")]),
     invoices: [
       invoice("2", "speech", 100, claimed_from: "Therapy", on: "2027-04-01"),
@@ -14,7 +30,7 @@ test "a cut falls on the latest invoices, whatever order they're entered in" {
 }
 
 test "an invoice that the family paid gets what the claims leave" {
-  answer = reassess(Situation {
+  answer = on_june_1(Situation {
     ..situation_with([category("Core", 130, "speech")]),
     original_plan: [category("Therapy", 500, "speech")],
     invoices: [
@@ -27,8 +43,68 @@ test "an invoice that the family paid gets what the claims leave" {
 }
 
 test "a mistake in the situation is refused" {
-  expect reassess(Situation {
+  expect on_june_1(Situation {
     ..situation_with([]),
     priorities: ["speech"],
   }) fails :unknown_priority("speech")
+}
+
+test "a priority is funded first, and then the earliest sessions" {
+  sessions = [
+    session("physio", 100, "2027-08-01"),
+    session("physio", 100, "2027-07-01"),
+    session("device", 100, "2027-09-01"),
+  ]
+  expect advice(booked(200, sessions)) == [(:cancel, 0), (:keep, 0), (:keep, 0)]
+  expect on_june_1(booked(200, sessions)).bookings[0].last_free_day == date("2027-07-25")
+}
+
+test "an essential session outranks a priority, and goes ahead over the private budget" {
+  sessions = [
+    session("device", 100, "2027-07-01"),
+    session("physio", 150, "2027-08-01", essential: true),
+  ]
+  expect advice(booked(100, sessions)) == [(:cancel, 0), (:pay_privately, 50)]
+}
+
+test "the private budget tops up a priority, to the cent" {
+  sessions = [session("device", 100, "2027-07-01"), session("physio", 50, "2027-07-01")]
+  expect advice(booked(90, sessions, private_budget: 10)) == [(:pay_privately, 10), (:cancel, 0)]
+  expect advice(booked(90, sessions, private_budget: 9.99)) == [(:cancel, 0), (:keep, 0)]
+}
+
+test "unfunded invoices and fees come out of the private budget first" {
+  var entered = booked(
+    0,
+    [session("device", 30, "2027-07-01"), session("physio", 100, "2027-06-02")],
+    private_budget: 100,
+  )
+  expect advice(entered) == [(:pay_privately, 30), (:cancel, 50)]
+  entered.invoices.push(invoice("1", "physio", 20.01))
+  expect advice(entered) == [(:cancel, 0), (:cancel, 50)]
+}
+
+test "a session that's past its free day is kept unless the fee is cheaper" {
+  sessions = [session("device", 50, "2027-06-08"), session("physio", 100, "2027-06-07")]
+  expect advice(booked(50, sessions)) == [(:cancel, 0), (:pay_privately, 50)]
+  expect advice(booked(49.99, sessions)) == [(:cancel, 0), (:cancel, 50)]
+}
+
+test "a session that has been held, or costs nothing, is never canceled" {
+  sessions = [session("physio", 100, "2027-05-31"), session("swimming", 0, "2027-07-01")]
+  expect advice(booked(0, sessions)) == [(:pay_privately, 100), (:keep, 0)]
+}
+
+test "a session after the plan year isn't funded" {
+  expect advice(booked(500, [session("device", 100, "2028-01-01")])) == [(:cancel, 0)]
+}
+
+test "no claim is moved for a session that's canceled anyway" {
+  answer = on_june_1(Situation {
+    ..situation_with([category("A", 100, "speech device"), category("B", 60, "speech")]),
+    invoices: [invoice("1", "speech", 100, claimed_from: "A")],
+    sessions: [session("device", 100, "2027-07-01")],
+  })
+
+  expect answer.bookings[0].decision == :cancel and answer.invoices[0].funded == [100, 0]
 }

@@ -109,6 +109,11 @@ pub fn Situation.last_free_day(self, session: Session) -> Date fails Problem {
   @provider_of(session).last_free_day(session.date) else fail :notice_too_long(session.provider)
 }
 
+// Lower is more important. Services that aren't among the priorities share the last place.
+pub fn Situation.rank(self, service: Str) -> Size {
+  @priorities.find_where(each => each == service) else @priorities.size
+}
+
 fn Invoice.check_claims(self, category_names: [Name]) fails Problem {
   var unclaimed = @amount
   for share in @claimed {

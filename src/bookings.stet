@@ -1,0 +1,74 @@
+// Chooses which sessions go ahead, and funds them.
+import time { Date }
+import ./ledger { Ledger }
+import ./plan { Amount, Money }
+import ./refit
+
+// A session, with what matters in choosing whether it goes ahead.
+pub data Candidate {
+  expense: Size,  // Its position in the ledger.
+  rank: Size,     // Its service's position among the family's priorities.
+  date: Date,
+  price: Amount,
+  last_free_day: Date,
+  fee: Amount,  // What canceling it today would cost.
+  is_essential: Bool,
+}
+
+// Whether it goes ahead however little of it is funded.
+pub fn Candidate.must_go_ahead(self) -> Bool { @is_essential or @fee >= @price }
+
+// Returns whether each session goes ahead. `allowance` is what's left of the private budget, and is
+// negative if the family is over it already.
+pub fn choose(edit ledger: Ledger, candidates: [Candidate], allowance: Money) -> List<Bool> {
+  claim ledger.categories == (old ledger).categories and ledger.expenses == (old ledger).expenses
+  claim result.size == candidates.size
+  claim every at, each in candidates {
+    if each.must_go_ahead() { result[at] }
+  }
+
+  // Within a service the earliest come first, which leaves the most time to cancel the rest.
+  order = List<Size>
+    .filled_by(candidates.size, at => at)
+    .sorted_by(at => (candidates[at].rank, candidates[at].date))
+
+  var goes_ahead = candidates.map(each => each.must_go_ahead())
+  for at in order {
+    if goes_ahead[at] { refit.fund(edit ledger, candidates[at].expense) }
+  }
+
+  // Fees are avoided next, wherever that costs the family no more than the fee would.
+  for at in order {
+    if goes_ahead[at] or candidates[at].fee == 0 { continue }
+    if fund_if_affordable(edit ledger, candidates[at], extra: 0) { goes_ahead[at] = true }
+  }
+
+  // Only now is it known what the family can't avoid paying, and so what it has to spare.
+  var spare = allowance
+  for at, each in candidates {
+    spare -= if goes_ahead[at] { ledger.unfunded(each.expense) } else { each.fee }
+  }
+
+  for at in order {
+    each = candidates[at]
+    if goes_ahead[at] or not fund_if_affordable(edit ledger, each, extra: max(spare, 0)) {
+      continue
+    }
+
+    goes_ahead[at] = true
+    spare -= ledger.unfunded(each.expense) - each.fee
+  }
+
+  goes_ahead
+}
+
+// Funds the session if the family would then pay at most `extra` more than it would to cancel.
+// Otherwise it leaves the ledger as it was, and returns false.
+fn fund_if_affordable(edit ledger: Ledger, candidate: Candidate, extra: Amount) -> Bool {
+  var trial = ledger
+  refit.fund(edit trial, candidate.expense)
+  if trial.unfunded(candidate.expense) - candidate.fee > extra { return false }
+
+  ledger = trial
+  true
+}
