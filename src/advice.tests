@@ -1,5 +1,6 @@
 // Tries the whole library on generated families, against a model and against what would harm them.
 import time { Date }
+import ./explain
 import ./model { Service, SmallCategory, Step, amount_of, categories_of, most_fundable }
 import ./notice { Provider }
 import ./plan { Expense, Money, Name, Share }
@@ -184,4 +185,34 @@ test "over its budget, a family only pays for what's essential or dearer to canc
   for at, booking in answer.bookings {
     expect booking.session.essential or booking.family_paid <= family.sessions[at].fee_today()
   }
+}
+
+test "each plan's shortfall is the least that any allocation leaves" (family: Family) {
+  entered = family.situation()
+  every_session = List.filled_by(entered.sessions.size, at => at)
+  expect explain.shortfall(entered, entered.revised_plan) == least_unfunded(entered, every_session)
+  expect explain.shortfall(entered, entered.original_plan)
+    == least_unfunded(Situation { ..entered, revised_plan: entered.original_plan }, every_session)
+}
+
+test "once the family has made the moves, the advice stands and asks for no more" (family: Family) {
+  var entered = family.situation()
+  answer = reassess(entered, today())
+  for at, funding in answer.invoices {
+    var paid = Map<Text, Money>()
+    for share in funding.invoice.claimed { paid[share.category] = share.amount }
+    for move in explain.moves(funding, entered.revised_plan) {
+      if move.from is :category(name) { paid[name] -= move.amount }
+      if move.to is :category(name) { paid.get_or_insert(name, 0) += move.amount }
+    }
+
+    expect entered.revised_plan.map(each => paid.get(each.name) else 0)
+      == funding.funded.map(each => Money(each))
+    expect paid.values().sum() == funding.funded.sum()
+    entered.invoices[at].claimed = paid.map((category, amount) => Share { category, amount })
+  }
+
+  again = reassess(entered, today())
+  expect going_ahead(again) == going_ahead(answer) and again.family_paid() == answer.family_paid()
+  expect again.invoices.all(each => explain.moves(each, entered.revised_plan).is_empty())
 }

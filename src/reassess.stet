@@ -2,7 +2,7 @@
 import time { Date }
 import ./bookings { Candidate }
 import ./ledger { Ledger, share_at }
-import ./plan { Amount, Category, Expense, Money }
+import ./plan { Amount, Category, Money }
 import ./refit
 import ./situation { Invoice, Problem, Session, Situation }
 
@@ -91,7 +91,7 @@ pub fn reassess(situation: Situation, today: Date) -> Reassessment fails Problem
 
   situation.validate()
   candidates = candidates_of(situation, today)
-  var ledger = Ledger.new(situation.plan_year, situation.revised_plan, expenses_of(situation))
+  var ledger = Ledger.new(situation.plan_year, situation.revised_plan, situation.expenses())
   fund_invoices(edit ledger, situation.invoices)
 
   var allowance: Money = situation.private_budget
@@ -113,24 +113,6 @@ pub fn reassess(situation: Situation, today: Date) -> Reassessment fails Problem
   prove ledger.shares
     == answer.invoices.map(each => each.funded) + answer.bookings.map(each => each.funded)
   answer
-}
-
-// The invoices, followed by the sessions.
-fn expenses_of(situation: Situation) -> List<Expense> {
-  invoices = situation.invoices.map(each => Expense {
-    service: each.service,
-    date: each.date,
-    amount: each.amount,
-    claimed: each.claimed,
-  })
-
-  sessions = situation.sessions.map(each => Expense {
-    service: each.service,
-    date: each.date,
-    amount: each.price,
-  })
-
-  invoices + sessions
 }
 
 fn candidates_of(situation: Situation, today: Date) -> List<Candidate> fails Problem {

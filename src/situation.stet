@@ -2,7 +2,7 @@
 import time { Date }
 import unicode
 import ./notice { Provider }
-import ./plan { Amount, Category, Money, Name, PlanYear, Share }
+import ./plan { Amount, Category, Expense, Money, Name, PlanYear, Share }
 
 pub data Situation {
   plan_year: PlanYear,
@@ -107,6 +107,21 @@ pub fn Situation.provider_of(self, session: Session) -> read Provider fails Prob
 
 pub fn Situation.last_free_day(self, session: Session) -> Date fails Problem {
   @provider_of(session).last_free_day(session.date) else fail :notice_too_long(session.provider)
+}
+
+// The invoices, followed by the sessions.
+pub fn Situation.expenses(self) -> List<Expense> {
+  invoices = @invoices.map(each => Expense {
+    service: each.service,
+    date: each.date,
+    amount: each.amount,
+    claimed: each.claimed,
+  })
+
+  sessions =
+    @sessions.map(each => Expense { service: each.service, date: each.date, amount: each.price })
+
+  invoices + sessions
 }
 
 // Lower is more important. Services that aren't among the priorities share the last place.

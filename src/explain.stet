@@ -1,0 +1,66 @@
+// What the revision changes for the family, and why.
+import time { Date }
+import ./ledger { Ledger }
+import ./plan { Amount, Category, Money, Name }
+import ./reassess { InvoiceFunding }
+import ./refit
+import ./situation { Situation }
+
+pub type Payer = category(Name) | family
+
+// Part of an invoice that one payer has paid, and that another should pay instead.
+pub data Move { from: Payer, to: Payer, amount: Amount }
+
+pub type Reason = outside_plan_year | service_not_allowed | no_room_left
+
+// Returns the moves that take an invoice from how it was paid to how it's now funded.
+pub fn moves(funding: InvoiceFunding, revised_plan: [Category]) -> List<Move> {
+  // How much more each payer pays now. These add up to nothing.
+  var changes = Map<Payer, Money>()
+  for share in funding.invoice.claimed {
+    changes.get_or_insert(:category(share.category), 0) -= share.amount
+  }
+
+  for at, category in revised_plan {
+    changes.get_or_insert(:category(category.name), 0) += funding.funded[at]
+  }
+
+  changes[:family] = funding.family_paid
+    - (funding.invoice.amount - funding.invoice.claimed.sum(share => share.amount))
+
+  var found = List<Move>()
+  payers = changes.keys()
+  for from in payers {
+    for to in payers {
+      amount = min(-changes[from], changes[to])
+      if amount <= 0 { continue }
+      found.push(Move { from, to, amount })
+      changes[from] += amount
+      changes[to] -= amount
+    }
+  }
+
+  found
+}
+
+// Says why an invoice or a session that isn't fully funded wasn't.
+pub fn reason_unfunded(situation: Situation, service: Str, date: Date) -> Reason {
+  if not situation.plan_year.has(date) { return :outside_plan_year }
+  if situation.revised_plan.any(category => category.allows(service)) {
+    :no_room_left
+  } else {
+    :service_not_allowed
+  }
+}
+
+// What a plan would leave unfunded at best, if every session went ahead.
+pub fn shortfall(situation: Situation, categories: [Category]) -> Money {
+  var ledger = Ledger.new(situation.plan_year, categories, situation.expenses())
+  var total: Money = 0
+  for at in 0..ledger.expenses.size {
+    refit.fund(edit ledger, at)
+    total += ledger.unfunded(at)
+  }
+
+  total
+}
