@@ -1,4 +1,5 @@
 // All that a family enters, and the mistakes in it that would spoil the advice.
+import json { Json }
 import time { Date }
 import unicode
 import ./notice { Provider }
@@ -14,6 +15,8 @@ pub data Situation {
   priorities: List<Name> = [],  // Services, with the most important first.
   private_budget: Amount = 0,   // The most that the family wants to pay itself over the year.
 }
+
+pub Situation is Json
 
 // A paid invoice for one service. `date` is the day of the service. Whatever hasn't been `claimed`
 // from the plan was paid by the family.
