@@ -1,0 +1,75 @@
+#!/usr/bin/env python3
+# Runs the built program on a year that's busier than any real one, and checks that what it prints
+# for each invoice, session and category adds up.
+import collections, datetime, json, os, random, re, subprocess
+from decimal import Decimal
+
+COUNT = 1000  # Of invoices, and also of sessions.
+rng = random.Random(1)
+services = [f"service{n}" for n in range(30)]
+
+
+def plan(dollars_each):
+    return [
+        {"name": f"C{n}", "limit": int(2 * COUNT * dollars_each * rng.uniform(0.5, 1.5) / 15),
+         "services": rng.sample(services, 5)}
+        for n in range(15)
+    ]
+
+
+def day(first, last):
+    return str(datetime.date(2027, 1, 1) + datetime.timedelta(rng.randint(first, last)))
+
+
+situation = {
+    "plan_year": {"starts": "2027-01-01", "ends": "2027-12-31"},
+    "original_plan": plan(160),
+    "revised_plan": plan(95),
+    "providers": [
+        {"name": "Clinic", "notice_days": 5, "counting": "business_days", "late_fee_percent": 50}
+    ],
+    "invoices": [
+        {"number": str(n), "provider": "Clinic", "service": rng.choice(services),
+         "date": day(0, 150), "amount": 193.99,
+         "claimed": [{"category": f"C{rng.randrange(15)}", "amount": 193.99}]}
+        for n in range(COUNT)
+    ],
+    "sessions": [
+        {"provider": "Clinic", "service": rng.choice(services), "date": day(151, 364),
+         "price": rng.randint(50, 250), "essential": n % 20 == 0}
+        for n in range(COUNT)
+    ],
+    "priorities": services[:3],
+    "private_budget": 50 * COUNT,
+}
+with open("large.json", "w") as file:
+    json.dump(situation, file)
+
+command = [os.environ["PROGRAM"], "--today", "2027-06-01", "large.json"]
+report = subprocess.run(command, check=True, capture_output=True, text=True, timeout=60).stdout
+tables = {}
+for section in report.split("\n\n")[2:]:
+    title, _headings, *rows = section.splitlines()
+    tables[title] = [re.split(r" {2,}", row) for row in rows]
+
+
+def money(text):
+    return Decimal(text.replace(",", ""))
+
+
+assert len(tables["Paid invoices"]) == COUNT
+assert sum(len(tables[title]) for title in ["Cancel", "Pay privately", "Keep"]) == COUNT
+assert not any("(essential)" in row[3] for row in tables["Cancel"])
+
+categories = {category["name"]: category for category in situation["revised_plan"]}
+used = collections.Counter()
+for row in tables["Paid invoices"] + tables["Pay privately"] + tables["Keep"]:
+    service, amount, family_paid, funding = row[3:]
+    shares = re.findall(r"(C\d+) ([\d,.]+)", funding)
+    assert sum(money(share) for _, share in shares) + money(family_paid) == money(amount), row
+    for name, share in shares:
+        assert service.removesuffix(" (essential)") in categories[name]["services"], row
+        used[name] += money(share)
+
+for name, _original, _revised, spent, _left in tables["Categories"]:
+    assert used[name] == money(spent) <= categories[name]["limit"], name
