@@ -18,3 +18,20 @@
 5. If we cancel by the date that we're given, we aren't charged a fee.
 6. We're never left to pay, or told to cancel, while the plan could have paid by moving spending.
 7. We're never told to go over our private budget for a session that's cheaper to cancel.
+
+## Other rules
+- The original plan funds nothing. It's there to compare with, and for the categories that invoices
+  were claimed from. Those claims aren't checked against its limits.
+- The day of canceling counts toward the notice, and the session's day doesn't. So two business
+  days' notice for a Wednesday ends on Monday. Business days are Monday to Friday.
+- A late fee is rounded to the nearest cent, with a half going up.
+- A session dated before today is taken to have been held, and is owed in full.
+- An invoice or a session may be split among categories. Where several could pay, the one that's
+  listed first in the revised plan does.
+- What the family paid without claiming is claimed back before any session is funded.
+- Services that aren't among the priorities share the last place. Ties go by the order of entry.
+- Names match exactly. Two services or categories that differ only in case or in spaces at their
+  ends are refused, as are an unknown field, a priority that's mentioned nowhere else, and the same
+  invoice entered twice for one service and day. A service that no plan names is just unfunded.
+- Nothing is remembered between runs. Once a session is canceled and taken out of the file, the
+  family lowers its private budget by any fee that it paid.
