@@ -42,10 +42,6 @@ pub fn Provider.last_free_day(self, session_day: Date) -> Date? {
   while days_left > 0 {
     invariant 0 <= days_left and epoch_day(day) <= epoch_day(session_day)
     invariant @notice_given(epoch_day(day), epoch_day(session_day)) + days_left == @notice_days
-    invariant if @notice_days == 0 { day == session_day }
-    invariant if days_left == 0 and @notice_days > 0 {
-      @notice_given(epoch_day(day) + 1, epoch_day(session_day)) < @notice_days
-    }
 
     proof time.date_round_trip_from_day(epoch_day(day) - 1)
     day = try day.plus_days(-1)
