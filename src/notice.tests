@@ -45,3 +45,11 @@ test "the fee starts after the last free day, and is the whole price once the da
   expect provider.fee(193.99, session_day, today: date("2027-03-10")) == 97
   expect provider.fee(193.99, session_day, today: date("2027-03-11")) == 193.99
 }
+
+test "a late fee is rounded to the nearest cent, and a half goes up" {
+  provider = Provider { name: "Clinic", notice_days: 2, late_fee_percent: 10 }
+  day = date("2027-03-10")
+  expect provider.fee(1.24, day, today: day) == 0.12
+  expect provider.fee(1.25, day, today: day) == 0.13
+  expect provider.fee(1.35, day, today: day) == 0.14
+}

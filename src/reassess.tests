@@ -42,6 +42,19 @@ test "an invoice that the family paid gets what the claims leave" {
   expect answer.invoices.map(each => each.funded) == [[30], [100]]
 }
 
+test "what the family paid is claimed back oldest first, whatever order it's entered in" {
+  answer = on_june_1(Situation {
+    ..situation_with([category("Therapy", 150, "speech")]),
+    invoices: [
+      invoice("3", "speech", 100, on: "2027-04-01"),
+      invoice("1", "speech", 100, on: "2027-03-01"),
+      invoice("2", "speech", 100, on: "2027-03-01"),
+    ],
+  })
+
+  expect answer.invoices.map(each => each.family_paid) == [100, 0, 50]
+}
+
 test "a mistake in the situation is refused" {
   expect on_june_1(Situation {
     ..situation_with([]),
@@ -65,6 +78,15 @@ test "an essential session outranks a priority, and goes ahead over the private 
     session("physio", 150, "2027-08-01", essential: true),
   ]
   expect advice(booked(100, sessions)) == [(:cancel, 0), (:pay_privately, 50)]
+}
+
+test "sessions that must go ahead are funded by priority and then by date" {
+  sessions = [
+    session("physio", 100, "2027-07-01", essential: true),
+    session("device", 100, "2027-09-01", essential: true),
+    session("device", 100, "2027-08-01", essential: true),
+  ]
+  expect advice(booked(150, sessions)) == [(:pay_privately, 100), (:pay_privately, 50), (:keep, 0)]
 }
 
 test "the private budget tops up a priority, to the cent" {

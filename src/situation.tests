@@ -35,6 +35,12 @@ test "an invoice may have several lines, but not the same one twice" {
   expect entered.validate() fails :repeated_invoice("1")
 }
 
+test "two providers may use the same invoice number, for the same service and day" {
+  var entered = sound()
+  entered.invoices.push(Invoice { ..entered.invoices[0], provider: "Another clinic" })
+  entered.validate()
+}
+
 test "a name has to be spelled one way" {
   expect Situation {
     ..sound(),
