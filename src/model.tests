@@ -1,5 +1,9 @@
-// A slow, plain account of what a plan can fund, which shares no code with the library.
+// A slow, plain account of what a plan can fund and of the advice, which shares no code with the
+// library.
+import time { Date }
+import ./notice { Provider }
 import ./plan { Amount, Category, Expense, Money, PlanYear }
+import ./situation { Session, Situation }
 
 // A small world, so that generated categories overlap and run out.
 pub type Service = speech | physio | device | respite
@@ -42,4 +46,123 @@ pub fn most_fundable(year: PlanYear, categories: [Category], expenses: [Expense]
   }
 
   least
+}
+
+fn terms(entered: Situation, session: Session) -> Provider {
+  entered.providers.filter(each => each.name == session.provider)[0]
+}
+
+// Whether canceling on this day is free, by counting the days from it up to the session's.
+pub fn is_free_to_cancel(entered: Situation, session: Session, day: Date) -> Bool {
+  provider = terms(entered, session)
+  notice = day.through(session.date).count(
+    each => each != session.date
+      and (provider.counting == :calendar_days
+        or (each.weekday() < 6 and not provider.holidays.has(each)))
+  )
+  day <= session.date and (provider.late_fee_percent == 0 or notice >= provider.notice_days)
+}
+
+pub fn fee_on(entered: Situation, session: Session, day: Date) -> Money {
+  if is_free_to_cancel(entered, session, day) { return 0 }
+  if day > session.date { return session.price }
+  Money.units((session.price.units * terms(entered, session).late_fee_percent + 50) / 100)
+}
+
+// What the family must pay for the invoices and these sessions, if the plan is used to the full.
+pub fn least_unfunded(entered: Situation, sessions: [Int]) -> Money {
+  var expenses = entered.invoices.map(each => Expense {
+    service: each.service,
+    date: each.date,
+    amount: each.amount,
+  })
+
+  for at in sessions {
+    each = entered.sessions[at]
+    expenses.push(Expense { service: each.service, date: each.date, amount: each.price })
+  }
+
+  expenses.sum(each => each.amount)
+    - most_fundable(entered.plan_year, entered.revised_plan, expenses)
+}
+
+// The least that the year can cost the family, if these sessions go ahead and the rest don't.
+pub fn year_cost(entered: Situation, today: Date, ahead: [Int]) -> Money {
+  var cost = least_unfunded(entered, ahead)
+  for at, each in entered.sessions {
+    if not ahead.has(at) { cost += fee_on(entered, each, today) }
+  }
+
+  cost
+}
+
+// The sessions that go ahead, in the order of funding that README.md gives.
+pub fn sessions_ahead(entered: Situation, today: Date) -> List<Int> {
+  sessions = entered.sessions
+  fees = sessions.map(each => fee_on(entered, each, today))
+  order = List
+    .filled_by(sessions.size, at => at)
+    .sorted_by(at => (entered.priorities.find(sessions[at].service) else 99, sessions[at].date, at))
+
+  var ahead = order.filter(at => sessions[at].essential or fees[at] == sessions[at].price)
+  for at in order {
+    if ahead.has(at) or fees[at] == 0 { continue }
+    if year_cost(entered, today, ahead + [at]) <= year_cost(entered, today, ahead) {
+      ahead.push(at)
+    }
+  }
+
+  for at in order {
+    if ahead.has(at) { continue }
+    most = max(year_cost(entered, today, ahead), entered.private_budget)
+    if year_cost(entered, today, ahead + [at]) <= most { ahead.push(at) }
+  }
+
+  ahead
+}
+
+// What each session costs the family. One that goes ahead costs what it adds to those before it.
+pub fn session_costs(entered: Situation, today: Date) -> List<Money> {
+  ahead = sessions_ahead(entered, today)
+  var costs = entered.sessions.map(each => fee_on(entered, each, today))
+  for turn, at in ahead {
+    costs[at] = least_unfunded(entered, ahead[..turn + 1]) - least_unfunded(entered, ahead[..turn])
+  }
+
+  costs
+}
+
+// What each invoice costs the family. The plan is asked for the claims that still fit, then for the
+// other claims, and then for the rest. Each part gets what it adds to the most that can be funded.
+pub fn invoice_costs(entered: Situation) -> List<Money> {
+  invoices = entered.invoices
+  oldest_first = List.filled_by(invoices.size, at => at).sorted_by(at => (invoices[at].date, at))
+  var fitting = List<Money>.filled(invoices.size, 0)
+  for category in entered.revised_plan {
+    var left: Money = category.limit
+    for at in oldest_first {
+      invoice = invoices[at]
+      if not category.services.has(invoice.service) { continue }
+      if not (entered.plan_year.starts <= invoice.date <= entered.plan_year.ends) { continue }
+      for share in invoice.claimed.filter(each => each.category == category.name) {
+        fitting[at] += min(share.amount, left)
+        left -= min(share.amount, left)
+      }
+    }
+  }
+
+  claimed = invoices.map(each => Money(each.claimed.sum(share => share.amount)))
+  parts = oldest_first.map(at => (at, fitting[at]))
+    + oldest_first.map(at => (at, claimed[at] - fitting[at]))
+    + oldest_first.map(at => (at, invoices[at].amount - claimed[at]))
+
+  var costs = invoices.map(each => Money(each.amount)), asked = List<Expense>(), funded: Money = 0
+  for (at, amount) in parts {
+    asked.push(Expense { service: invoices[at].service, date: invoices[at].date, amount })
+    most = most_fundable(entered.plan_year, entered.revised_plan, asked)
+    costs[at] -= most - funded
+    funded = most
+  }
+
+  costs
 }

@@ -1,0 +1,171 @@
+// Generated families, for the tests of the whole library.
+import random { Rng }
+import time { Date }
+import ./model { Service, SmallCategory, Step, amount_of, categories_of }
+import ./notice { Provider }
+import ./plan { Amount, Category, Money, Name, PlanYear, Share }
+import ./samples { date, year_2027 }
+import ./situation { Invoice, Session, Situation }
+
+// A test takes one of these as its parameter.
+pub data Families { round: RoundFamily, seed: u64 }
+
+// Returns what each family entered, and the day on which it asks for advice.
+pub fn Families.list(self) -> List<(Situation, Date)> {
+  var families: List<(Situation, Date)> = [(@round.situation(), date(Day.today.text))]
+  var dice = Dice { rng: random.new(@seed) }
+  for _ in 0..8 { families.push(dice.family()) }
+  families
+}
+
+// In a round family, amounts are multiples of 25.05, so that they often tie. Today is June 1, and
+// each provider asks for a week's notice.
+pub table Day  | text: Str {
+  last_year    | "2026-12-31"
+  yesterday    | "2027-05-31"
+  today        | "2027-06-01"
+  too_late     | "2027-06-07"
+  just_in_time | "2027-06-08"
+  later        | "2027-09-01"
+  next_year    | "2028-01-01"
+}
+
+pub table Fee | percent: Int {
+  nothing     | 0
+  fifth       | 20
+  whole       | 100
+}
+
+pub type CategoryNumber = Int where 0 <= it <= 3
+
+pub data SmallInvoice {
+  service: Service,
+  day: Day,
+  claimed: Step,
+  unclaimed: Step,
+  from: CategoryNumber,
+}
+
+pub data SmallSession { service: Service, day: Day, price: Step, fee: Fee, essential: Step }
+
+pub data RoundFamily {
+  original: [SmallCategory; 4],
+  revised: [SmallCategory; 3],
+  invoices: [SmallInvoice?; 4],
+  sessions: List<SmallSession>,
+  priorities: [Service?; 2],
+  private_budget: Step,
+}
+
+fn RoundFamily.situation(self) -> Situation {
+  var original_plan = categories_of(@original)
+  original_plan[3].services = Service.all.map(each => Name(each.name))  // So any can be a priority.
+
+  var invoices = List<Invoice>()
+  for at, each in @invoices.filter_map(each => each) {
+    invoices.push(Invoice {
+      number: "{at}",
+      provider: "Clinic",
+      service: each.service.name,
+      date: date(each.day.text),
+      amount: amount_of(each.claimed) + amount_of(each.unclaimed),
+      claimed: [Share { category: "C{each.from}", amount: amount_of(each.claimed) }],
+    })
+  }
+
+  Situation {
+    plan_year: year_2027(),
+    original_plan,
+    revised_plan: categories_of(@revised),
+    providers: Fee.all.map(fee => Provider {
+      name: fee.name,
+      notice_days: 7,
+      late_fee_percent: fee.percent,
+    }),
+    invoices,
+    sessions: @sessions.map(each => Session {
+      provider: each.fee.name,
+      service: each.service.name,
+      date: date(each.day.text),
+      price: amount_of(each.price),
+      essential: each.essential == 3,
+    }),
+    priorities: @priorities.filter_map(each => each).map(each => Name(each.name)),
+    private_budget: amount_of(@private_budget) * 3,
+  }
+}
+
+// Draws families with any number of cents, any notice terms, and claims that are split.
+type Dice { rng: Rng, most_cents: Int = 1 }
+
+fn Dice.family(edit self) -> (Situation, Date) {
+  // With only a few cents, many decisions turn on a single one.
+  @most_cents = if @rng.chance(0.5) { 9 } else { 30_000 }
+  today = @day_near(date("2028-02-29"), 200, 200)
+  entered = Situation {
+    plan_year: PlanYear { starts: @day_near(today, 40, -5), ends: @day_near(today, -5, 60) },
+    original_plan: @categories(5)
+      + [Category { name: "Old", limit: 0, services: Service.all.map(each => Name(each.name)) }],
+    revised_plan: @categories(@rng.between(0, 9).clamp(0, 4)),
+    providers: List.filled_by(3, at => @provider("P{at}", today)),
+    invoices: List.filled_by(@rng.between(0, 7), at => @invoice("{at}", today)),
+    sessions: List.filled_by(@rng.between(0, 7), _ => @session(today)),
+    priorities: List.filled_by(@rng.between(0, 3), _ => @service()),
+    private_budget: @amount() * @rng.between(0, 4),
+  }
+
+  (entered, today)
+}
+
+fn Dice.categories(edit self, count: Size) -> List<Category> {
+  List.filled_by(count, at => Category {
+    name: "C{at}",
+    limit: @amount() * @rng.between(1, 4),
+    services: List.filled_by(@rng.between(1, 3), _ => @service()),
+  })
+}
+
+fn Dice.provider(edit self, name: Str, today: Date) -> Provider {
+  Provider {
+    name,
+    notice_days: @rng.between(0, 12),
+    counting: if @rng.chance(0.5) { :business_days } else { :calendar_days },
+    holidays: List.filled_by(@rng.between(0, 4), _ => @day_near(today, 5, 15)),
+    late_fee_percent: @rng.between(-15, 115).clamp(0, 100),
+  }
+}
+
+fn Dice.invoice(edit self, number: Str, today: Date) -> Invoice {
+  claimed = List.filled_by(@rng.between(0, 2), _ => Share {
+    category: "C{@rng.below(5)}",
+    amount: @amount(),
+  })
+
+  unclaimed: Amount = if claimed.is_empty() or @rng.chance(0.3) { @amount() } else { 0 }
+  Invoice {
+    number,
+    provider: "P0",
+    service: @service(),
+    date: @day_near(today, 10, 0),
+    amount: claimed.sum(each => each.amount) + unclaimed,
+    claimed,
+  }
+}
+
+fn Dice.session(edit self, today: Date) -> Session {
+  Session {
+    provider: "P{@rng.below(3)}",
+    service: @service(),
+    date: @day_near(today, 2, 16),
+    price: @amount(),
+    essential: @rng.chance(0.25),
+  }
+}
+
+fn Dice.amount(edit self) -> Amount { Money.units(@rng.between(0, @most_cents)) }
+
+fn Dice.service(edit self) -> Name { Service.all[@rng.below(Service.all.size)].name }
+
+fn Dice.day_near(edit self, day: Date, days_before: Int, days_after: Int) -> Date {
+  day.plus_days(@rng.between(-days_before, days_after)) else panic("outside the calendar")
+}
