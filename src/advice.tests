@@ -2,9 +2,9 @@
 import ./explain
 import ./families { Families }
 import ./model { fee_on, is_free_to_cancel, least_unfunded, year_cost }
-import ./plan { Money, Share }
+import ./plan { Expense, Money, Share }
 import ./reassess { Reassessment, reassess }
-import ./situation { Situation }
+import ./situation { Invoice, Situation }
 
 fn going_ahead(answer: Reassessment) -> List<Int> {
   List
@@ -107,5 +107,56 @@ test "once the family has made the moves, the advice stands and asks for no more
     again = reassess(entered, today)
     expect going_ahead(again) == going_ahead(answer) and again.family_paid() == answer.family_paid()
     expect again.invoices.all(each => explain.moves(each, entered.revised_plan).is_empty())
+  }
+}
+
+// Whether a cent more of the invoice could be in the category, with nothing funded less and every
+// other claim that's in its place left there.
+fn could_keep_more(entered: Situation, answer: Reassessment, invoice: Int, category: Int) -> Bool {
+  var left = copy entered.revised_plan, rest = List<Expense>()
+  for at, each in answer.invoices {
+    var movable: Money = each.funded.sum()
+    for c, funded in each.funded {
+      cent: Money = if at == invoice and c == category { 0.01 } else { 0 }
+      staying = min(funded, claimed_from(each.invoice, left[c].name)) + cent
+      if staying > left[c].limit { return false }
+      left[c].limit -= staying
+      movable -= staying
+    }
+
+    rest.push(Expense {
+      service: each.invoice.service,
+      date: each.invoice.date,
+      amount: max(movable, 0),
+    })
+  }
+
+  for each in answer.bookings {
+    rest.push(Expense {
+      service: each.session.service,
+      date: each.session.date,
+      amount: each.funded.sum(),
+    })
+  }
+
+  model.most_fundable(entered.plan_year, left, rest) == rest.sum(each => each.amount)
+}
+
+fn claimed_from(invoice: Invoice, category: Str) -> Money {
+  invoice.claimed.filter(each => each.category == category).sum(each => each.amount)
+}
+
+test "no claim is moved or repaid that could have stayed" (families: Families) {
+  for (entered, today) in families.list() {
+    answer = reassess(entered, today)
+    for at, each in answer.invoices {
+      invoice = each.invoice
+      if not (entered.plan_year.starts <= invoice.date <= entered.plan_year.ends) { continue }
+      for c, category in entered.revised_plan {
+        if not category.services.has(invoice.service) { continue }
+        expect each.funded[c] >= claimed_from(invoice, category.name)
+          or not could_keep_more(entered, answer, at, c)
+      }
+    }
   }
 }

@@ -92,11 +92,15 @@ pub fn reassess(situation: Situation, today: Date) -> Reassessment fails Problem
   situation.validate()
   candidates = candidates_of(situation, today)
   var ledger = Ledger.new(situation.plan_year, situation.revised_plan, situation.expenses())
-  fund_invoices(edit ledger, situation.invoices)
+  oldest_first = List<Size>
+    .filled_by(situation.invoices.size, at => at)
+    .sorted_by(at => situation.invoices[at].date)
+  fund_invoices(edit ledger, oldest_first)
 
   var allowance: Money = situation.private_budget
   for at in 0..situation.invoices.size { allowance -= ledger.unfunded(at) }
   goes_ahead = bookings.choose(edit ledger, candidates, allowance)
+  refit.restore_claims(edit ledger, oldest_first)
 
   answer = Reassessment {
     invoices: List.filled_by(situation.invoices.size, at => InvoiceFunding {
@@ -141,10 +145,9 @@ fn candidates_of(situation: Situation, today: Date) -> List<Candidate> fails Pro
 }
 
 // Claims come first, so that the family doesn't repay one invoice only to claim another.
-fn fund_invoices(edit ledger: Ledger, invoices: [Invoice]) {
+fn fund_invoices(edit ledger: Ledger, oldest_first: [Size]) {
   claim ledger.categories == (old ledger).categories and ledger.expenses == (old ledger).expenses
 
-  oldest_first = List<Size>.filled_by(invoices.size, at => at).sorted_by(at => invoices[at].date)
   refit.fund_claims(edit ledger, oldest_first)
   for at in oldest_first { refit.fund(edit ledger, at) }
 }

@@ -130,3 +130,60 @@ test "no claim is moved for a session that's canceled anyway" {
 
   expect answer.bookings[0].decision == :cancel and answer.invoices[0].funded == [100, 0]
 }
+
+test "a claim that was moved goes back, once there's room for it again" {
+  answer = on_june_1(Situation {
+    ..situation_with([
+      category("A", 100, "speech physio"),
+      category("B", 50, "physio"),
+      category("C", 50, "speech"),
+    ]),
+    invoices: [
+      invoice("1", "speech", 50, claimed_from: "A", on: "2027-02-01"),
+      invoice("2", "physio", 100, claimed_from: "A", on: "2027-03-01"),
+      invoice("3", "physio", 50, on: "2027-04-01"),
+    ],
+  })
+
+  // The first claim has to move for all three to be funded, and then the second needn't.
+  expect answer.invoices.map(each => each.funded) == [[0, 0, 50], [100, 0, 0], [0, 50, 0]]
+}
+
+test "a claim isn't moved where unclaimed money can make the same room" {
+  answer = on_june_1(Situation {
+    ..situation_with([
+      category("A", 100, "speech device"),
+      category("B", 50, "speech physio"),
+      category("C", 50, "physio"),
+    ]),
+    invoices: [
+      invoice("1", "speech", 50, claimed_from: "A"),
+      invoice("2", "speech", 50),
+      invoice("3", "physio", 50, claimed_from: "B"),
+    ],
+    sessions: [session("device", 50, "2027-07-01")],
+  })
+
+  expect answer.bookings[0].decision == :keep
+  expect answer.invoices.map(each => each.funded) == [[50, 0, 0], [0, 50, 0], [0, 0, 50]]
+}
+
+test "where only one of two moved claims can go back, the older does" {
+  answer = on_june_1(Situation {
+    ..situation_with([
+      category("A", 150, "speech device"),
+      category("B", 100, "speech physio"),
+      category("C", 100, "physio"),
+    ]),
+    invoices: [
+      invoice("2", "speech", 50, claimed_from: "A", on: "2027-03-01"),
+      invoice("1", "speech", 50, claimed_from: "A", on: "2027-02-01"),
+      invoice("3", "speech", 50, on: "2027-04-01"),
+      invoice("4", "physio", 100, claimed_from: "B"),
+    ],
+    sessions: [session("device", 100, "2027-07-01")],
+  })
+
+  expect answer.invoices.map(each => each.funded)
+    == [[0, 50, 0], [50, 0, 0], [0, 50, 0], [0, 0, 100]]
+}

@@ -33,18 +33,55 @@ pub fn fund_claims(edit ledger: Ledger, order: [Size]) {
 // Funds the expense until only `leaving` is unfunded, or as nearly as can be done without any other
 // expense getting less.
 pub fn fund(edit ledger: Ledger, expense: Size, leaving: Amount = 0) {
+  payers = List.filled_by(ledger.categories.size, category => ledger.may_pay(expense, category))
   while ledger.unfunded(expense) > leaving {
-    route = shortest_route(ledger, expense, :unclaimed_money)
-      else shortest_route(ledger, expense, :any_money)
+    route = shortest_route(ledger, payers, :unclaimed_money)
+      else shortest_route(ledger, payers, :any_money)
       else return
-    amount = min(ledger.unfunded(expense) - leaving, capacity(ledger, route))
-    for shift in route.shifts {
-      ledger.withdraw(shift.expense, shift.from, amount)
-      ledger.pay(shift.expense, shift.to, amount)
-    }
-
-    ledger.pay(expense, route.payer, amount)
+    pay_by(edit ledger, route, expense, ledger.unfunded(expense) - leaving)
   }
+}
+
+// Puts claims back where they were made, as far as moving unclaimed money can make room for them.
+// A route may move a claim where other money would have done, and later routes may free its place.
+pub fn restore_claims(edit ledger: Ledger, order: [Size]) {
+  for expense in order {
+    for to in 0..ledger.categories.size {
+      if not ledger.may_pay(expense, to) { continue }
+      for from in 0..ledger.categories.size { move_back(edit ledger, expense, from, to) }
+    }
+  }
+}
+
+// Moves as much of the expense as it can from one category, back to one that it was claimed from.
+fn move_back(edit ledger: Ledger, expense: Size, from: Size, to: Size) {
+  amount = min(
+    claimed(ledger, expense, to) - ledger.shares[expense][to],
+    movable_amount(ledger, expense, from, :unclaimed_money),
+  )
+  if amount <= 0 { return }
+
+  // Withdrawing it first lets other spending take its place.
+  leaving = ledger.unfunded(expense)
+  ledger.withdraw(expense, from, amount)
+  payers = List.filled_by(ledger.categories.size, category => category == to)
+  while ledger.unfunded(expense) > leaving {
+    route = shortest_route(ledger, payers, :unclaimed_money) else break
+    pay_by(edit ledger, route, expense, ledger.unfunded(expense) - leaving)
+  }
+
+  ledger.pay(expense, from, ledger.unfunded(expense) - leaving)
+}
+
+// Makes room along the route, and pays as much of `wanted` as then fits.
+fn pay_by(edit ledger: Ledger, route: Route, expense: Size, wanted: Amount) {
+  amount = min(wanted, capacity(ledger, route))
+  for shift in route.shifts {
+    ledger.withdraw(shift.expense, shift.from, amount)
+    ledger.pay(shift.expense, shift.to, amount)
+  }
+
+  ledger.pay(expense, route.payer, amount)
 }
 
 fn claimed(ledger: Ledger, expense: Size, category: Size) -> Amount {
@@ -67,10 +104,10 @@ fn capacity(ledger: Ledger, route: Route) -> Amount {
   amount
 }
 
-// Searches breadth first, from the categories that may pay for the expense to one that has room.
-fn shortest_route(ledger: Ledger, expense: Size, movable: Movable) -> Route? {
+// Searches breadth first, from the categories that are marked in `payers` to one that has room.
+fn shortest_route(ledger: Ledger, payers: [Bool], movable: Movable) -> Route? {
   count = ledger.categories.size
-  var is_reached = List.filled_by(count, category => ledger.may_pay(expense, category))
+  var is_reached = copy payers
   var reached_by = List<Shift?>.filled(count, none), waiting = Deque<Size>()
   for category in 0..count {
     if not is_reached[category] { continue }
