@@ -21,7 +21,7 @@ pub fn Candidate.must_go_ahead(self) -> Bool { @is_essential or @fee >= @price }
 // Returns whether each session goes ahead. `allowance` is what's left of the private budget, and is
 // negative if the family is over it already.
 pub fn choose(edit ledger: Ledger, candidates: [Candidate], allowance: Money) -> List<Bool> {
-  claim ledger.categories == (old ledger).categories and ledger.expenses == (old ledger).expenses
+  claim ledger.has_inputs_of(old ledger)
   claim result.size == candidates.size
   claim every at, each in candidates {
     if each.must_go_ahead() { result[at] }

@@ -32,6 +32,11 @@ pub type Ledger {
 
 pub spec fn share_at(row: [Amount], category: Int) -> Money { row.get(category) else 0 }
 
+// Whether both ledgers are for the same plan and the same expenses.
+pub spec fn Ledger.has_inputs_of(self, other: Ledger) -> Bool {
+  @year == other.year and @categories == other.categories and @expenses == other.expenses
+}
+
 // Returns a ledger in which nothing is funded yet.
 pub fn Ledger.new(
   year: PlanYear,

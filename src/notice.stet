@@ -1,6 +1,6 @@
 // A provider's cancellation terms: how much notice is free, and what less notice costs.
 import time { Date, epoch_day }
-import ./plan { Amount, Name }
+import ./plan { Amount, Money, Name }
 
 pub type Percent = Int where 0 <= it <= 100
 pub type Counting = calendar_days | business_days
@@ -25,6 +25,24 @@ spec fn Provider.notice_given(self, from: Int, session_day: Int) -> Int {
     + if @counting is :business_days and is_closed { 0 } else { 1 }
 }
 
+// Whether the provider's terms let a session be canceled for nothing on the day numbered `day`.
+pub spec fn Provider.is_free_on(self, day: Int, session_day: Date) -> Bool {
+  day <= epoch_day(session_day)
+    and (@late_fee_percent == 0 or @notice_given(day, epoch_day(session_day)) >= @notice_days)
+}
+
+// Whether canceling is free on `last` and on every day before it, and on no day after it.
+pub spec fn Provider.is_free_until(self, last: Date, session_day: Date) -> Bool {
+  every day: Date { @is_free_on(epoch_day(day), session_day) == (day <= last) }
+}
+
+// What the provider's terms charge for canceling on `day`, in cents.
+pub spec fn Provider.cents_due(self, price: Amount, session_day: Date, day: Date) -> Int {
+  if day > session_day { return price.units }
+  if @is_free_on(epoch_day(day), session_day) { return 0 }
+  (price.units * @late_fee_percent + 50) / 100
+}
+
 // Returns the last day on which a session can be canceled for nothing, or none if that would be
 // before the calendar begins.
 pub fn Provider.last_free_day(self, session_day: Date) -> Date? {
@@ -34,6 +52,12 @@ pub fn Provider.last_free_day(self, session_day: Date) -> Date? {
   } else if result is some(last) {
     @notice_given(epoch_day(last), epoch_day(session_day)) == @notice_days
       and @notice_given(epoch_day(last) + 1, epoch_day(session_day)) < @notice_days
+  }
+
+  // A day is returned unless none is free.
+  claim match result {
+    some(last) => @is_free_until(last, session_day)
+    none => every day: Date { not @is_free_on(epoch_day(day), session_day) }
   }
 
   if @late_fee_percent == 0 { return session_day }
@@ -62,6 +86,7 @@ fn Provider.counts(self, day: Date) -> Bool {
 // What it costs to cancel a session today. One whose day has gone by is owed in full.
 pub fn Provider.fee(self, price: Amount, session_day: Date, today: Date) -> Amount {
   claim result <= price
+  claim result.units == @cents_due(price, session_day, today)
   claim if today <= session_day and @last_free_day(session_day) is some(last) and today <= last {
     result == 0
   }

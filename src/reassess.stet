@@ -2,7 +2,7 @@
 import time { Date }
 import ./bookings { Candidate }
 import ./ledger { Ledger, share_at }
-import ./plan { Amount, Category, Money }
+import ./plan { Amount, Category, Money, PlanYear }
 import ./refit
 import ./situation { Invoice, Problem, Session, Situation }
 
@@ -40,6 +40,10 @@ spec fn only_allowed(funded: [Amount], categories: [Category], service: Str) -> 
   funded.size == categories.size and every c in 0..funded.size {
     if funded[c] > 0 { categories[c].services.has(service) }
   }
+}
+
+spec fn only_within(funded: [Amount], year: PlanYear, date: Date) -> Bool {
+  funded.all(each => each == 0) or year.starts <= date <= year.ends
 }
 
 pub fn reassess(situation: Situation, today: Date) -> Reassessment fails Problem {
@@ -89,6 +93,26 @@ pub fn reassess(situation: Situation, today: Date) -> Reassessment fails Problem
     }
   }
 
+  // Nothing outside the plan year is funded.
+  claim if succeeds {
+    result.invoices.all(each => only_within(each.funded, situation.plan_year, each.invoice.date))
+      and result.bookings.all(
+        each => only_within(each.funded, situation.plan_year, each.session.date)
+      )
+  }
+
+  // By the terms of the session's provider, canceling is free up to the day that's given and no
+  // later. A canceled session costs what those terms charge today.
+  claim if succeeds {
+    every each in result.bookings {
+      situation.terms(each.session) is some(terms)
+        and terms.is_free_until(each.last_free_day, each.session.date)
+        and if each.decision == :cancel {
+          each.family_paid.units == terms.cents_due(each.session.price, each.session.date, today)
+        }
+    }
+  }
+
   situation.validate()
   candidates = candidates_of(situation, today)
   var ledger = Ledger.new(situation.plan_year, situation.revised_plan, situation.expenses())
@@ -120,11 +144,20 @@ pub fn reassess(situation: Situation, today: Date) -> Reassessment fails Problem
 }
 
 fn candidates_of(situation: Situation, today: Date) -> List<Candidate> fails Problem {
+  proved require situation.has_distinct_providers()
   claim if succeeds {
     result.size == situation.sessions.size and every at, each in result {
       each.expense == situation.invoices.size + at
         and each.price == situation.sessions[at].price
         and each.is_essential == situation.sessions[at].essential
+    }
+  }
+
+  claim if succeeds {
+    every at, session in situation.sessions {
+      situation.terms(session) is some(terms)
+        and terms.is_free_until(result[at].last_free_day, session.date)
+        and result[at].fee.units == terms.cents_due(session.price, session.date, today)
     }
   }
 
@@ -146,7 +179,7 @@ fn candidates_of(situation: Situation, today: Date) -> List<Candidate> fails Pro
 
 // Claims come first, so that the family doesn't repay one invoice only to claim another.
 fn fund_invoices(edit ledger: Ledger, oldest_first: [Size]) {
-  claim ledger.categories == (old ledger).categories and ledger.expenses == (old ledger).expenses
+  claim ledger.has_inputs_of(old ledger)
 
   refit.fund_claims(edit ledger, oldest_first)
   for at in oldest_first { refit.fund(edit ledger, at) }

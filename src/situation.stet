@@ -69,8 +69,16 @@ Problem is Shown {
   }
 }
 
+pub spec fn Situation.has_distinct_providers(self) -> Bool {
+  every i, one in @providers {
+    every j, other in @providers { i == j or one.name != other.name }
+  }
+}
+
 // Fails with the first mistake that it finds.
 pub fn Situation.validate(self) fails Problem {
+  claim if succeeds { @has_distinct_providers() }
+
   for categories in [@original_plan, @revised_plan] {
     if first_repeat(categories.map(each => each.name)) is some(name) {
       fail :repeated_category(name)
@@ -103,7 +111,15 @@ pub fn Situation.validate(self) fails Problem {
   }
 }
 
+// The provider that the session names, if there's exactly one.
+pub spec fn Situation.terms(self, session: Session) -> Provider? {
+  named = @providers.filter(each => each.name == session.provider)
+  if named.size == 1 { named[0] } else { none }
+}
+
 pub fn Situation.provider_of(self, session: Session) -> read Provider fails Problem {
+  claim if succeeds and @has_distinct_providers() { @terms(session) == result }
+
   @providers.first_where(each => each.name == session.provider)
     else fail :unknown_provider(session.provider)
 }
@@ -151,6 +167,12 @@ fn check_spelling(names: [Name]) fails Problem {
 }
 
 fn first_repeat<T: Key + Copy + Owned>(items: [T]) -> T? {
+  claim if result is none {
+    every i, one in items {
+      every j, other in items { i == j or one != other }
+    }
+  }
+
   var seen = Set<T>()
   for item in items {
     if not seen.add(item) { return item }
