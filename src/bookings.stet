@@ -18,10 +18,23 @@ pub data Candidate {
 // Whether it goes ahead however little of it is funded.
 pub fn Candidate.must_go_ahead(self) -> Bool { @is_essential or @fee >= @price }
 
+// Whether the invoices, and the sessions that don't go ahead, are funded as they were `before`.
+pub spec fn only_funds_those_ahead(ledger: Ledger, before: Ledger, goes_ahead: [Bool]) -> Bool {
+  first = ledger.expenses.size - goes_ahead.size
+  ledger.has_inputs_of(before) and every e in 0..ledger.expenses.size {
+    (e >= first and goes_ahead[e - first]) or ledger.gap(e) == before.gap(e)
+  }
+}
+
 // Returns whether each session goes ahead. `allowance` is what's left of the private budget, and is
 // negative if the family is over it already.
 pub fn choose(edit ledger: Ledger, candidates: [Candidate], allowance: Money) -> List<Bool> {
-  claim ledger.has_inputs_of(old ledger)
+  // The sessions are the ledger's last expenses.
+  proved require every at, each in candidates {
+    each.expense == ledger.expenses.size - candidates.size + at
+  }
+
+  claim only_funds_those_ahead(ledger, old ledger, result)
   claim result.size == candidates.size
   claim every at, each in candidates {
     if each.must_go_ahead() { result[at] }
@@ -34,11 +47,15 @@ pub fn choose(edit ledger: Ledger, candidates: [Candidate], allowance: Money) ->
 
   var goes_ahead = candidates.map(each => each.must_go_ahead())
   for at in order {
+    invariant only_funds_those_ahead(ledger, old ledger, goes_ahead)
+
     if goes_ahead[at] { refit.fund(edit ledger, candidates[at].expense) }
   }
 
   // Fees are avoided next, wherever that costs the family no more than the fee would.
   for at in order {
+    invariant only_funds_those_ahead(ledger, old ledger, goes_ahead)
+
     if goes_ahead[at] or candidates[at].fee == 0 { continue }
     if fund_if_affordable(edit ledger, candidates[at], extra: 0) { goes_ahead[at] = true }
   }
@@ -50,6 +67,8 @@ pub fn choose(edit ledger: Ledger, candidates: [Candidate], allowance: Money) ->
   }
 
   for at in order {
+    invariant only_funds_those_ahead(ledger, old ledger, goes_ahead)
+
     each = candidates[at]
     if goes_ahead[at] or not fund_if_affordable(edit ledger, each, extra: max(spare, 0)) {
       continue
@@ -65,6 +84,13 @@ pub fn choose(edit ledger: Ledger, candidates: [Candidate], allowance: Money) ->
 // Funds the session if the family would then pay at most `extra` more than it would to cancel.
 // Otherwise it leaves the ledger as it was, and returns false.
 fn fund_if_affordable(edit ledger: Ledger, candidate: Candidate, extra: Amount) -> Bool {
+  claim ledger.only_adds_to(old ledger, candidate.expense)
+  claim if result {
+    ledger.gap(candidate.expense) - candidate.fee <= extra
+  } else {
+    ledger == old ledger
+  }
+
   var trial = ledger
   refit.fund(edit trial, candidate.expense)
   if trial.unfunded(candidate.expense) - candidate.fee > extra { return false }

@@ -37,6 +37,30 @@ pub spec fn Ledger.has_inputs_of(self, other: Ledger) -> Bool {
   @year == other.year and @categories == other.categories and @expenses == other.expenses
 }
 
+// The part of the expense that's left to the family.
+pub spec fn Ledger.gap(self, expense: Int) -> Money {
+  if 0 <= expense < @expenses.size { @expenses[expense].amount - @shares[expense].sum() } else { 0 }
+}
+
+// Whether both ledgers fund each expense by the same amount, though maybe from other categories.
+pub spec fn Ledger.funds_same_as(self, other: Ledger) -> Bool {
+  @has_inputs_of(other) and every e in 0..@expenses.size { @gap(e) == other.gap(e) }
+}
+
+// The same, except that this one may fund more of one expense.
+pub spec fn Ledger.only_adds_to(self, other: Ledger, expense: Int) -> Bool {
+  @has_inputs_of(other)
+    and @gap(expense) <= other.gap(expense)
+    and every e in 0..@expenses.size { e == expense or @gap(e) == other.gap(e) }
+}
+
+pub spec fn Ledger.is_allowed(self, expense: Int, category: Int) -> Bool {
+  0 <= expense < @expenses.size
+    and 0 <= category < @categories.size
+    and @categories[category].services.has(@expenses[expense].service)
+    and @year.starts <= @expenses[expense].date <= @year.ends
+}
+
 // Returns a ledger in which nothing is funded yet.
 pub fn Ledger.new(
   year: PlanYear,
@@ -48,6 +72,8 @@ pub fn Ledger.new(
 }
 
 pub fn Ledger.may_pay(self, expense: Size, category: Size) -> Bool {
+  claim result == @is_allowed(expense, category)
+
   @year.has(@expenses[expense].date) and @categories[category].allows(@expenses[expense].service)
 }
 
@@ -58,6 +84,8 @@ pub fn Ledger.room(self, category: Size) -> Amount {
 
 // The part of the expense that no category pays.
 pub fn Ledger.unfunded(self, expense: Size) -> Amount {
+  claim result == @gap(expense)
+
   @expenses[expense].amount - @shares[expense].sum()
 }
 

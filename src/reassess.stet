@@ -63,13 +63,15 @@ pub fn reassess(situation: Situation, today: Date) -> Reassessment fails Problem
     }
   }
 
-  // A session that's kept costs the family nothing, and canceling one costs less than its price.
+  // A session that's kept costs the family nothing, and one to pay for privately costs something.
+  // One that's canceled gets no funding, and costs less than its price.
   claim if succeeds {
     every each in result.bookings {
       match each.decision {
         :keep => each.funded.sum() == each.session.price and each.family_paid == 0
-        :pay_privately => each.funded.sum() + each.family_paid == each.session.price
-        :cancel => each.family_paid < each.session.price
+        :pay_privately =>
+          each.funded.sum() + each.family_paid == each.session.price and each.family_paid > 0
+        :cancel => each.funded.sum() == 0 and each.family_paid < each.session.price
       }
     }
   }
@@ -180,6 +182,9 @@ fn candidates_of(situation: Situation, today: Date) -> List<Candidate> fails Pro
 // Claims come first, so that the family doesn't repay one invoice only to claim another.
 fn fund_invoices(edit ledger: Ledger, oldest_first: [Size]) {
   claim ledger.has_inputs_of(old ledger)
+  claim every e in 0..ledger.expenses.size {
+    oldest_first.has(e) or ledger.gap(e) == (old ledger).gap(e)
+  }
 
   refit.fund_claims(edit ledger, oldest_first)
   for at in oldest_first { refit.fund(edit ledger, at) }

@@ -15,9 +15,24 @@ type Shift { expense: Size, from: Size, to: Size, most: Amount }
 // one goes into the room that the one before it left. With no shifts, `spare` is `payer`.
 type Route { payer: Size, spare: Size, shifts: List<Shift> }
 
+// Where the room is, after that many of the route's shifts.
+spec fn Route.room_after(self, shifts: Int) -> Int {
+  if 1 <= shifts <= @shifts.size { @shifts[shifts - 1].from } else { @spare }
+}
+
+// Whether the shifts join up from `spare` to `payer`, and each goes to a category that may pay.
+spec fn Route.is_sound(self, ledger: Ledger) -> Bool {
+  @payer == @room_after(@shifts.size) and every at, shift in @shifts {
+    shift.to == @room_after(at) and ledger.is_allowed(shift.expense, shift.to)
+  }
+}
+
 // Funds what has been claimed already: where it was claimed if it still fits, or else elsewhere.
 // Expenses are taken in the given order.
 pub fn fund_claims(edit ledger: Ledger, order: [Size]) {
+  claim ledger.has_inputs_of(old ledger)
+  claim every e in 0..ledger.expenses.size { order.has(e) or ledger.gap(e) == (old ledger).gap(e) }
+
   for expense in order {
     for category in 0..ledger.categories.size {
       ledger.pay(expense, category, claimed(ledger, expense, category))
@@ -33,8 +48,12 @@ pub fn fund_claims(edit ledger: Ledger, order: [Size]) {
 // Funds the expense until only `leaving` is unfunded, or as nearly as can be done without any other
 // expense getting less.
 pub fn fund(edit ledger: Ledger, expense: Size, leaving: Amount = 0) {
+  claim ledger.only_adds_to(old ledger, expense)
+
   payers = List.filled_by(ledger.categories.size, category => ledger.may_pay(expense, category))
   while ledger.unfunded(expense) > leaving {
+    invariant ledger.only_adds_to(old ledger, expense)
+
     route = shortest_route(ledger, payers, :unclaimed_money)
       else shortest_route(ledger, payers, :any_money)
       else return
@@ -45,16 +64,29 @@ pub fn fund(edit ledger: Ledger, expense: Size, leaving: Amount = 0) {
 // Puts claims back where they were made, as far as moving unclaimed money can make room for them.
 // A route may move a claim where other money would have done, and later routes may free its place.
 pub fn restore_claims(edit ledger: Ledger, order: [Size]) {
+  claim ledger.funds_same_as(old ledger)
+
   for expense in order {
+    invariant ledger.funds_same_as(old ledger)
+
     for to in 0..ledger.categories.size {
+      invariant ledger.funds_same_as(old ledger)
+
       if not ledger.may_pay(expense, to) { continue }
-      for from in 0..ledger.categories.size { move_back(edit ledger, expense, from, to) }
+      for from in 0..ledger.categories.size {
+        invariant ledger.funds_same_as(old ledger)
+
+        move_back(edit ledger, expense, from, to)
+      }
     }
   }
 }
 
 // Moves as much of the expense as it can from one category, back to one that it was claimed from.
 fn move_back(edit ledger: Ledger, expense: Size, from: Size, to: Size) {
+  proved require ledger.is_allowed(expense, to)
+  claim ledger.funds_same_as(old ledger)
+
   amount = min(
     claimed(ledger, expense, to) - ledger.shares[expense][to],
     movable_amount(ledger, expense, from, :unclaimed_money),
@@ -66,6 +98,15 @@ fn move_back(edit ledger: Ledger, expense: Size, from: Size, to: Size) {
   ledger.withdraw(expense, from, amount)
   payers = List.filled_by(ledger.categories.size, category => category == to)
   while ledger.unfunded(expense) > leaving {
+    invariant ledger.has_inputs_of(old ledger)
+    invariant every e in 0..ledger.expenses.size {
+      e == expense or ledger.gap(e) == (old ledger).gap(e)
+    }
+
+    invariant 0
+      <= ledger.gap(expense) - leaving
+      <= ledger.categories[from].limit - ledger.spent[from]
+
     route = shortest_route(ledger, payers, :unclaimed_money) else break
     pay_by(edit ledger, route, expense, ledger.unfunded(expense) - leaving)
   }
@@ -75,8 +116,22 @@ fn move_back(edit ledger: Ledger, expense: Size, from: Size, to: Size) {
 
 // Makes room along the route, and pays as much of `wanted` as then fits.
 fn pay_by(edit ledger: Ledger, route: Route, expense: Size, wanted: Amount) {
+  proved require route.is_sound(ledger) and wanted <= ledger.gap(expense)
+  proved require ledger.is_allowed(expense, route.payer)
+  claim ledger.only_adds_to(old ledger, expense)
+  claim (old ledger).gap(expense) - ledger.gap(expense) <= wanted
+  claim every c in 0..ledger.spent.size {
+    ledger.spent[c] - (old ledger).spent[c] <= (old ledger).gap(expense) - ledger.gap(expense)
+  }
+
   amount = min(wanted, capacity(ledger, route))
-  for shift in route.shifts {
+  for at, shift in route.shifts {
+    invariant ledger.funds_same_as(old ledger)
+    invariant every c in 0..ledger.spent.size {
+      ledger.spent[c] + (if c == route.room_after(at) { amount } else { 0 })
+        == (old ledger).spent[c] + (if c == route.spare { amount } else { 0 })
+    }
+
     ledger.withdraw(shift.expense, shift.from, amount)
     ledger.pay(shift.expense, shift.to, amount)
   }
@@ -99,27 +154,63 @@ fn movable_amount(ledger: Ledger, expense: Size, category: Size, movable: Movabl
 
 // The most room that the route can make.
 fn capacity(ledger: Ledger, route: Route) -> Amount {
+  claim route.spare < ledger.spent.size
+    and result <= ledger.categories[route.spare].limit - ledger.spent[route.spare]
+
   var amount = ledger.room(route.spare)
   for shift in route.shifts { amount = min(amount, shift.most) }
   amount
 }
 
+// Whether following `reached_by` back from any category that's been reached is a way to a payer.
+spec fn is_trail(ledger: Ledger, payers: [Bool], is_reached: [Bool], reached_by: [Shift?]) -> Bool {
+  is_reached.size == payers.size
+    and reached_by.size == payers.size
+    and every c, step in reached_by {
+      match step {
+        some(shift) => shift.to == c
+          and ledger.is_allowed(shift.expense, c)
+          and shift.from < is_reached.size
+          and is_reached[shift.from]
+        none => payers[c] or not is_reached[c]
+      }
+    }
+}
+
 // Searches breadth first, from the categories that are marked in `payers` to one that has room.
 fn shortest_route(ledger: Ledger, payers: [Bool], movable: Movable) -> Route? {
+  proved require payers.size == ledger.categories.size
+  claim if result is some(route) {
+    route.is_sound(ledger) and route.payer < payers.size and payers[route.payer]
+  }
+
   count = ledger.categories.size
   var is_reached = copy payers
   var reached_by = List<Shift?>.filled(count, none), waiting = Deque<Size>()
   for category in 0..count {
+    invariant every c in waiting.items() { c < count and is_reached[c] }
+
     if not is_reached[category] { continue }
     if ledger.room(category) > 0 { return route_to(category, reached_by) }
     waiting.push_back(category)
   }
 
   while waiting.pop_front() is some(from) {
+    invariant is_trail(ledger, payers, is_reached, reached_by)
+    invariant every c in waiting.items() { c < count and is_reached[c] }
+
     for other in 0..ledger.expenses.size {
+      invariant is_trail(ledger, payers, is_reached, reached_by)
+      invariant every c in waiting.items() { c < count and is_reached[c] }
+      invariant is_reached[from]
+
       most = movable_amount(ledger, other, from, movable)
       if most == 0 { continue }
       for to in 0..count {
+        invariant is_trail(ledger, payers, is_reached, reached_by)
+        invariant every c in waiting.items() { c < count and is_reached[c] }
+        invariant is_reached[from]
+
         if is_reached[to] or not ledger.may_pay(other, to) { continue }
         is_reached[to] = true
         reached_by[to] = Shift { expense: other, from, to, most }
