@@ -26,6 +26,34 @@ pub spec fn only_funds_those_ahead(ledger: Ledger, before: Ledger, goes_ahead: [
   }
 }
 
+// What the first `count` sessions cost the family.
+pub spec fn total_cost(
+  ledger: Ledger,
+  candidates: [Candidate],
+  goes_ahead: [Bool],
+  count: Int,
+) -> Money {
+  range_list(0, count).sum(at => cost(ledger, candidates, goes_ahead, at))
+}
+
+pub spec fn cost(ledger: Ledger, candidates: [Candidate], goes_ahead: [Bool], at: Int) -> Money {
+  each = candidates.get(at) else return 0
+  if goes_ahead.get(at) == true { ledger.gap(each.expense) } else { each.fee }
+}
+
+// Whether each session that goes ahead by choice costs no more than canceling it would.
+pub spec fn none_cheaper_to_cancel(
+  ledger: Ledger,
+  candidates: [Candidate],
+  goes_ahead: [Bool],
+) -> Bool {
+  goes_ahead.size == candidates.size and every at, each in candidates {
+    if goes_ahead[at] {
+      each.is_essential or each.fee >= each.price or ledger.gap(each.expense) <= each.fee
+    }
+  }
+}
+
 // Returns whether each session goes ahead. `allowance` is what's left of the private budget, and is
 // negative if the family is over it already.
 pub fn choose(edit ledger: Ledger, candidates: [Candidate], allowance: Money) -> List<Bool> {
@@ -39,6 +67,9 @@ pub fn choose(edit ledger: Ledger, candidates: [Candidate], allowance: Money) ->
   claim every at, each in candidates {
     if each.must_go_ahead() { result[at] }
   }
+
+  claim total_cost(ledger, candidates, result, candidates.size) <= allowance
+    or none_cheaper_to_cancel(ledger, candidates, result)
 
   // Within a service the earliest come first, which leaves the most time to cancel the rest.
   order = List<Size>
@@ -55,6 +86,7 @@ pub fn choose(edit ledger: Ledger, candidates: [Candidate], allowance: Money) ->
   // Fees are avoided next, wherever that costs the family no more than the fee would.
   for at in order {
     invariant only_funds_those_ahead(ledger, old ledger, goes_ahead)
+    invariant none_cheaper_to_cancel(ledger, candidates, goes_ahead)
 
     if goes_ahead[at] or candidates[at].fee == 0 { continue }
     if fund_if_affordable(edit ledger, candidates[at], extra: 0) { goes_ahead[at] = true }
@@ -63,12 +95,18 @@ pub fn choose(edit ledger: Ledger, candidates: [Candidate], allowance: Money) ->
   // Only now is it known what the family can't avoid paying, and so what it has to spare.
   var spare = allowance
   for at, each in candidates {
+    invariant spare == allowance - total_cost(ledger, candidates, goes_ahead, at)
+
     spare -= if goes_ahead[at] { ledger.unfunded(each.expense) } else { each.fee }
   }
 
   for at in order {
     invariant only_funds_those_ahead(ledger, old ledger, goes_ahead)
+    invariant spare == allowance - total_cost(ledger, candidates, goes_ahead, candidates.size)
+    invariant spare >= 0 or none_cheaper_to_cancel(ledger, candidates, goes_ahead)
 
+    spec ledger_before = ledger
+    spec ahead_before = goes_ahead
     each = candidates[at]
     if goes_ahead[at] or not fund_if_affordable(edit ledger, each, extra: max(spare, 0)) {
       continue
@@ -76,6 +114,12 @@ pub fn choose(edit ledger: Ledger, candidates: [Candidate], allowance: Money) ->
 
     goes_ahead[at] = true
     spare -= ledger.unfunded(each.expense) - each.fee
+    proof sum_differs_at(
+      range_list(0, candidates.size),
+      at,
+      i => cost(ledger, candidates, goes_ahead, i).units,
+      i => cost(ledger_before, candidates, ahead_before, i).units,
+    )
   }
 
   goes_ahead

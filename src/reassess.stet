@@ -33,6 +33,12 @@ pub fn Reassessment.spent(self, category: Size) -> Money {
 
 // What the family pays over the year, if it follows the advice.
 pub fn Reassessment.family_paid(self) -> Money {
+  claim result == @total_cost()
+
+  @invoices.sum(each => each.family_paid) + @bookings.sum(each => each.family_paid)
+}
+
+pub spec fn Reassessment.total_cost(self) -> Money {
   @invoices.sum(each => each.family_paid) + @bookings.sum(each => each.family_paid)
 }
 
@@ -115,18 +121,23 @@ pub fn reassess(situation: Situation, today: Date) -> Reassessment fails Problem
     }
   }
 
+  // If the family pays more than its private budget, no session costs it more than canceling would,
+  // unless it's essential.
+  claim if succeeds and result.total_cost() > situation.private_budget {
+    every each in result.bookings {
+      each.session.essential
+        or situation.terms(each.session) is some(terms)
+          and each.family_paid.units
+            <= terms.cents_due(each.session.price, each.session.date, today)
+    }
+  }
+
   situation.validate()
   candidates = candidates_of(situation, today)
   var ledger = Ledger.new(situation.plan_year, situation.revised_plan, situation.expenses())
-  oldest_first = List<Size>
-    .filled_by(situation.invoices.size, at => at)
-    .sorted_by(at => situation.invoices[at].date)
-  fund_invoices(edit ledger, oldest_first)
-
-  var allowance: Money = situation.private_budget
-  for at in 0..situation.invoices.size { allowance -= ledger.unfunded(at) }
-  goes_ahead = bookings.choose(edit ledger, candidates, allowance)
-  refit.restore_claims(edit ledger, oldest_first)
+  prove every e in 0..ledger.expenses.size { ledger.gap(e) == ledger.expenses[e].amount }
+  goes_ahead = fund_year(edit ledger, situation, candidates)
+  prove every at, each in candidates { goes_ahead[at] or ledger.shares[each.expense].sum() == 0 }
 
   answer = Reassessment {
     invoices: List.filled_by(situation.invoices.size, at => InvoiceFunding {
@@ -140,9 +151,54 @@ pub fn reassess(situation: Situation, today: Date) -> Reassessment fails Problem
     ),
   }
 
+  prove answer.invoices.sum(each => each.family_paid)
+    == range_list(0, situation.invoices.size).sum(e => ledger.gap(e))
+  prove answer.bookings.sum(each => each.family_paid)
+    == bookings.total_cost(ledger, candidates, goes_ahead, candidates.size)
   prove ledger.shares
     == answer.invoices.map(each => each.funded) + answer.bookings.map(each => each.funded)
   answer
+}
+
+// What's left of the private budget, once the family has paid its part of the invoices.
+spec fn allowance_in(ledger: Ledger, situation: Situation) -> Money {
+  situation.private_budget - range_list(0, situation.invoices.size).sum(e => ledger.gap(e))
+}
+
+// Funds the invoices and then the sessions, and returns whether each session goes ahead.
+fn fund_year(edit ledger: Ledger, situation: Situation, candidates: [Candidate]) -> List<Bool> {
+  proved require ledger.expenses.size == situation.invoices.size + candidates.size
+  proved require every at, each in candidates { each.expense == situation.invoices.size + at }
+  claim ledger.has_inputs_of(old ledger) and result.size == candidates.size
+  claim every at, each in candidates {
+    result[at]
+      or not each.must_go_ahead() and ledger.gap(each.expense) == (old ledger).gap(each.expense)
+  }
+
+  claim bookings.total_cost(ledger, candidates, result, candidates.size)
+      <= allowance_in(ledger, situation)
+    or bookings.none_cheaper_to_cancel(ledger, candidates, result)
+
+  oldest_first = List<Size>
+    .filled_by(situation.invoices.size, at => at)
+    .sorted_by(at => situation.invoices[at].date)
+  fund_invoices(edit ledger, oldest_first)
+  prove every each in candidates { ledger.gap(each.expense) == (old ledger).gap(each.expense) }
+
+  var allowance: Money = situation.private_budget
+  for at in 0..situation.invoices.size {
+    invariant allowance == situation.private_budget - range_list(0, at).sum(e => ledger.gap(e))
+
+    allowance -= ledger.unfunded(at)
+  }
+
+  goes_ahead = bookings.choose(edit ledger, candidates, allowance)
+  spec chosen = ledger
+  refit.restore_claims(edit ledger, oldest_first)
+  prove allowance == allowance_in(ledger, situation)
+  prove bookings.total_cost(ledger, candidates, goes_ahead, candidates.size)
+    == bookings.total_cost(chosen, candidates, goes_ahead, candidates.size)
+  goes_ahead
 }
 
 fn candidates_of(situation: Situation, today: Date) -> List<Candidate> fails Problem {
