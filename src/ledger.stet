@@ -54,6 +54,11 @@ pub spec fn Ledger.only_adds_to(self, other: Ledger, expense: Int) -> Bool {
     and every e in 0..@expenses.size { e == expense or @gap(e) == other.gap(e) }
 }
 
+// Whether this one funds every expense at least as much as the other does.
+pub spec fn Ledger.funds_as_much_as(self, other: Ledger) -> Bool {
+  @has_inputs_of(other) and every e in 0..@expenses.size { @gap(e) <= other.gap(e) }
+}
+
 pub spec fn Ledger.is_allowed(self, expense: Int, category: Int) -> Bool {
   0 <= expense < @expenses.size
     and 0 <= category < @categories.size

@@ -2,6 +2,7 @@
 //
 // This is a maximum flow, found one augmenting path at a time. lib/graph's would start afresh for
 // each expense, and wouldn't keep what earlier, more important expenses have been given.
+import ./bottleneck { is_at_best, is_behind, is_enclosed }
 import ./ledger { Ledger }
 import ./plan { Amount }
 
@@ -49,6 +50,7 @@ pub fn fund_claims(edit ledger: Ledger, order: [Size]) {
 // expense getting less.
 pub fn fund(edit ledger: Ledger, expense: Size, leaving: Amount = 0) {
   claim ledger.only_adds_to(old ledger, expense)
+  claim if leaving == 0 { is_at_best(ledger, expense) }
 
   payers = List.filled_by(ledger.categories.size, category => ledger.may_pay(expense, category))
   while ledger.unfunded(expense) > leaving {
@@ -177,6 +179,28 @@ spec fn is_trail(ledger: Ledger, payers: [Bool], is_reached: [Bool], reached_by:
     }
 }
 
+// Whether the payers have been reached, and all that's been reached is full. If any money may move,
+// the search has also followed every way out of each such category, unless it's `pending`.
+spec fn is_searched(
+  ledger: Ledger,
+  payers: [Bool],
+  movable: Movable,
+  is_reached: [Bool],
+  pending: [Size],
+) -> Bool {
+  is_reached.size == ledger.categories.size
+    and payers.size == is_reached.size
+    and (every c in pending { c < is_reached.size and is_reached[c] })
+    and every c, is_in in is_reached {
+      if is_in {
+        ledger.spent[c] == ledger.categories[c].limit
+          and (movable != :any_money or pending.has(c) or is_enclosed(ledger, c, is_reached))
+      } else {
+        not payers[c]
+      }
+    }
+}
+
 // Searches breadth first, from the categories that are marked in `payers` to one that has room.
 fn shortest_route(ledger: Ledger, payers: [Bool], movable: Movable) -> Route? {
   proved require payers.size == ledger.categories.size
@@ -184,11 +208,23 @@ fn shortest_route(ledger: Ledger, payers: [Bool], movable: Movable) -> Route? {
     route.is_sound(ledger) and route.payer < payers.size and payers[route.payer]
   }
 
+  // If there's no route, no other way of moving money would help either.
+  claim if result is none and movable == :any_money {
+    every e in 0..ledger.expenses.size {
+      if is_behind(ledger, e, payers) { is_at_best(ledger, e) }
+    }
+  }
+
   count = ledger.categories.size
   var is_reached = copy payers
   var reached_by = List<Shift?>.filled(count, none), waiting = Deque<Size>()
   for category in 0..count {
     invariant every c in waiting.items() { c < count and is_reached[c] }
+    invariant every c in 0..category {
+      if payers[c] {
+        waiting.items().has(c) and ledger.spent[c] == ledger.categories[c].limit
+      }
+    }
 
     if not is_reached[category] { continue }
     if ledger.room(category) > 0 { return route_to(category, reached_by) }
@@ -197,19 +233,25 @@ fn shortest_route(ledger: Ledger, payers: [Bool], movable: Movable) -> Route? {
 
   while waiting.pop_front() is some(from) {
     invariant is_trail(ledger, payers, is_reached, reached_by)
-    invariant every c in waiting.items() { c < count and is_reached[c] }
+    invariant is_searched(ledger, payers, movable, is_reached, waiting.items())
 
     for other in 0..ledger.expenses.size {
       invariant is_trail(ledger, payers, is_reached, reached_by)
-      invariant every c in waiting.items() { c < count and is_reached[c] }
-      invariant is_reached[from]
+      invariant is_searched(ledger, payers, movable, is_reached, [from] + waiting.items())
+      invariant movable != :any_money or every e in 0..other {
+        ledger.shares[e][from] == 0 or is_behind(ledger, e, is_reached)
+      }
 
       most = movable_amount(ledger, other, from, movable)
       if most == 0 { continue }
       for to in 0..count {
         invariant is_trail(ledger, payers, is_reached, reached_by)
-        invariant every c in waiting.items() { c < count and is_reached[c] }
-        invariant is_reached[from]
+        invariant is_searched(ledger, payers, movable, is_reached, [from] + waiting.items())
+        invariant movable != :any_money or every e in 0..other {
+          ledger.shares[e][from] == 0 or is_behind(ledger, e, is_reached)
+        }
+
+        invariant every c in 0..to { is_reached[c] or not ledger.is_allowed(other, c) }
 
         if is_reached[to] or not ledger.may_pay(other, to) { continue }
         is_reached[to] = true
@@ -218,6 +260,12 @@ fn shortest_route(ledger: Ledger, payers: [Bool], movable: Movable) -> Route? {
         waiting.push_back(to)
       }
     }
+  }
+
+  prove every e in 0..ledger.expenses.size {
+    if movable == :any_money and is_behind(ledger, e, payers) { is_at_best(ledger, e) }
+  } by {
+    bottleneck.blocks(ledger, is_reached, e)
   }
 
   none
