@@ -1,5 +1,6 @@
 // Chooses which sessions go ahead, and funds them.
 import time { Date }
+import ./bottleneck { is_at_best, must_leave }
 import ./ledger { Ledger }
 import ./plan { Amount, Money }
 import ./refit
@@ -21,7 +22,7 @@ pub fn Candidate.must_go_ahead(self) -> Bool { @is_essential or @fee >= @price }
 // Whether the invoices, and the sessions that don't go ahead, are funded as they were `before`.
 pub spec fn only_funds_those_ahead(ledger: Ledger, before: Ledger, goes_ahead: [Bool]) -> Bool {
   first = ledger.expenses.size - goes_ahead.size
-  ledger.has_inputs_of(before) and every e in 0..ledger.expenses.size {
+  ledger.funds_as_much_as(before) and every e in 0..ledger.expenses.size {
     (e >= first and goes_ahead[e - first]) or ledger.gap(e) == before.gap(e)
   }
 }
@@ -54,6 +55,18 @@ pub spec fn none_cheaper_to_cancel(
   }
 }
 
+// Whether going ahead would cost the family more than the fee plus `extra`, however money moved.
+pub spec fn is_out_of_reach(ledger: Ledger, candidate: Candidate, extra: Money) -> Bool {
+  must_leave(ledger, candidate.expense, candidate.fee + max(extra, 0) + 0.01)
+}
+
+// Whether each session that goes ahead has all the funding that it could.
+pub spec fn are_at_best(ledger: Ledger, candidates: [Candidate], goes_ahead: [Bool]) -> Bool {
+  goes_ahead.size == candidates.size and every at, each in candidates {
+    if goes_ahead[at] { is_at_best(ledger, each.expense) }
+  }
+}
+
 // Returns whether each session goes ahead. `allowance` is what's left of the private budget, and is
 // negative if the family is over it already.
 pub fn choose(edit ledger: Ledger, candidates: [Candidate], allowance: Money) -> List<Bool> {
@@ -71,21 +84,40 @@ pub fn choose(edit ledger: Ledger, candidates: [Candidate], allowance: Money) ->
   claim total_cost(ledger, candidates, result, candidates.size) <= allowance
     or none_cheaper_to_cancel(ledger, candidates, result)
 
+  claim are_at_best(ledger, candidates, result)
+  claim every at, each in candidates {
+    result[at]
+      or is_out_of_reach(
+        ledger,
+        each,
+        allowance - total_cost(ledger, candidates, result, candidates.size),
+      )
+  }
+
   // Within a service the earliest come first, which leaves the most time to cancel the rest.
   order = List<Size>
     .filled_by(candidates.size, at => at)
     .sorted_by(at => (candidates[at].rank, candidates[at].date))
 
   var goes_ahead = candidates.map(each => each.must_go_ahead())
-  for at in order {
+  prove every at in 0..candidates.size { order.has(at) }
+  for turn, at in order {
     invariant only_funds_those_ahead(ledger, old ledger, goes_ahead)
+    invariant every done in order[..turn] {
+      if goes_ahead[done] { is_at_best(ledger, candidates[done].expense) }
+    }
 
     if goes_ahead[at] { refit.fund(edit ledger, candidates[at].expense) }
   }
 
   // Fees are avoided next, wherever that costs the family no more than the fee would.
-  for at in order {
+  for turn, at in order {
     invariant only_funds_those_ahead(ledger, old ledger, goes_ahead)
+    invariant are_at_best(ledger, candidates, goes_ahead)
+    invariant every done in order[..turn] {
+      goes_ahead[done] or candidates[done].fee == 0 or is_out_of_reach(ledger, candidates[done], 0)
+    }
+
     invariant none_cheaper_to_cancel(ledger, candidates, goes_ahead)
 
     if goes_ahead[at] or candidates[at].fee == 0 { continue }
@@ -100,8 +132,17 @@ pub fn choose(edit ledger: Ledger, candidates: [Candidate], allowance: Money) ->
     spare -= if goes_ahead[at] { ledger.unfunded(each.expense) } else { each.fee }
   }
 
-  for at in order {
+  for turn, at in order {
     invariant only_funds_those_ahead(ledger, old ledger, goes_ahead)
+    invariant are_at_best(ledger, candidates, goes_ahead)
+    invariant every i, other in candidates {
+      goes_ahead[i] or other.fee == 0 or is_out_of_reach(ledger, other, 0)
+    }
+
+    invariant every done in order[..turn] {
+      goes_ahead[done] or is_out_of_reach(ledger, candidates[done], spare)
+    }
+
     invariant spare == allowance - total_cost(ledger, candidates, goes_ahead, candidates.size)
     invariant spare >= 0 or none_cheaper_to_cancel(ledger, candidates, goes_ahead)
 
@@ -112,6 +153,7 @@ pub fn choose(edit ledger: Ledger, candidates: [Candidate], allowance: Money) ->
       continue
     }
 
+    prove ledger.funds_as_much_as(ledger_before) and ledger.gap(each.expense) >= each.fee
     goes_ahead[at] = true
     spare -= ledger.unfunded(each.expense) - each.fee
     proof sum_differs_at(
@@ -130,9 +172,9 @@ pub fn choose(edit ledger: Ledger, candidates: [Candidate], allowance: Money) ->
 fn fund_if_affordable(edit ledger: Ledger, candidate: Candidate, extra: Amount) -> Bool {
   claim ledger.only_adds_to(old ledger, candidate.expense)
   claim if result {
-    ledger.gap(candidate.expense) - candidate.fee <= extra
+    ledger.gap(candidate.expense) - candidate.fee <= extra and is_at_best(ledger, candidate.expense)
   } else {
-    ledger == old ledger
+    ledger == old ledger and is_out_of_reach(ledger, candidate, extra)
   }
 
   var trial = ledger

@@ -1,6 +1,7 @@
 // The library's entry point, which fits a family's invoices and sessions into its revised plan.
 import time { Date }
 import ./bookings { Candidate }
+import ./bottleneck { is_at_best }
 import ./ledger { Ledger, share_at }
 import ./plan { Amount, Category, Money, PlanYear }
 import ./refit
@@ -50,6 +51,29 @@ spec fn only_allowed(funded: [Amount], categories: [Category], service: Str) -> 
 
 spec fn only_within(funded: [Amount], year: PlanYear, date: Date) -> Bool {
   funded.all(each => each == 0) or year.starts <= date <= year.ends
+}
+
+// Whether `rival` leaves the family no more to pay than the answer does, on each invoice and on
+// each session that goes ahead. A Ledger is any allocation that keeps to its plan's rules.
+spec fn is_as_good(rival: Ledger, answer: Reassessment) -> Bool {
+  (every at, each in answer.invoices { rival.gap(at) <= each.family_paid })
+    and every at, each in answer.bookings {
+      each.decision == :cancel or rival.gap(answer.invoices.size + at) <= each.family_paid
+    }
+}
+
+// Whether `rival` saves the family nothing on those, and pays too little of each canceled session
+// for the family to make up the rest from the fee that it would save and its `spare` budget.
+spec fn is_no_better(rival: Ledger, answer: Reassessment, spare: Money) -> Bool {
+  (every at, each in answer.invoices { rival.gap(at) >= each.family_paid })
+    and every at, each in answer.bookings {
+      gap = rival.gap(answer.invoices.size + at)
+      if each.decision == :cancel {
+        gap > each.family_paid + max(spare, 0)
+      } else {
+        gap >= each.family_paid
+      }
+    }
 }
 
 pub fn reassess(situation: Situation, today: Date) -> Reassessment fails Problem {
@@ -132,6 +156,18 @@ pub fn reassess(situation: Situation, today: Date) -> Reassessment fails Problem
     }
   }
 
+  // No way of moving spending would help the family with one thing, without costing it on another.
+  claim if succeeds {
+    every rival: Ledger {
+      if rival.year == situation.plan_year
+          and rival.categories == situation.revised_plan
+          and rival.expenses == situation.expenses()
+          and is_as_good(rival, result) {
+        is_no_better(rival, result, situation.private_budget - result.total_cost())
+      }
+    }
+  }
+
   situation.validate()
   candidates = candidates_of(situation, today)
   var ledger = Ledger.new(situation.plan_year, situation.revised_plan, situation.expenses())
@@ -155,6 +191,14 @@ pub fn reassess(situation: Situation, today: Date) -> Reassessment fails Problem
     == range_list(0, situation.invoices.size).sum(e => ledger.gap(e))
   prove answer.bookings.sum(each => each.family_paid)
     == bookings.total_cost(ledger, candidates, goes_ahead, candidates.size)
+  prove every rival: Ledger {
+    if rival.has_inputs_of(ledger) and is_as_good(rival, answer) {
+      is_no_better(rival, answer, situation.private_budget - answer.total_cost())
+    }
+  } by {
+    prove rival.funds_as_much_as(ledger)
+  }
+
   prove ledger.shares
     == answer.invoices.map(each => each.funded) + answer.bookings.map(each => each.funded)
   answer
@@ -179,10 +223,23 @@ fn fund_year(edit ledger: Ledger, situation: Situation, candidates: [Candidate])
       <= allowance_in(ledger, situation)
     or bookings.none_cheaper_to_cancel(ledger, candidates, result)
 
+  claim every e in 0..situation.invoices.size { is_at_best(ledger, e) }
+  claim bookings.are_at_best(ledger, candidates, result)
+  claim every at, each in candidates {
+    result[at]
+      or bookings.is_out_of_reach(
+        ledger,
+        each,
+        allowance_in(ledger, situation)
+          - bookings.total_cost(ledger, candidates, result, candidates.size),
+      )
+  }
+
   oldest_first = List<Size>
     .filled_by(situation.invoices.size, at => at)
     .sorted_by(at => situation.invoices[at].date)
   fund_invoices(edit ledger, oldest_first)
+  prove every e in 0..situation.invoices.size { oldest_first.has(e) and is_at_best(ledger, e) }
   prove every each in candidates { ledger.gap(each.expense) == (old ledger).gap(each.expense) }
 
   var allowance: Money = situation.private_budget
@@ -242,8 +299,14 @@ fn fund_invoices(edit ledger: Ledger, oldest_first: [Size]) {
     oldest_first.has(e) or ledger.gap(e) == (old ledger).gap(e)
   }
 
+  claim every e in oldest_first { is_at_best(ledger, e) }
+
   refit.fund_claims(edit ledger, oldest_first)
-  for at in oldest_first { refit.fund(edit ledger, at) }
+  for turn, at in oldest_first {
+    invariant every e in oldest_first[..turn] { is_at_best(ledger, e) }
+
+    refit.fund(edit ledger, at)
+  }
 }
 
 fn booking_of(ledger: Ledger, session: Session, candidate: Candidate, goes_ahead: Bool) -> Booking {

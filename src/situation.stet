@@ -128,8 +128,18 @@ pub fn Situation.last_free_day(self, session: Session) -> Date fails Problem {
   @provider_of(session).last_free_day(session.date) else fail :notice_too_long(session.provider)
 }
 
+spec fn is_for(expense: Expense, service: Str, date: Date, amount: Amount) -> Bool {
+  expense.service == service and expense.date == date and expense.amount == amount
+}
+
 // The invoices, followed by the sessions.
 pub fn Situation.expenses(self) -> List<Expense> {
+  claim result.size == @invoices.size + @sessions.size
+  claim every at, each in @invoices { is_for(result[at], each.service, each.date, each.amount) }
+  claim every at, each in @sessions {
+    is_for(result[@invoices.size + at], each.service, each.date, each.price)
+  }
+
   invoices = @invoices.map(each => Expense {
     service: each.service,
     date: each.date,
