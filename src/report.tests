@@ -1,3 +1,4 @@
+import ./families { Families }
 import ./notice { Provider }
 import ./reassess { reassess }
 import ./samples { category, date, session, situation_with }
@@ -43,4 +44,70 @@ test "paying exactly the private budget is within it" {
   today = date("2027-06-01")
   expect text(entered, reassess(entered, today), today)
     .contains("100.00 (within your private budget of 100.00)")
+}
+
+// How the report should write a day. It doesn't use the report's own helper.
+fn written(on: Date) -> Text {
+  weekdays = ["Mon", "Tue", "Wed", "Thu", "Fri", "Sat", "Sun"]
+  "{weekdays[on.weekday() - 1]} {on}"
+}
+
+// How a booking's row should begin, up to what the family pays.
+fn row_start(booking: Booking, today: Date) -> Text {
+  booked = booking.session
+  var row = written(booking.last_free_day)
+  if today == booking.last_free_day { row.add(" (today)") }
+  if today > booking.last_free_day { row.add(" (passed)") }
+  row.add(" {written(booked.date)} {booked.provider} {booked.service}")
+  if booked.essential { row.add(" (essential)") }
+  "{row} {booked.price} {booking.family_paid}"
+}
+
+test "each booking is printed under its decision, in order, with its deadline and its cost" (
+  families: Families,
+) {
+  titles = [(Decision.cancel, "Cancel"), (:pay_privately, "Pay privately"), (:keep, "Keep")]
+  for (entered, today) in families.list() {
+    for (decision, title) in titles {
+      listed = reassess(entered, today).bookings
+        .filter(each => each.decision == decision)
+        .sorted_by(
+          each => (if decision == :cancel { each.last_free_day } else { today }, each.session.date)
+        )
+      rows = rows_under(title, entered, today)
+      expect rows.size == listed.size
+      for at, booking in listed {
+        expect "{rows[at]} ".starts_with("{row_start(booking, today)} ")
+      }
+    }
+  }
+}
+
+test "each invoice is printed with who pays how much of it" (families: Families) {
+  for (entered, today) in families.list() {
+    rows = rows_under("Paid invoices", entered, today)
+    expect rows.size == entered.invoices.size
+    for at, each in reassess(entered, today).invoices {
+      paid = each.invoice
+      var parts = List<Text>()
+      for c, funded in each.funded {
+        if funded > 0 { parts.push("C{c} {funded}") }
+      }
+
+      if each.family_paid > 0 {
+        parts.push(
+          if not (entered.plan_year.starts <= paid.date <= entered.plan_year.ends) {
+            "outside the plan year"
+          } else if entered.revised_plan.any(allowing => allowing.services.has(paid.service)) {
+            "not enough left"
+          } else {
+            "no category allows it"
+          }
+        )
+      }
+
+      cells = "{paid.number} {paid.date} {paid.provider} {paid.service} {paid.amount}"
+      expect rows[at] == "{cells} {each.family_paid} {parts.join("; ")}".trim_end()
+    }
+  }
 }
