@@ -28,6 +28,8 @@
 - A session dated before today is taken to have been held, and is owed in full.
 - An invoice or a session may be split among categories. Where several could pay, the one that's
   listed first in the revised plan does.
+- A claim that was moved to make room is put back if unclaimed money can move instead. Where only
+  some can be put back, the oldest are.
 - What the family paid without claiming is claimed back before any session is funded.
 - Services that aren't among the priorities share the last place. Ties go by the order of entry.
 - Names match exactly. Two services or categories that differ only in case or in spaces at their

@@ -69,15 +69,38 @@ the square of their number, to about 25 seconds for 10,000.
 ## What's proved, and what's tested
 Proved, for every answer that `reassess` returns:
 - No category pays more than its revised limit, over all invoices and bookings together.
-- No category pays for a service that it doesn't allow.
+- No category pays for a service that it doesn't allow, or for a day outside the plan year.
 - Every session is listed, and an essential one is never proposed for cancellation.
 - Every invoice is listed, and its funded and family-paid parts add up to it exactly. So do the
   parts of each session that goes ahead, and one to keep is funded in full.
+- By the terms of a session's own provider, canceling is free on the last free day that you're given
+  and on every day before it, and on none after it.
+- A session to cancel gets no funding. It costs exactly what those terms charge today, which is less
+  than its price.
+- If you pay more than your private budget, no session costs you more than canceling it would,
+  unless it's essential.
+- Moving spending can't help you further, without leaving you more to pay on some invoice or on a
+  session that goes ahead. It can't lower what you pay on any of those, or fund enough of a canceled
+  session for its fee and what's left of your private budget to cover the rest.
 
-It's also proved that a last free day, as worked out from a provider's terms, gives the notice that
-they ask for and that the next day wouldn't (if they charge no fee, it's the session's day). Matching
-a session to its provider is only tested.
+Where the proofs stop:
+- They don't say that `reassess` returns an answer. That it accepts a sound file, and finishes
+  without crashing, is only tested.
+- They don't say which invoice or session gets the money when there's too little for all, or which
+  category pays when several could.
+- They cover the library's answer, and not reading the file or printing the report.
+- They take the calendar and its weekdays from Stet's `time` module.
 
-Only tested, against a plain model on generated families: that the plan funds all that it can, the
-order above, the fees, the private budget, the claims to change and each plan's shortfall. Only
-tested by examples: which input is accepted or refused, reading the file, and the printed report.
+Only tested, on generated families with any number of cents, varied notice terms and split claims:
+- The order above. Which sessions go ahead, and what each invoice and session costs you, are
+  compared with a plain model.
+- No claim is moved or repaid if a cent more of it could have stayed, with nothing funded less and
+  no other claim moved. That needn't be the fewest changes overall.
+- The claims to change, and each plan's shortfall.
+- The report's rows for invoices, and the order, deadlines and costs of those for bookings.
+
+Only tested by examples: which input is accepted or refused, reading the file, which category pays
+when several could, and the rest of the report.
+
+Checked at run time: that no amount is negative, no name is blank, a percentage is from 0 to 100 and
+the plan year doesn't end before it starts.
