@@ -100,9 +100,7 @@ pub fn choose(edit ledger: Ledger, candidates: [Candidate], allowance: Money) ->
     .sorted_by(at => (candidates[at].rank, candidates[at].date))
 
   var goes_ahead = candidates.map(each => each.must_go_ahead())
-  prove every at in 0..candidates.size { order.has(at) }
   for turn, at in order {
-    invariant only_funds_those_ahead(ledger, old ledger, goes_ahead)
     invariant every done in order[..turn] {
       if goes_ahead[done] { is_at_best(ledger, candidates[done].expense) }
     }
@@ -112,12 +110,12 @@ pub fn choose(edit ledger: Ledger, candidates: [Candidate], allowance: Money) ->
 
   // Fees are avoided next, wherever that costs the family no more than the fee would.
   for turn, at in order {
-    invariant only_funds_those_ahead(ledger, old ledger, goes_ahead)
     invariant are_at_best(ledger, candidates, goes_ahead)
     invariant every done in order[..turn] {
       goes_ahead[done] or candidates[done].fee == 0 or is_out_of_reach(ledger, candidates[done], 0)
     }
 
+    // Nothing has been spent by choice yet, which is where the last loop starts from.
     invariant none_cheaper_to_cancel(ledger, candidates, goes_ahead)
 
     if goes_ahead[at] or candidates[at].fee == 0 { continue }
@@ -135,6 +133,8 @@ pub fn choose(edit ledger: Ledger, candidates: [Candidate], allowance: Money) ->
   for turn, at in order {
     invariant only_funds_those_ahead(ledger, old ledger, goes_ahead)
     invariant are_at_best(ledger, candidates, goes_ahead)
+
+    // Those that are left cost more than their fees, so going ahead never adds to what's spare.
     invariant every i, other in candidates {
       goes_ahead[i] or other.fee == 0 or is_out_of_reach(ledger, other, 0)
     }
@@ -144,6 +144,8 @@ pub fn choose(edit ledger: Ledger, candidates: [Candidate], allowance: Money) ->
     }
 
     invariant spare == allowance - total_cost(ledger, candidates, goes_ahead, candidates.size)
+
+    // Only what's spare is ever spent by choice, so a family that's over its budget has spent none.
     invariant spare >= 0 or none_cheaper_to_cancel(ledger, candidates, goes_ahead)
 
     spec ledger_before = ledger

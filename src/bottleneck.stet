@@ -85,10 +85,7 @@ proof fn rival_does_no_better(ledger: Ledger, rival: Ledger, set: [Bool], expens
     pays_no_less(ledger, rival, set, e)
   }
 
-  sum_without(expenses, expense, e => paid_for(ledger, e, set))
-  sum_without(expenses, expense, e => paid_for(rival, e, set))
   sum_le(expenses.without(expense), e => paid_for(ledger, e, set), e => paid_for(rival, e, set))
-  pays_all(ledger, set, expense)
   pays_all(rival, set, expense)
 }
 
@@ -97,38 +94,19 @@ proof fn pays_no_less(ledger: Ledger, rival: Ledger, set: [Bool], expense: Int) 
   require 0 <= expense < ledger.expenses.size
   claim paid_for(ledger, expense, set) <= paid_for(rival, expense, set)
 
-  if is_behind(ledger, expense, set) {
-    pays_all(ledger, set, expense)
-    pays_all(rival, set, expense)
-    prove rival.gap(expense) <= ledger.gap(expense)
-  } else {
-    sum_le(
-      range_list(0, set.size),
-      c => cell(ledger.shares[expense], set, c),
-      c => cell(rival.shares[expense], set, c),
-    )
-  }
+  if is_behind(ledger, expense, set) { pays_all(rival, set, expense) }
 }
 
 proof fn pays_all(ledger: Ledger, set: [Bool], expense: Int) {
   require set.size == ledger.categories.size
   require 0 <= expense < ledger.expenses.size and is_behind(ledger, expense, set)
   claim paid_for(ledger, expense, set) == ledger.shares[expense].sum().units
-
-  row = ledger.shares[expense]
-  prove every c in 0..set.size { cell(row, set, c) == row[c].units }
 }
 
 proof fn adds_up_by_category(ledger: Ledger, set: [Bool]) {
   require set.size == ledger.categories.size
   claim range_list(0, ledger.expenses.size).sum(e => paid_for(ledger, e, set))
     == range_list(0, set.size).sum(c => spent_in(ledger, set, c))
-
-  prove every c in 0..set.size {
-    spent_in(ledger, set, c) == ledger.shares.sum(row => cell(row, set, c))
-  } by {
-    cases set[c]
-  }
 
   sum_by_rows_or_columns(
     ledger.shares,

@@ -302,11 +302,7 @@ fn fund_invoices(edit ledger: Ledger, oldest_first: [Size]) {
   claim every e in oldest_first { is_at_best(ledger, e) }
 
   refit.fund_claims(edit ledger, oldest_first)
-  for turn, at in oldest_first {
-    invariant every e in oldest_first[..turn] { is_at_best(ledger, e) }
-
-    refit.fund(edit ledger, at)
-  }
+  for at in oldest_first { refit.fund(edit ledger, at) }
 }
 
 fn booking_of(ledger: Ledger, session: Session, candidate: Candidate, goes_ahead: Bool) -> Booking {

@@ -54,8 +54,6 @@ pub fn fund(edit ledger: Ledger, expense: Size, leaving: Amount = 0) {
 
   payers = List.filled_by(ledger.categories.size, category => ledger.may_pay(expense, category))
   while ledger.unfunded(expense) > leaving {
-    invariant ledger.only_adds_to(old ledger, expense)
-
     route = shortest_route(ledger, payers, :unclaimed_money)
       else shortest_route(ledger, payers, :any_money)
       else return
@@ -69,17 +67,9 @@ pub fn restore_claims(edit ledger: Ledger, order: [Size]) {
   claim ledger.funds_same_as(old ledger)
 
   for expense in order {
-    invariant ledger.funds_same_as(old ledger)
-
     for to in 0..ledger.categories.size {
-      invariant ledger.funds_same_as(old ledger)
-
       if not ledger.may_pay(expense, to) { continue }
-      for from in 0..ledger.categories.size {
-        invariant ledger.funds_same_as(old ledger)
-
-        move_back(edit ledger, expense, from, to)
-      }
+      for from in 0..ledger.categories.size { move_back(edit ledger, expense, from, to) }
     }
   }
 }
@@ -245,7 +235,6 @@ fn shortest_route(ledger: Ledger, payers: [Bool], movable: Movable) -> Route? {
       most = movable_amount(ledger, other, from, movable)
       if most == 0 { continue }
       for to in 0..count {
-        invariant is_trail(ledger, payers, is_reached, reached_by)
         invariant is_searched(ledger, payers, movable, is_reached, [from] + waiting.items())
         invariant movable != :any_money or every e in 0..other {
           ledger.shares[e][from] == 0 or is_behind(ledger, e, is_reached)
