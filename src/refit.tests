@@ -1,5 +1,6 @@
+import tasks
 import ./model { Service, SmallCategory, Step, amount_of, categories_of, most_fundable }
-import ./plan { Category, Expense, Share }
+import ./plan { Category, Expense, Money, Share }
 import ./samples { category, expense, year_2027 }
 
 fn funded_in_order(categories: [Category], expenses: [Expense]) -> Ledger {
@@ -84,4 +85,38 @@ test "money that hasn't been claimed is moved before money that has" {
   expect ledger.shares == [[50, 0], [0, 50], [50, 0], [0, 0]]
   fund(edit ledger, 3)
   expect ledger.shares == [[30, 20], [0, 50], [50, 0], [20, 0]]
+}
+
+// Funds the claims and then the rest, and fails if that takes far longer than it should.
+fn unfunded_promptly(categories: [Category], expenses: [Expense]) -> Money {
+  tasks.isolated(limits: tasks.Limits { cpu: :total(2s) }, () => {
+    var ledger = Ledger.new(year_2027(), categories, expenses)
+    order = List<Size>.filled_by(expenses.size, at => at)
+    fund_claims(edit ledger, order)
+    for at in order { fund(edit ledger, at) }
+    order.sum(at => ledger.unfunded(at))
+  })
+}
+
+// The shortest way from A to H moves two claims, and a cent from B to C. A longer way, which moves
+// no claim, then takes that cent back.
+test "a large sum isn't moved a cent at a time" {
+  categories = [
+    category("A", 2_000_000, "a ab ad"),
+    category("B", 1_000_000.01, "ab bc bf"),
+    category("C", 1_000_000, "bc ch ec"),
+    category("D", 1_000_000, "ad de"),
+    category("E", 1_000_000, "de ec"),
+    category("F", 1_000_000, "bf fg"),
+    category("G", 1_000_000, "fg gh"),
+    category("H", 2_000_000, "ch gh"),
+  ]
+  var expenses: List<Expense> = [
+    claimed_expense("ab", 1_000_000, "A", 1_000_000),
+    claimed_expense("ch", 1_000_000, "C", 1_000_000),
+    expense("bc", 0.01),
+  ]
+  for service in "ad de ec bf fg gh".words() { expenses.push(expense(service, 1_000_000)) }
+  expenses.push(expense("a", 2_000_000))
+  expect unfunded_promptly(categories, expenses) == 0
 }
