@@ -1,3 +1,4 @@
+import random { Rng }
 import tasks
 import ./model { Service, SmallCategory, Step, amount_of, categories_of, most_fundable }
 import ./plan { Category, Expense, Money, Share }
@@ -119,4 +120,50 @@ test "a large sum isn't moved a cent at a time" {
   for service in "ad de ec bf fg gh".words() { expenses.push(expense(service, 1_000_000)) }
   expenses.push(expense("a", 2_000_000))
   expect unfunded_promptly(categories, expenses) == 0
+}
+
+// A plan in which chains of full categories lead from the first, which a new expense needs, to the
+// last, which has room. Each link is about a billion that either of two categories may pay, and
+// expenses of a few cents cross between the chains.
+fn tangled_plan(edit rng: Rng) -> (List<Category>, List<Expense>) {
+  lengths = List.filled_by(rng.between(2, 4), _ => rng.between(3, 7))
+  last = lengths.sum() + 1
+  var links = List<(Int, Int, Int)>(), next = 1
+  for length in lengths {
+    chain = [0] + List.filled_by(length, at => next + at) + [last]
+    for at in 0..=length { links.push((chain[at], chain[at + 1], 100_000_000_000)) }
+    next += length
+  }
+
+  for _ in 0..rng.between(1, last) {
+    from = rng.below(last)
+    links.push((from, rng.between(from + 1, last), 1))
+  }
+
+  var categories = List.filled_by(last + 1, at => category("C{at}", 0, ""))
+  var expenses = List<Expense>()
+  for at, (from, to, cents) in links {
+    amount = Money.units(cents * rng.between(1, 3))
+    claimed_part: Amount = if rng.chance(0.2) { amount } else { 0 }
+    categories[from].limit += amount
+    for payer in [from, to] { categories[payer].services.push("{at}") }
+    expenses.push(claimed_expense("{at}", amount, "C{from}", claimed_part))
+  }
+
+  total = expenses.sum(each => each.amount)
+  categories[0].services.push("new")
+  categories[last].limit = total
+  expenses.push(expense("new", total))
+  (categories, expenses)
+}
+
+test "however large the amounts, funding a small plan takes little time" (seed: u64) {
+  var rng = random.new(seed)
+  for _ in 0..20 {
+    (categories, expenses) = tangled_plan(edit rng)
+
+    // What was claimed decides which money moves, but not how much can be funded.
+    expect unfunded_promptly(categories, expenses)
+      == unfunded_promptly(categories, expenses.map(each => Expense { ..each, claimed: [] }))
+  }
 }
