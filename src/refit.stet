@@ -53,11 +53,14 @@ pub fn fund(edit ledger: Ledger, expense: Size, leaving: Amount = 0) {
   claim if leaving == 0 { is_at_best(ledger, expense) }
 
   payers = List.filled_by(ledger.categories.size, category => ledger.may_pay(expense, category))
-  while ledger.unfunded(expense) > leaving {
-    route = shortest_route(ledger, payers, :unclaimed_money)
-      else shortest_route(ledger, payers, :any_money)
-      else return
-    pay_by(edit ledger, route, expense, ledger.unfunded(expense) - leaving)
+
+  // One kind of route is used up before the next. If they took turns, each could undo a shift that
+  // the other had made, and a large sum would move a cent at a time.
+  for movable in [Movable.unclaimed_money, :any_money] {
+    while ledger.unfunded(expense) > leaving {
+      route = shortest_route(ledger, payers, movable) else break
+      pay_by(edit ledger, route, expense, ledger.unfunded(expense) - leaving)
+    }
   }
 }
 
