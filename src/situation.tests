@@ -35,6 +35,23 @@ test "an invoice may have several lines, but not the same one twice" {
   expect entered.validate() fails :repeated_invoice("1")
 }
 
+test "an invoice that's entered twice is refused, whatever the case or the spaces around it" {
+  var entered = Situation { ..sound(), invoices: [invoice("BS-1", "speech", 50)] }
+  entered.invoices.push(Invoice {
+    ..entered.invoices[0],
+    number: each("BS-1", "bs-1", " BS-1"),
+    provider: each("Clinic", "clinic", "Clinic "),
+  })
+
+  expect entered.validate() fails :repeated_invoice(_)
+}
+
+test "a provider can't be given two sets of terms under two spellings" {
+  var entered = sound()
+  entered.providers.push(Provider { name: "clinic ", notice_days: 30 })
+  expect entered.validate() fails :spelled_two_ways("Clinic", "clinic ")
+}
+
 test "two providers may use the same invoice number, for the same service and day" {
   var entered = sound()
   entered.invoices.push(Invoice { ..entered.invoices[0], provider: "Another clinic" })
