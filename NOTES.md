@@ -32,8 +32,10 @@
   some can be put back, the oldest are.
 - What the family paid without claiming is claimed back before any session is funded.
 - Services that aren't among the priorities share the last place. Ties go by the order of entry.
-- Names match exactly. Two services or categories that differ only in case or in spaces at their
-  ends are refused, as are an unknown field, a priority that's mentioned nowhere else, and the same
-  invoice entered twice for one service and day. A service that no plan names is just unfunded.
+- Names match exactly. Two services, categories or listed providers that differ only in case or in
+  spaces at their ends are refused, as are an unknown field and a priority that's mentioned nowhere
+  else. A service that no plan names is just unfunded.
+- The same invoice entered twice for one service and day is refused, even if its number or its
+  provider differs in case or in spaces at the ends.
 - Nothing is remembered between runs. Once a session is canceled and taken out of the file, the
   family lowers its private budget by any fee that it paid.

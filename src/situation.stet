@@ -85,11 +85,10 @@ pub fn Situation.validate(self) fails Problem {
     }
   }
 
-  if first_repeat(@providers.map(each => each.name)) is some(name) { fail :repeated_provider(name) }
-  if first_repeat(@invoices.map(each => (each.number, each.provider, each.service, each.date)))
-      is some(key) {
-    fail :repeated_invoice(key.0)
-  }
+  provider_names = @providers.map(each => each.name)
+  if first_repeat(provider_names) is some(name) { fail :repeated_provider(name) }
+  check_spelling(provider_names)
+  check_entered_once(@invoices)
 
   categories = @original_plan + @revised_plan
   category_names = categories.map(each => each.name)
@@ -164,6 +163,16 @@ fn Invoice.check_claims(self, category_names: [Name]) fails Problem {
     if not category_names.has(share.category) { fail :unknown_category(@number, share.category) }
     if share.amount > unclaimed { fail :overclaimed(@number) }
     unclaimed -= share.amount
+  }
+}
+
+// An invoice that's entered twice would be claimed twice, however its number and provider are
+// typed.
+fn check_entered_once(invoices: [Invoice]) fails Problem {
+  var seen = Set<(Text, Text, Text, Date)>()
+  for each in invoices {
+    key = (unicode.name_key(each.number), unicode.name_key(each.provider), each.service, each.date)
+    if not seen.add(key) { fail :repeated_invoice(each.number) }
   }
 }
 
