@@ -112,6 +112,18 @@ test "a session that's past its free day is kept unless the fee is cheaper" {
   expect advice(booked(49.99, sessions)) == [(:cancel, 0), (:cancel, 50)]
 }
 
+test "over the private budget, a session is canceled if its funding saves more on another" {
+  var entered = Situation {
+    ..situation_with([category("A", 60, "speech physio"), category("B", 120, "physio")]),
+    sessions: [session("speech", 100, "2027-06-02"), session("physio", 200, "2027-06-03")],
+    private_budget: 120,
+  }
+
+  expect advice(entered) == [(:pay_privately, 40), (:pay_privately, 80)]
+  entered.private_budget = 119.99
+  expect advice(entered) == [(:cancel, 50), (:pay_privately, 20)]
+}
+
 test "a session that has been held, or costs nothing, is never canceled" {
   sessions = [session("physio", 100, "2027-05-31"), session("swimming", 0, "2027-07-01")]
   expect advice(booked(0, sessions)) == [(:pay_privately, 100), (:keep, 0)]
