@@ -74,6 +74,21 @@ test "over its budget, a family only pays for what's essential or dearer to canc
   }
 }
 
+test "over its budget, a family can't lower the year's cost by canceling one more session" (
+  families: Families,
+) {
+  for (entered, today) in families.list() {
+    answer = reassess(entered, today)
+    if answer.family_paid() <= entered.private_budget { continue }
+
+    ahead = going_ahead(answer)
+    for at in ahead {
+      expect entered.sessions[at].essential
+        or year_cost(entered, today, ahead.filter(other => other != at)) >= answer.family_paid()
+    }
+  }
+}
+
 test "each plan's shortfall is the least that any allocation leaves" (families: Families) {
   for (entered, _) in families.list() {
     every_session = List.filled_by(entered.sessions.size, at => at)

@@ -15,6 +15,7 @@ pub fn Families.list(self) -> List<(Situation, Date)> {
   var families: List<(Situation, Date)> = [(@round.situation(), date(Day.today.text))]
   var dice = Dice { rng: random.new(@seed) }
   for _ in 0..8 { families.push(dice.family()) }
+  for _ in 0..4 { families.push(dice.late_family()) }
   families
 }
 
@@ -112,6 +113,18 @@ fn Dice.family(edit self) -> (Situation, Date) {
     sessions: List.filled_by(@rng.between(0, 7), _ => @session(today)),
     priorities: List.filled_by(@rng.between(0, 3), _ => @service()),
     private_budget: @amount() * @rng.between(0, 4),
+  }
+
+  (entered, today)
+}
+
+// A family that hears of the revision late, so that many sessions with fees compete for the plan.
+fn Dice.late_family(edit self) -> (Situation, Date) {
+  (drawn, today) = @family()
+  var entered = Situation { ..drawn, invoices: drawn.invoices.first_items(2) }
+  for edit provider in entered.providers { provider.notice_days += 14 }
+  for _ in 0..5 {
+    entered.sessions.push(Session { ..@session(today), essential: false })
   }
 
   (entered, today)
