@@ -17,7 +17,8 @@
 4. Each invoice's funded and family-paid parts add up to it exactly.
 5. If we cancel by the date that we're given, we aren't charged a fee.
 6. We're never left to pay, or told to cancel, while the plan could have paid by moving spending.
-7. We're never told to go over our private budget for a session that's cheaper to cancel.
+7. We're never told to go over our private budget for a session that's cheaper to cancel, counting
+   what its funding would save on the other sessions that go ahead.
 
 ## Other rules
 - The original plan funds nothing. It's there to compare with, and for the categories that invoices

@@ -30,16 +30,20 @@ Notice is in whole days. If a provider asks for 48 hours, enter 2, and on the la
 before the session's time of day.
 
 ## How it decides
-The plan's money goes to these in turn, and nothing loses its funding to something later:
-1. Paid invoices, oldest first. What was claimed stays in its category if it still fits, unless
-   moving it lets more be funded.
+The plan's money goes to these in turn, and nothing loses its funding to a later group:
+1. Paid invoices: claims that still fit, then other claims, then what you paid yourselves, each
+   oldest first. A claim that still fits stays in its category, unless moving it lets more be funded.
 2. Sessions that go ahead whatever happens: those that are essential, and those that cost as much
    to cancel as to attend.
 3. Sessions that would cost a fee to cancel, if going ahead costs you no more than the fee.
 4. The rest, if the plan pays in full or what's left of your private budget covers the difference.
 
 Within 2 to 4, sessions go by priority and then by date. Any that's left is proposed for
-cancellation. This follows your order strictly, and doesn't look for the mix with the most sessions.
+cancellation. It doesn't look for the mix with the most sessions, or the cheapest one.
+
+That order has one exception. While you'd be over your private budget, a session in group 3 is
+canceled if that lowers what you pay in all, the least important first. Its funding is offered to
+the sessions that still go ahead, and then to those that were left out.
 
 ## Using the library
 `reassess` in src/reassess.stet takes a `Situation` and a date. It returns each invoice's funding and
@@ -64,7 +68,9 @@ fn main() {
 ```
 
 A year of 1,000 invoices and sessions takes about 0.2 seconds. The time grows a little faster than
-the square of their number, to about 25 seconds for 10,000.
+the square of their number, to about 25 seconds for 10,000. If you're over your budget, it can grow
+with the cube of the number of sessions that are past their free days. The worst case that we found
+takes a second for 400 of those.
 
 ## What's proved, and what's tested
 Proved, for every answer that `reassess` returns:
@@ -77,8 +83,8 @@ Proved, for every answer that `reassess` returns:
   and on every day before it, and on none after it.
 - A session to cancel gets no funding. It costs exactly what those terms charge today, which is less
   than its price.
-- If you pay more than your private budget, no session costs you more than canceling it would,
-  unless it's essential.
+- If you pay more than your private budget, your part of each session is no more than that session's
+  cancellation fee, unless it's essential.
 - Moving spending can't help you further, without leaving you more to pay on some invoice or on a
   session that goes ahead. It can't lower what you pay on any of those, or fund enough of a canceled
   session for its fee and what's left of your private budget to cover the rest.
@@ -94,9 +100,12 @@ Where the proofs stop:
 Only tested, on generated families with any number of cents, varied notice terms and split claims:
 - The order above. Which sessions go ahead, and what each invoice and session costs you, are
   compared with a plain model.
+- If you pay more than your private budget, canceling any one more session wouldn't lower what you
+  pay in all, even with its funding spent on the rest. That leaves out essential sessions.
 - No claim is moved or repaid if a cent more of it could have stayed, with nothing funded less and
   no other claim moved. That needn't be the fewest changes overall.
 - The claims to change, and each plan's shortfall.
+- Moving spending is quick even where amounts of a few cents are mixed with huge ones.
 - The report's rows for invoices, and the order, deadlines and costs of those for bookings.
 
 Only tested by examples: which input is accepted or refused, reading the file, which category pays

@@ -105,11 +105,21 @@ pub fn sessions_ahead(entered: Situation, today: Date) -> List<Int> {
     .sorted_by(at => (entered.priorities.find(sessions[at].service) else 99, sessions[at].date, at))
 
   var ahead = order.filter(at => sessions[at].essential or fees[at] == sessions[at].price)
-  for at in order {
-    if ahead.has(at) or fees[at] == 0 { continue }
-    if year_cost(entered, today, ahead + [at]) <= year_cost(entered, today, ahead) {
-      ahead.push(at)
+  loop {
+    for at in order {
+      if ahead.has(at) or fees[at] == 0 { continue }
+      if year_cost(entered, today, ahead + [at]) <= year_cost(entered, today, ahead) {
+        ahead.push(at)
+      }
     }
+
+    cost = year_cost(entered, today, ahead)
+    if cost <= entered.private_budget { break }
+    dropped = order.last_where(
+      at => not sessions[at].essential
+        and year_cost(entered, today, ahead.filter(other => other != at)) < cost
+    ) else break
+    ahead.retain(at => at != dropped)
   }
 
   for at in order {

@@ -145,8 +145,8 @@ pub fn reassess(situation: Situation, today: Date) -> Reassessment fails Problem
     }
   }
 
-  // If the family pays more than its private budget, no session costs it more than canceling would,
-  // unless it's essential.
+  // If the family pays more than its private budget, its part of each session is no more than that
+  // session's cancellation fee, unless it's essential.
   claim if succeeds and result.total_cost() > situation.private_budget {
     every each in result.bookings {
       each.session.essential

@@ -124,6 +124,16 @@ test "over the private budget, a session is canceled if its funding saves more o
   expect advice(entered) == [(:cancel, 50), (:pay_privately, 20)]
 }
 
+test "where canceling either of two sessions would meet the budget, the less important goes" {
+  sessions = [
+    session("physio", 100, "2027-06-02"),
+    session("device", 100, "2027-06-03"),
+    session("physio", 200, "2027-06-04"),
+  ]
+  expect advice(booked(300, sessions, private_budget: 50))
+    == [(:cancel, 50), (:keep, 0), (:keep, 0)]
+}
+
 test "a session that has been held, or costs nothing, is never canceled" {
   sessions = [session("physio", 100, "2027-05-31"), session("swimming", 0, "2027-07-01")]
   expect advice(booked(0, sessions)) == [(:pay_privately, 100), (:keep, 0)]
