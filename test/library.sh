@@ -1,0 +1,41 @@
+#!/bin/sh
+# Adds the library to a new project, which builds a situation in code and uses each public module.
+set -eu
+library=$(cd "$(dirname "$0")/../src" && pwd)
+
+stet new caller tool empty
+cd caller
+stet add "$library" family/reassess
+cat > src/main.stet <<'END'
+import time { Date }
+import family/reassess { reassess }
+import family/reassess/explain
+import family/reassess/notice { Provider }
+import family/reassess/plan { Category, PlanYear }
+import family/reassess/report
+import family/reassess/situation { Session, Situation }
+
+fn june(day: Int) -> Date { Date { year: 2027, month: 6, day } }
+
+fn main() {
+  entered = Situation {
+    plan_year: PlanYear { starts: june(1), ends: june(30) },
+    original_plan: [Category { name: "Core", limit: 100, services: ["speech"] }],
+    revised_plan: [Category { name: "Core", limit: 60, services: ["speech"] }],
+    providers: [Provider { name: "Clinic", notice_days: 7 }],
+    sessions: [Session { provider: "Clinic", service: "speech", date: june(20), price: 100 }],
+  }
+
+  answer = reassess(entered, june(1))
+  for booking in answer.bookings { Console.print("{booking.decision} by {booking.last_free_day}") }
+  Console.print("{explain.shortfall(entered, entered.revised_plan)} short")
+  Console.print(report.text(entered, answer, june(1)).lines()[0])
+}
+END
+
+stet run src/main.stet > printed
+diff - printed <<'END'
+cancel by 2027-06-13
+40.00 short
+Support budget reassessed on Tue 2027-06-01
+END
