@@ -49,14 +49,14 @@ the sessions that still go ahead, and then to those that were left out.
 `reassess` in src/reassess.stet takes a `Situation` and a date. It returns each invoice's funding and
 each booking's decision, or fails with a `Problem`. src/explain.stet gives the claims to change and
 each plan's shortfall, and src/report.stet writes it all as text. None of them reads a file or the
-clock. For a program in src/:
+clock. In your own project, run `stet add THIS_FOLDER/src family/reassess`, and then:
 
 ```stet
 import io
 import json
 import time { Date }
-import ./reassess { reassess }
-import ./situation { Situation }
+import family/reassess { reassess }
+import family/reassess/situation { Situation }
 
 fn main() {
   situation = json.decode_strict<Situation>(io.read("examples/family.json"))

@@ -1,4 +1,6 @@
 // What the revision changes for the family, and why.
+pub module
+
 import time { Date }
 import ./ledger { Ledger }
 import ./plan { Amount, Category, Money, Name }

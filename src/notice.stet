@@ -1,4 +1,6 @@
 // A provider's cancellation terms: how much notice is free, and what less notice costs.
+pub module
+
 import time { Date, epoch_day }
 import ./plan { Amount, Money, Name }
 

@@ -1,4 +1,6 @@
 // A funding plan, and the expenses that it may be asked to pay for.
+pub module
+
 import time { Date }
 
 pub type Money = Decimal(2)

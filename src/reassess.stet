@@ -1,4 +1,6 @@
 // The library's entry point, which fits a family's invoices and sessions into its revised plan.
+pub module
+
 import time { Date }
 import ./bookings { Candidate }
 import ./bottleneck { is_at_best }

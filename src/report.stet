@@ -1,4 +1,6 @@
 // Writes a reassessment for the family to read, with what's most urgent first.
+pub module
+
 import time { Date }
 import unicode
 import zone

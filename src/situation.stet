@@ -1,4 +1,6 @@
 // All that a family enters, and the mistakes in it that would spoil the advice.
+pub module
+
 import json { Json }
 import time { Date }
 import unicode
