@@ -32,7 +32,7 @@ before the session's time of day.
 ## How it decides
 The plan's money goes to these in turn, and nothing loses its funding to a later group:
 1. Paid invoices: claims that still fit, then other claims, then what you paid yourselves, each
-   oldest first. A claim that still fits stays in its category, unless moving it lets more be funded.
+   oldest first. A claim that fits stays in its category, unless moving it lets more be funded.
 2. Sessions that go ahead whatever happens: those that are essential, and those that cost as much
    to cancel as to attend.
 3. Sessions that would cost a fee to cancel, if going ahead costs you no more than the fee.
@@ -105,6 +105,8 @@ Only tested, on generated families with any number of cents, varied notice terms
 - No claim is moved or repaid if a cent more of it could have stayed, with nothing funded less and
   no other claim moved. That needn't be the fewest changes overall.
 - The claims to change, and each plan's shortfall.
+- If you make the cancellations, take their fees off your private budget and ask again on a later
+  day, you aren't told to cancel more, and the year costs the same.
 - Moving spending is quick even where amounts of a few cents are mixed with huge ones.
 - The report's rows for invoices, and the order, deadlines and costs of those for bookings.
 

@@ -1,7 +1,7 @@
 // Tries the whole library on generated families, against a model and against what would harm them.
 import ./explain
 import ./families { Families }
-import ./model { fee_on, is_free_to_cancel, least_unfunded, year_cost }
+import ./model { Step, fee_on, is_free_to_cancel, least_unfunded, year_cost }
 import ./plan { Expense, Money, Share }
 import ./reassess { Reassessment, reassess }
 import ./situation { Invoice, Situation }
@@ -122,6 +122,25 @@ test "once the family has made the moves, the advice stands and asks for no more
     again = reassess(entered, today)
     expect going_ahead(again) == going_ahead(answer) and again.family_paid() == answer.family_paid()
     expect again.invoices.all(each => explain.moves(each, entered.revised_plan).is_empty())
+  }
+}
+
+test "a family that follows the advice isn't told to cancel more once deadlines have passed" (
+  families: Families,
+  days_later: Step,
+) {
+  for (before, today) in families.list() {
+    answer = reassess(before, today)
+    fees = answer.bookings.filter(each => each.decision == :cancel).sum(each => each.family_paid)
+    entered = Situation {
+      ..before,
+      sessions: going_ahead(answer).map(at => before.sessions[at]),
+      private_budget: max(before.private_budget - fees, 0),
+    }
+
+    again = reassess(entered, today.plus_days(days_later) else panic("outside the calendar"))
+    expect again.bookings.all(each => each.decision != :cancel)
+    expect again.family_paid() + fees == answer.family_paid()
   }
 }
 
