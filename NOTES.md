@@ -9,6 +9,17 @@
   private budget: the most that it wants to pay itself over the plan year.
 - **Do priorities outrank a cancellation fee?** We take it that they don't. A session that can no
   longer be canceled for free is funded before one that can, whatever its service.
+- **Should it search for a mix of sessions that meets the private budget?** It doesn't. Say that the
+  plan can pay for one of two sessions of 100, whose late fees are 10 and 90. If the first is ahead
+  by priority or date, it's kept and the family pays 90, even over its budget. A swap would cost 10.
+- **Is a session that matches a paid invoice a second session?** We take it that it is, since a child
+  can have two in a day. So one that's left in the file after its invoice is entered counts twice,
+  and may get another canceled. We could refuse it if the provider, service and day all match.
+- **Does the funder take the changes to claims all together?** We take it that it does, and list them
+  by invoice. Made one at a time, a claim may come before the repayment that makes room for it.
+- **Should likely slips be refused?** A service that's misspelled, or has two spaces inside it, is
+  just unfunded, so its session may be canceled. A provider's `holidays` are ignored unless it counts
+  `business_days`, so leaving that out gives a deadline that's too late.
 
 ## Rules that must always hold
 1. No category pays more than its revised limit.
