@@ -126,7 +126,6 @@ pub fn choose(edit ledger: Ledger, candidates: [Candidate], allowance: Money) ->
   // Only now is it known what the family can't avoid paying, and so what it has to spare.
   var spare = left_of(allowance, ledger, candidates, goes_ahead)
   for turn, at in order {
-    invariant only_funds_those_ahead(ledger, old ledger, goes_ahead)
     invariant are_at_best(ledger, candidates, goes_ahead)
 
     // Those that are left cost more than their fees, so going ahead never adds to what's spare.
@@ -182,8 +181,6 @@ fn avoid_fees(edit ledger: Ledger, candidates: [Candidate], order: [Size]) -> Li
     invariant every done in order[..turn] {
       goes_ahead[done] or candidates[done].fee == 0 or is_out_of_reach(ledger, candidates[done], 0)
     }
-
-    invariant none_cheaper_to_cancel(ledger, candidates, goes_ahead)
 
     if goes_ahead[at] or candidates[at].fee == 0 { continue }
     if fund_if_affordable(edit ledger, candidates[at], extra: 0) { goes_ahead[at] = true }

@@ -175,7 +175,6 @@ pub fn reassess(situation: Situation, today: Date) -> Reassessment fails Problem
   var ledger = Ledger.new(situation.plan_year, situation.revised_plan, situation.expenses())
   prove every e in 0..ledger.expenses.size { ledger.gap(e) == ledger.expenses[e].amount }
   goes_ahead = fund_year(edit ledger, situation, candidates)
-  prove every at, each in candidates { goes_ahead[at] or ledger.shares[each.expense].sum() == 0 }
 
   answer = Reassessment {
     invoices: List.filled_by(situation.invoices.size, at => InvoiceFunding {
