@@ -1,17 +1,6 @@
 # Notes
 
 ## Open questions about the spec
-- **Do the revised limits cover the whole plan year?** We take it that they do, so invoices that
-  were paid before the revision count against them, and against the revised lists of services. If a
-  funder lets earlier spending stand, the family leaves those invoices out and enters what's left.
-- **May a plan pay a late cancellation fee?** Funders differ. We take it that the family pays.
-- **What decides between paying privately and canceling?** The spec doesn't say. The family gives a
-  private budget: the most that it wants to pay itself over the plan year.
-- **Do priorities outrank a cancellation fee?** We take it that they don't. A session that can no
-  longer be canceled for free is funded before one that can, whatever its service.
-- **Should it search for a mix of sessions that meets the private budget?** It doesn't. Say that the
-  plan can pay for one of two sessions of 100, whose late fees are 10 and 90. If the first is ahead
-  by priority or date, it's kept and the family pays 90, even over its budget. A swap would cost 10.
 - **Is a session that matches a paid invoice a second session?** We take it that it is, since a child
   can have two in a day. So one that's left in the file after its invoice is entered counts twice,
   and may get another canceled. We could refuse it if the provider, service and day all match.
@@ -32,6 +21,14 @@
    what its funding would save on the other sessions that go ahead.
 
 ## Other rules
+- The revised limits cover the whole plan year. So invoices that were paid before the revision count
+  against them, and against the revised lists of services.
+- The family pays late fees. A plan never does.
+- The private budget decides between paying privately and canceling.
+- A session past its free day is funded ahead of priorities, and rule 7 outranks both.
+- There's no search for the cheapest mix of sessions. Say that the plan can pay for one of two
+  sessions of 100, whose late fees are 10 and 90. If the first is ahead by priority or date, it's
+  kept and the family pays 90, even over its budget.
 - The original plan funds nothing. It's there to compare with, and for the categories that invoices
   were claimed from. Those claims aren't checked against its limits.
 - The day of canceling counts toward the notice, and the session's day doesn't. So two business
