@@ -1,6 +1,10 @@
 // These tests run the real main on a simulated machine.
 import tasks
 import server/scenarios { CommandResult, run_command, write_file }
+import ./notice { Provider }
+import ./plan { Amount, PlanYear }
+import ./samples { category, date }
+import ./situation { Invoice, Session }
 
 const family: Str = embed "../examples/family.json"
 const advice: Str = embed "../examples/family.txt"
@@ -73,6 +77,77 @@ test "a missing file or a bad date is a usage error" with scenarios {
     expect run_command("x --today 2027-01-06")
       == CommandResult { exit_code: 2, stderr: "reassess: \"x\": no such file or folder\n" }
     expect run_command("in --today tomorrow").exit_code == 2
+  })
+}
+
+// Both plans have 200 for speech, and Bright asks for two days' notice or the whole price.
+fn with_bright(invoices: [Invoice], sessions: [Session]) -> Situation {
+  therapy = [category("Therapy", 200, "speech")]
+  Situation {
+    plan_year: PlanYear { starts: date("2026-07-01"), ends: date("2027-06-30") },
+    original_plan: therapy,
+    revised_plan: therapy,
+    providers: [Provider { name: "Bright", notice_days: 2 }],
+    invoices,
+    sessions,
+  }
+}
+
+fn paid(
+  number: Str,
+  on: Str,
+  claimed_from: Str? = none,
+  service: Str = "speech",
+  amount: Amount = 100,
+) -> Invoice {
+  Invoice { ..samples.invoice(number, service, amount, claimed_from, on), provider: "Bright" }
+}
+
+fn booked(on: Str, service: Str = "speech") -> Session {
+  Session { ..samples.session(service, 100, on), provider: "Bright" }
+}
+
+fn run_on(entered: Situation) -> CommandResult {
+  write_file("entered", json.encode(entered))
+  run_command("entered --today 2027-01-06")
+}
+
+// The lines below the headings of the table with this title, with one space between words.
+fn printed_under(title: Str, entered: Situation) -> List<Text> {
+  printed = run_on(entered).stdout
+  found =
+    printed.split_text("\n\n").first_where(each => each.starts_with("{title}\n")) else return []
+  found.lines()[2..].map(line => line.words().list().join(" "))
+}
+
+// Yesterday's session has been invoiced, and is still among the bookings.
+fn left_in_bookings() -> Situation {
+  with_bright([paid("B-1", "2027-01-05", "Therapy")], [booked("2027-01-05"), booked("2027-01-20")])
+}
+
+const already_invoiced: Str =
+  "invoice B-1 matches a session on 2027-01-05; remove the session, or mark it \"separate\": true"
+
+test "a session that's left in the file after its invoice is entered is refused" with scenarios {
+  with_tool(() => {
+    var entered = left_in_bookings()
+    expect run_on(entered) == refusal(already_invoiced)
+
+    _ = entered.sessions.remove(0)
+    expect printed_under("Keep", entered)
+      == ["Mon 2027-01-18 Wed 2027-01-20 Bright speech 100.00 0.00 Therapy 100.00"]
+  })
+}
+
+test "another provider's invoice for the same service and day is for another session"
+    with scenarios {
+  with_tool(() => {
+    var entered = left_in_bookings()
+    entered.invoices[0].provider = "Harbor"
+    expect printed_under("Keep", entered)
+      == ["Sun 2027-01-03 (passed) Tue 2027-01-05 Bright speech 100.00 0.00 Therapy 100.00"]
+    expect printed_under("Cancel", entered)
+      == ["Mon 2027-01-18 Wed 2027-01-20 Bright speech 100.00 0.00 not enough left"]
   })
 }
 
