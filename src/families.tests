@@ -16,7 +16,18 @@ pub fn Families.list(self) -> List<(Situation, Date)> {
   var dice = Dice { rng: random.new(@seed) }
   for _ in 0..8 { families.push(dice.family()) }
   for _ in 0..4 { families.push(dice.late_family()) }
-  families
+  families.map(((entered, today)) => (with_matches_marked(entered), today))
+}
+
+// A session that happens to match an invoice is a second one on that day.
+fn with_matches_marked(entered: Situation) -> Situation {
+  Situation {
+    ..entered,
+    sessions: entered.sessions.map(session => Session {
+      ..session,
+      separate: entered.invoices.any(invoice => model.is_match(invoice, session)),
+    }),
+  }
 }
 
 // In a round family, amounts are multiples of 25.05, so that they often tie. Today is June 1, and

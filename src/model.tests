@@ -3,7 +3,7 @@
 import time { Date }
 import ./notice { Provider }
 import ./plan { Amount, Category, Expense, Money, PlanYear }
-import ./situation { Session, Situation }
+import ./situation { Invoice, Session, Situation }
 
 // A small world, so that generated categories overlap and run out.
 pub type Service = speech | physio | device | respite
@@ -46,6 +46,13 @@ pub fn most_fundable(year: PlanYear, categories: [Category], expenses: [Expense]
   }
 
   least
+}
+
+// Whether both are for the same provider, service and day. Generated names are all ASCII.
+pub fn is_match(invoice: Invoice, session: Session) -> Bool {
+  invoice.provider.trim().equals_no_case_ascii(session.provider.trim())
+    and invoice.service == session.service
+    and invoice.date == session.date
 }
 
 fn terms(entered: Situation, session: Session) -> Provider {

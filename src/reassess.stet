@@ -95,6 +95,13 @@ pub fn reassess(situation: Situation, today: Date) -> Reassessment fails Problem
     }
   }
 
+  // No session is counted again beside its invoice.
+  claim if succeeds {
+    every each in result.bookings {
+      every paid in result.invoices { not each.session.would_repeat(paid.invoice) }
+    }
+  }
+
   // A session that's kept costs the family nothing, and one to pay for privately costs something.
   // One that's canceled gets no funding, and costs less than its price.
   claim if succeeds {

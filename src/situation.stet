@@ -38,12 +38,14 @@ pub data Session {
   date: Date,
   price: Amount,
   essential: Bool = false,
+  separate: Bool = false,  // It isn't the one on an invoice for the same provider, service and day.
 }
 
 pub type Problem =
   | repeated_category(Text)
   | repeated_provider(Text)
   | repeated_invoice(Text)
+  | already_invoiced(invoice: Text, date: Date)
   | spelled_two_ways(Text, Text)
   | unknown_category(invoice: Text, category: Text)
   | unknown_provider(Text)
@@ -58,6 +60,7 @@ Problem is Shown {
       :repeated_category(name) => "a plan has two categories named \"{name}\""
       :repeated_provider(name) => "two providers are named \"{name}\""
       :repeated_invoice(number) => "invoice {number} is entered twice for the same service and day"
+      :already_invoiced(invoice, date) => "invoice {invoice} matches a session on {date}; remove the session, or mark it \"separate\": true"
       :spelled_two_ways(one, other) => "\"{one}\" is also spelled \"{other}\""
       :unknown_category(invoice, category) =>
         "invoice {invoice} was claimed from \"{category}\", which is in neither plan"
@@ -75,6 +78,14 @@ pub spec fn Situation.has_distinct_providers(self) -> Bool {
   every i, one in @providers {
     every j, other in @providers { i == j or one.name != other.name }
   }
+}
+
+// Whether the invoice seems to be for this very session.
+pub spec fn Session.would_repeat(self, invoice: Invoice) -> Bool {
+  not @separate
+    and @service == invoice.service
+    and @date == invoice.date
+    and unicode.name_key(@provider) == unicode.name_key(invoice.provider)
 }
 
 // Fails with the first mistake that it finds.

@@ -1,4 +1,6 @@
-import ./samples { category, invoice, session, situation_with }
+import ./families { Families }
+import ./model
+import ./samples { category, date, invoice, session, situation_with }
 
 fn sound() -> Situation {
   Situation {
@@ -44,6 +46,45 @@ test "an invoice that's entered twice is refused, whatever the case or the space
   })
 
   expect entered.validate() fails :repeated_invoice(_)
+}
+
+// Invoices for the session, and others that differ from those in one way.
+fn invoices_like(booked: Session, amount: Amount) -> List<Invoice> {
+  same = Invoice {
+    number: "new",
+    provider: booked.provider,
+    service: booked.service,
+    date: booked.date,
+    amount,
+  }
+
+  [
+    same,
+    Invoice { ..same, provider: " {booked.provider.upper_ascii()}" },
+    Invoice { ..same, provider: "{booked.provider.lower_ascii()} " },
+    Invoice { ..same, provider: "{booked.provider} West" },
+    Invoice { ..same, service: "art" },
+    Invoice { ..same, date: booked.date.plus_days(1) else panic("outside the calendar") },
+  ]
+}
+
+test "a session is refused just when it matches an invoice and isn't marked separate" (
+  families: Families,
+  amount: model.Step,
+  position: u8,
+) {
+  for (before, _) in families.list() {
+    for added in before.sessions.flat_map(each => invoices_like(each, model.amount_of(amount))) {
+      var entered = copy before
+      entered.invoices.insert(Int(position) % (before.invoices.size + 1), added)
+      if entered.sessions.any(each => model.is_match(added, each) and not each.separate) {
+        expect entered.validate() fails :already_invoiced("new", day) and day == added.date
+        for edit each in entered.sessions { each.separate = true }
+      }
+
+      entered.validate()
+    }
+  }
 }
 
 test "a provider can't be given two sets of terms under two spellings" {
@@ -102,6 +143,10 @@ test "each mistake is explained, with its names in the right places" {
     (:repeated_category("Core"), `a plan has two categories named "Core"`),
     (:repeated_provider("Clinic"), `two providers are named "Clinic"`),
     (:repeated_invoice("7"), "invoice 7 is entered twice for the same service and day"),
+    (
+      :already_invoiced("7", date("2027-03-01")),
+      `invoice 7 matches a session on 2027-03-01; remove the session, or mark it "separate": true`,
+    ),
     (:spelled_two_ways("speech", "Speech"), `"speech" is also spelled "Speech"`),
     (:unknown_category("7", "Core"), `invoice 7 was claimed from "Core", which is in neither plan`),
     (
