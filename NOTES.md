@@ -1,9 +1,6 @@
 # Notes
 
 ## Open questions about the spec
-- **Is a session that matches a paid invoice a second session?** We take it that it is, since a child
-  can have two in a day. So one that's left in the file after its invoice is entered counts twice,
-  and may get another canceled. We could refuse it if the provider, service and day all match.
 - **Does the funder take the changes to claims all together?** We take it that it does, and list them
   by invoice. Made one at a time, a claim may come before the repayment that makes room for it.
 - **Should likely slips be refused?** A service that's misspelled, or has two spaces inside it, is
@@ -19,6 +16,7 @@
 6. We're never left to pay, or told to cancel, while the plan could have paid by moving spending.
 7. We're never told to go over our private budget for a session that's cheaper to cancel, counting
    what its funding would save on the other sessions that go ahead.
+8. A session that matches an invoice is never counted unless we marked it separate.
 
 ## Other rules
 - The revised limits cover the whole plan year. So invoices that were paid before the revision count
@@ -46,5 +44,8 @@
   else. A service that no plan names is just unfunded.
 - The same invoice entered twice for one service and day is refused, even if its number or its
   provider differs in case or in spaces at the ends.
+- A session matches an invoice if their provider, service and day are the same, whatever their
+  amounts. Providers are compared as for repeated invoices. If several match, the refusal names the
+  first session's day and the first invoice for it.
 - Nothing is remembered between runs. Once a session is canceled and taken out of the file, the
   family lowers its private budget by any fee that it paid.

@@ -22,9 +22,13 @@ places. The first three fields are required.
 | `original_plan`, `revised_plan` | Categories, each with a `name`, the `services` that it allows, and a `limit` **for the whole year, including what's been spent**. |
 | `providers` | Each one's `name` and `notice_days`. Optionally `counting` (`calendar_days`, the default, or `business_days`), `holidays` that aren't business days, and `late_fee_percent` (100 by default). |
 | `invoices` | What's been paid: `number`, `provider`, `service`, the service's `date`, `amount`, and what was `claimed` from each category. An invoice for several services or days is entered once for each. |
-| `sessions` | What's booked and not yet paid: `provider`, `service`, `date`, `price`, and whether it's `essential`. |
+| `sessions` | What's booked and not yet paid: `provider`, `service`, `date`, `price`, and whether it's `essential` or `separate` (see below). |
 | `priorities` | Services, with the most important first. |
 | `private_budget` | The most that you want to pay yourselves over the year, counting unfunded invoices and fees. It's 0 by default. |
+
+When you enter a session's invoice, take the session out. One with the same provider, service and
+day as an invoice is refused. If it really is a second session that day, mark it `"separate": true`.
+A marked session is never compared with invoices, so remember to take it out once it's paid too.
 
 Notice is in whole days. If a provider asks for 48 hours, enter 2, and on the last free day cancel
 before the session's time of day.
@@ -77,6 +81,7 @@ Proved, for every answer that `reassess` returns:
 - No category pays more than its revised limit, over all invoices and bookings together.
 - No category pays for a service that it doesn't allow, or for a day outside the plan year.
 - Every session is listed, and an essential one is never proposed for cancellation.
+- No session has the same provider, service and day as an invoice, unless it's marked separate.
 - Every invoice is listed, and its funded and family-paid parts add up to it exactly. So do the
   parts of each session that goes ahead, and one to keep is funded in full.
 - By the terms of a session's own provider, canceling is free on the last free day that you're given
@@ -95,7 +100,8 @@ Where the proofs stop:
 - They don't say which invoice or session gets the money when there's too little for all, or which
   category pays when several could.
 - They cover the library's answer, and not reading the file or printing the report.
-- They take the calendar and its weekdays from Stet's `time` module.
+- They take the calendar and its weekdays from Stet's `time` module, and whether two providers'
+  names are the same from its `unicode.name_key`.
 
 Only tested, on generated families with any number of cents, varied notice terms and split claims:
 - The order above. Which sessions go ahead, and what each invoice and session costs you, are

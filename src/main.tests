@@ -139,6 +139,27 @@ test "a session that's left in the file after its invoice is entered is refused"
   })
 }
 
+test "a session at another price still matches, until it's marked separate" with scenarios {
+  with_tool(() => {
+    var entered = left_in_bookings()
+    entered.invoices[0].provider = "bright "
+    entered.sessions[0].price = 60
+    expect run_on(entered) == refusal(already_invoiced)
+
+    entered.sessions[0].separate = true
+    expect printed_under("Keep", entered)
+      == ["Sun 2027-01-03 (passed) Tue 2027-01-05 Bright speech 60.00 0.00 Therapy 60.00"]
+    expect printed_under("Cancel", entered)
+      == ["Mon 2027-01-18 Wed 2027-01-20 Bright speech 100.00 0.00 not enough left"]
+  })
+}
+
+test "marking a session separate changes nothing where no invoice matches it" with scenarios {
+  with_tool(() => {
+    expect run_changed(`"price"`, `"separate": true, "price"`) == CommandResult { stdout: advice }
+  })
+}
+
 test "another provider's invoice for the same service and day is for another session"
     with scenarios {
   with_tool(() => {

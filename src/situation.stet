@@ -88,9 +88,15 @@ pub spec fn Session.would_repeat(self, invoice: Invoice) -> Bool {
     and unicode.name_key(@provider) == unicode.name_key(invoice.provider)
 }
 
+spec fn Situation.counts_sessions_once(self) -> Bool {
+  every session in @sessions {
+    every invoice in @invoices { not session.would_repeat(invoice) }
+  }
+}
+
 // Fails with the first mistake that it finds.
 pub fn Situation.validate(self) fails Problem {
-  claim if succeeds { @has_distinct_providers() }
+  claim if succeeds { @has_distinct_providers() and @counts_sessions_once() }
 
   for categories in [@original_plan, @revised_plan] {
     if first_repeat(categories.map(each => each.name)) is some(name) {
@@ -121,6 +127,8 @@ pub fn Situation.validate(self) fails Problem {
   for amount in @invoices.map(each => each.amount) + @sessions.map(each => each.price) {
     total = total.checked_add(amount) else fail :total_too_large
   }
+
+  @check_not_invoiced()
 }
 
 // The provider that the session names, if there's exactly one.
@@ -186,6 +194,19 @@ fn check_entered_once(invoices: [Invoice]) fails Problem {
   for each in invoices {
     key = (unicode.name_key(each.number), unicode.name_key(each.provider), each.service, each.date)
     if not seen.add(key) { fail :repeated_invoice(each.number) }
+  }
+}
+
+// A session that's left in the file after its invoice is entered would be paid for twice.
+fn Situation.check_not_invoiced(self) fails Problem {
+  claim succeeds == @counts_sessions_once()
+
+  invoiced = @invoices.map(each => (each.date, each.service, unicode.name_key(each.provider)))
+  for each in @sessions {
+    if each.separate { continue }
+    if invoiced.find((each.date, each.service, unicode.name_key(each.provider))) is some(at) {
+      fail :already_invoiced(@invoices[at].number, each.date)
+    }
   }
 }
 
