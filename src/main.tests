@@ -172,6 +172,32 @@ test "another provider's invoice for the same service and day is for another ses
   })
 }
 
+fn holidays_refusal(provider: Str) -> CommandResult {
+  refusal("\"{provider}\" lists holidays, which only apply with \"counting\": \"business_days\"")
+}
+
+test "holidays are refused unless the provider counts business days" with scenarios {
+  with_tool(() => {
+    var entered = with_bright([], [booked("2027-01-11")])
+    entered.providers[0].holidays = [date("2027-01-08")]
+    expect run_on(entered) == holidays_refusal("Bright")
+
+    entered.providers[0].counting = :business_days
+    expect printed_under("Keep", entered)
+      == ["Wed 2027-01-06 (today) Mon 2027-01-11 Bright speech 100.00 0.00 Therapy 100.00"]
+
+    expect run_changed(`"counting": "business_days",`, "") == holidays_refusal("Bright Speech")
+    expect run_changed("business_days", "calendar_days") == holidays_refusal("Bright Speech")
+  })
+}
+
+test "an empty list of holidays is fine with calendar days" with scenarios {
+  with_tool(() => {
+    expect run_changed(`"notice_days": 14`, `"notice_days": 14, "holidays": []`)
+      == CommandResult { stdout: advice }
+  })
+}
+
 // Changes one byte of the example, and expects advice or a refusal.
 test "damaged input doesn't crash or hang the library" (position: u16, new_byte: u8, today: Date) {
   var input = copy family.bytes
