@@ -2,6 +2,7 @@
 import ./explain
 import ./families { Families }
 import ./model { Step, fee_on, is_free_to_cancel, least_unfunded, year_cost }
+import ./notice { Counting }
 import ./plan { Expense, Money, Share }
 import ./reassess { Reassessment, reassess }
 import ./situation { Invoice, Situation }
@@ -37,6 +38,29 @@ test "canceling is free on the day that's given, and not on the next" (families:
       day_after = booking.last_free_day.plus_days(1) else panic("outside the calendar")
       expect is_free_to_cancel(entered, booking.session, booking.last_free_day)
       expect not is_free_to_cancel(entered, booking.session, day_after)
+    }
+  }
+}
+
+test "a listed holiday is never taken for a day of notice, however the days are counted" (
+  families: Families,
+  countings: [Counting; 3],
+) {
+  for (before, today) in families.list() {
+    var entered = copy before
+    for at, counting in countings { entered.providers[at].counting = counting }
+    answer = reassess(entered, today) catch _ {
+      expect entered.providers.any(
+        each => each.counting == :calendar_days and each.holidays.size > 0
+      )
+      continue
+    }
+
+    for booking in answer.bookings {
+      terms = entered.provider_of(booking.session)
+      notice = booking.last_free_day.through(booking.session.date)
+        .count(day => day != booking.session.date and not terms.holidays.has(day))
+      expect notice >= terms.notice_days or terms.late_fee_percent == 0
     }
   }
 }

@@ -154,6 +154,13 @@ pub fn reassess(situation: Situation, today: Date) -> Reassessment fails Problem
     }
   }
 
+  // No advice is given on terms whose holidays would be counted as days of notice.
+  claim if succeeds {
+    every each in situation.providers {
+      each.holidays.is_empty() or each.counting == :business_days
+    }
+  }
+
   // If the family pays more than its private budget, its part of each session is no more than that
   // session's cancellation fee, unless it's essential.
   claim if succeeds and result.total_cost() > situation.private_budget {
