@@ -4,8 +4,7 @@
 - **Does the funder take the changes to claims all together?** We take it that it does, and list them
   by invoice. Made one at a time, a claim may come before the repayment that makes room for it.
 - **Should likely slips be refused?** A service that's misspelled, or has two spaces inside it, is
-  just unfunded, so its session may be canceled. A provider's `holidays` are ignored unless it counts
-  `business_days`, so leaving that out gives a deadline that's too late.
+  just unfunded, so its session may be canceled.
 
 ## Rules that must always hold
 1. No category pays more than its revised limit.
@@ -31,6 +30,8 @@
   were claimed from. Those claims aren't checked against its limits.
 - The day of canceling counts toward the notice, and the session's day doesn't. So two business
   days' notice for a Wednesday ends on Monday. Business days are Monday to Friday.
+- A provider that lists any holiday and doesn't count `business_days` is refused, even if no session
+  is with it.
 - A late fee is rounded to the nearest cent, with a half going up.
 - A session dated before today is taken to have been held, and is owed in full.
 - An invoice or a session may be split among categories. Where several could pay, the one that's

@@ -20,7 +20,7 @@ places. The first three fields are required.
 |-|-|
 | `plan_year` | The days on which it `starts` and `ends`. Nothing outside them is funded. |
 | `original_plan`, `revised_plan` | Categories, each with a `name`, the `services` that it allows, and a `limit` **for the whole year, including what's been spent**. |
-| `providers` | Each one's `name` and `notice_days`. Optionally `counting` (`calendar_days`, the default, or `business_days`), `holidays` that aren't business days, and `late_fee_percent` (100 by default). |
+| `providers` | Each one's `name` and `notice_days`. Optionally `counting` (`calendar_days`, the default, or `business_days`), `holidays` that aren't business days (refused without `business_days`), and `late_fee_percent` (100 by default). |
 | `invoices` | What's been paid: `number`, `provider`, `service`, the service's `date`, `amount`, and what was `claimed` from each category. An invoice for several services or days is entered once for each. |
 | `sessions` | What's booked and not yet paid: `provider`, `service`, `date`, `price`, and whether it's `essential` or `separate` (see below). |
 | `priorities` | Services, with the most important first. |
@@ -86,6 +86,7 @@ Proved, for every answer that `reassess` returns:
   parts of each session that goes ahead, and one to keep is funded in full.
 - By the terms of a session's own provider, canceling is free on the last free day that you're given
   and on every day before it, and on none after it.
+- Every provider that lists a holiday counts business days.
 - A session to cancel gets no funding. It costs exactly what those terms charge today, which is less
   than its price.
 - If you pay more than your private budget, your part of each session is no more than that session's

@@ -150,13 +150,16 @@ fn Dice.categories(edit self, count: Size) -> List<Category> {
 }
 
 fn Dice.provider(edit self, name: Str, today: Date) -> Provider {
-  Provider {
+  var drawn = Provider {
     name,
     notice_days: @rng.between(0, 12),
     counting: if @rng.chance(0.5) { :business_days } else { :calendar_days },
     holidays: List.filled_by(@rng.between(0, 4), _ => @day_near(today, 5, 15)),
     late_fee_percent: @rng.between(-15, 115).clamp(0, 100),
   }
+
+  if drawn.counting == :calendar_days { drawn.holidays.clear() }  // Or it would be refused.
+  drawn
 }
 
 fn Dice.invoice(edit self, number: Str, today: Date) -> Invoice {

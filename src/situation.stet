@@ -52,6 +52,7 @@ pub type Problem =
   | unknown_priority(Text)
   | overclaimed(invoice: Text)
   | notice_too_long(provider: Text)
+  | holidays_need_business_days(provider: Text)
   | total_too_large
 
 Problem is Shown {
@@ -69,6 +70,8 @@ Problem is Shown {
         "the priority \"{name}\" isn't a service in any plan, invoice or session"
       :overclaimed(invoice) => "more was claimed for invoice {invoice} than its amount"
       :notice_too_long(provider) => "the notice for \"{provider}\" reaches back before the year 0"
+      :holidays_need_business_days(provider) =>
+        "\"{provider}\" lists holidays, which only apply with \"counting\": \"business_days\""
       :total_too_large => "the invoices and sessions come to too much to add up"
     }
   }
@@ -129,6 +132,11 @@ pub fn Situation.validate(self) fails Problem {
   }
 
   @check_not_invoiced()
+  for each in @providers {
+    if each.counting != :business_days and not each.holidays.is_empty() {
+      fail :holidays_need_business_days(each.name)
+    }
+  }
 }
 
 // The provider that the session names, if there's exactly one.

@@ -93,6 +93,18 @@ test "a provider can't be given two sets of terms under two spellings" {
   expect entered.validate() fails :spelled_two_ways("Clinic", "clinic ")
 }
 
+test "holidays need business days, even where no session or fee turns on them" {
+  var entered = sound()
+  entered.providers.push(Provider {
+    name: "Camp",
+    notice_days: each(0, 2),
+    holidays: [date("2027-12-25")],
+    late_fee_percent: each(0, 100),
+  })
+
+  expect entered.validate() fails :holidays_need_business_days("Camp")
+}
+
 test "two providers may use the same invoice number, for the same service and day" {
   var entered = sound()
   entered.invoices.push(Invoice { ..entered.invoices[0], provider: "Another clinic" })
