@@ -198,6 +198,34 @@ test "an empty list of holidays is fine with calendar days" with scenarios {
   })
 }
 
+// The lines of the report's summary, from what the family pays.
+fn summary_of(entered: Situation) -> List<Text> {
+  run_on(entered).stdout.split_text("\n\n").list()[1].lines()[1..].map(line => Text(line))
+}
+
+test "a service that neither plan names is pointed out, and the advice stays" with scenarios {
+  with_tool(() => {
+    var entered = with_bright(
+      [paid("S-1", "2026-08-01", service: "swimming", amount: 40)],
+      [booked("2027-01-20", "speach"), booked("2027-01-27", "speach")],
+    )
+    expect printed_under("Cancel", entered) == [
+      "Mon 2027-01-18 Wed 2027-01-20 Bright speach 100.00 0.00 no category allows it",
+      "Mon 2027-01-25 Wed 2027-01-27 Bright speach 100.00 0.00 no category allows it",
+    ]
+
+    you_pay = "You pay if you follow this advice: 40.00 (40.00 over your private budget of 0.00)"
+    expect summary_of(entered) == [
+      you_pay,
+      `Check the spelling: neither plan names "swimming"`,
+      `Check the spelling: neither plan names "speach"`,
+    ]
+
+    entered.original_plan[0].services.push("swimming")
+    expect summary_of(entered) == [you_pay, `Check the spelling: neither plan names "speach"`]
+  })
+}
+
 // Changes one byte of the example, and expects advice or a refusal.
 test "damaged input doesn't crash or hang the library" (position: u16, new_byte: u8, today: Date) {
   var input = copy family.bytes
