@@ -1,5 +1,7 @@
 import ./families { Families }
+import ./model { Service }
 import ./notice { Provider }
+import ./plan { Name }
 import ./reassess { reassess }
 import ./samples { category, date, session, situation_with }
 import ./situation { Session }
@@ -44,6 +46,50 @@ test "paying exactly the private budget is within it" {
   today = date("2027-06-01")
   expect text(entered, reassess(entered, today), today)
     .contains("100.00 (within your private budget of 100.00)")
+}
+
+// The report's lines between the one that says what the family pays and the first table.
+fn warnings(entered: Situation, today: Date) -> List<Text> {
+  text(entered, reassess(entered, today), today)
+    .lines()[4..]
+    .split_where(line => line.is_empty())
+    .list()[0]
+    .map(line => Text(line))
+}
+
+// Taking a service off a plan's lists is the same as spelling it differently everywhere else.
+fn without(categories: [Category], dropped: [Bool]) -> List<Category> {
+  names = Service.all.filter(each => dropped[Int(each)]).map(each => Name(each.name))
+  categories.map(each => Category {
+    ..each,
+    services: each.services.filter(one => not names.has(one)),
+  })
+}
+
+test "each service that neither plan names is pointed out once, in order of first mention" (
+  families: Families,
+  not_in_original: [Bool; 4],
+  not_in_revised: [Bool; 4],
+) {
+  for (before, today) in families.list() {
+    entered = Situation {
+      ..before,
+      original_plan: without(before.original_plan, not_in_original),
+      revised_plan: without(before.revised_plan, not_in_revised),
+      priorities: [],
+    }
+
+    mentions =
+      entered.invoices.map(each => each.service) + entered.sessions.map(each => each.service)
+    unnamed = Service.all
+      .map(each => Name(each.name))
+      .filter(name => mentions.has(name))
+      .filter(name => entered.original_plan.all(each => not each.services.has(name)))
+      .filter(name => entered.revised_plan.all(each => not each.services.has(name)))
+      .sorted_by(name => mentions.find(name) else panic("not mentioned"))
+    expect warnings(entered, today)
+      == unnamed.map(name => "Check the spelling: neither plan names \"{name}\"")
+  }
 }
 
 // How the report should write a day. It doesn't use the report's own helper.
