@@ -3,8 +3,6 @@
 ## Open questions about the spec
 - **Does the funder take the changes to claims all together?** We take it that it does, and list them
   by invoice. Made one at a time, a claim may come before the repayment that makes room for it.
-- **Should likely slips be refused?** A service that's misspelled, or has two spaces inside it, is
-  just unfunded, so its session may be canceled.
 
 ## Rules that must always hold
 1. No category pays more than its revised limit.
@@ -42,7 +40,9 @@
 - Services that aren't among the priorities share the last place. Ties go by the order of entry.
 - Names match exactly. Two services, categories or listed providers that differ only in case or in
   spaces at their ends are refused, as are an unknown field and a priority that's mentioned nowhere
-  else. A service that no plan names is just unfunded.
+  else.
+- A service that neither plan names is unfunded, and the report says to check its spelling. Each is
+  given once, in order of first mention, invoices before sessions.
 - The same invoice entered twice for one service and day is refused, even if its number or its
   provider differs in case or in spaces at the ends.
 - A session matches an invoice if their provider, service and day are the same, whatever their

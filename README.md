@@ -30,6 +30,11 @@ When you enter a session's invoice, take the session out. One with the same prov
 day as an invoice is refused. If it really is a second session that day, mark it `"separate": true`.
 A marked session is never compared with invoices, so remember to take it out once it's paid too.
 
+If neither plan names the service of an invoice or a session, the report says to check its spelling.
+The advice stays, since you may really buy it privately. A slip in a plan's own list may not be
+caught: there's no warning if the other plan spells it right, or if you made the same slip in both
+places.
+
 Notice is in whole days. If a provider asks for 48 hours, enter 2, and on the last free day cancel
 before the session's time of day.
 
@@ -51,9 +56,9 @@ the sessions that still go ahead, and then to those that were left out.
 
 ## Using the library
 `reassess` in src/reassess.stet takes a `Situation` and a date. It returns each invoice's funding and
-each booking's decision, or fails with a `Problem`. src/explain.stet gives the claims to change and
-each plan's shortfall, and src/report.stet writes it all as text. None of them reads a file or the
-clock. In your own project, run `stet add THIS_FOLDER/src family/reassess`, and then:
+each booking's decision, or fails with a `Problem`. src/explain.stet gives the claims to change,
+each plan's shortfall and the services that neither plan names (`unnamed_services`), and
+src/report.stet writes it all as text. None of them reads a file or the clock. In your own project, run `stet add THIS_FOLDER/src family/reassess`, and then:
 
 ```stet
 import io
@@ -112,6 +117,7 @@ Only tested, on generated families with any number of cents, varied notice terms
 - No claim is moved or repaid if a cent more of it could have stayed, with nothing funded less and
   no other claim moved. That needn't be the fewest changes overall.
 - The claims to change, and each plan's shortfall.
+- Which services you're told to check the spelling of, and their order.
 - If you make the cancellations, take their fees off your private budget and ask again on a later
   day, you aren't told to cancel more, and the year costs the same.
 - Moving spending is quick even where amounts of a few cents are mixed with huge ones.

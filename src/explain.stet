@@ -55,6 +55,15 @@ pub fn reason_unfunded(situation: Situation, service: Str, date: Date) -> Reason
   }
 }
 
+// The services of invoices and then of sessions that neither plan names, each at its first mention.
+// One may be misspelled, or may really be bought privately.
+pub fn unnamed_services(situation: Situation) -> List<Name> {
+  categories = situation.original_plan + situation.revised_plan
+  Set.of(situation.expenses().map(each => each.service))
+    .into_list()
+    .filter(service => not categories.any(category => category.allows(service)))
+}
+
 // What a plan would leave unfunded at best, if every session went ahead.
 pub fn shortfall(situation: Situation, categories: [Category]) -> Money {
   var ledger = Ledger.new(situation.plan_year, categories, situation.expenses())

@@ -1,6 +1,7 @@
 // Writes a reassessment for the family to read, with what's most urgent first.
 pub module
 
+import printf
 import time { Date }
 import unicode
 import zone
@@ -14,7 +15,7 @@ type Report { situation: read Situation, answer: read Reassessment, today: Date 
 pub fn text(situation: Situation, answer: Reassessment, today: Date) -> Text {
   report = Report { situation, answer, today }
   sections = [
-    report.summary(),
+    report.summary() + report.spelling_checks(),
     report.cancellations(),
     report.going_ahead("Pay privately", :pay_privately),
     report.going_ahead("Keep", :keep),
@@ -38,6 +39,17 @@ fn Report.summary(self) -> Text {
     You pay if you follow this advice: {money(paid)} ({standing} your private budget of {money(budget)})
 
     """
+}
+
+fn Report.spelling_checks(self) -> Text {
+  var lines = ""
+  for service in explain.unnamed_services(@situation) {
+    lines.add(
+      "Check the spelling: neither plan names \"{printf.replace_control_chars(service)}\"\n"
+    )
+  }
+
+  lines
 }
 
 fn Report.cancellations(self) -> Text {

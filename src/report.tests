@@ -57,6 +57,13 @@ fn warnings(entered: Situation, today: Date) -> List<Text> {
     .map(line => Text(line))
 }
 
+test "a service's name can't break its line, or send commands to the terminal" {
+  var entered = crossed_deadlines(0)
+  entered.sessions[0].service = "phy\nsio\u{1b}[2J"
+  expect warnings(entered, date("2027-06-01"))
+    == ["Check the spelling: neither plan names \"phy\u{fffd}sio\u{fffd}[2J\""]
+}
+
 // Taking a service off a plan's lists is the same as spelling it differently everywhere else.
 fn without(categories: [Category], dropped: [Bool]) -> List<Category> {
   names = Service.all.filter(each => dropped[Int(each)]).map(each => Name(each.name))

@@ -23,12 +23,16 @@ fn main() {
     original_plan: [Category { name: "Core", limit: 100, services: ["speech"] }],
     revised_plan: [Category { name: "Core", limit: 60, services: ["speech"] }],
     providers: [Provider { name: "Clinic", notice_days: 7 }],
-    sessions: [Session { provider: "Clinic", service: "speech", date: june(20), price: 100 }],
+    sessions: [
+      Session { provider: "Clinic", service: "speech", date: june(20), price: 100 },
+      Session { provider: "Clinic", service: "speach", date: june(27), price: 100 },
+    ],
   }
 
   answer = reassess(entered, june(1))
   for booking in answer.bookings { Console.print("{booking.decision} by {booking.last_free_day}") }
   Console.print("{explain.shortfall(entered, entered.revised_plan)} short")
+  for service in explain.unnamed_services(entered) { Console.print("{service} is unnamed") }
   Console.print(report.text(entered, answer, june(1)).lines()[0])
 }
 END
@@ -36,6 +40,8 @@ END
 stet run src/main.stet > printed
 diff - printed <<'END'
 cancel by 2027-06-13
-40.00 short
+cancel by 2027-06-20
+140.00 short
+speach is unnamed
 Support budget reassessed on Tue 2027-06-01
 END
