@@ -23,8 +23,8 @@ Mon 2027-02-08           Wed 2027-02-10  Bright Speech  device support          
 
 Change these claims
 Invoice  Date        Provider        Service       Amount  To do
-OT-31    2026-09-03  Hands On OT     occupational  720.00  move from Therapy to Core
 LN-7     2026-10-17  Little Notes    music         180.00  repay to Core
+OT-31    2026-09-03  Hands On OT     occupational  720.00  move from Therapy to Core
 HR-55    2026-11-21  Harbor Respite  respite       420.00  claim from Core
 
 Paid invoices

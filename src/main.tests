@@ -226,6 +226,43 @@ test "a service that neither plan names is pointed out, and the advice stays" wi
   })
 }
 
+test "a repayment is listed before the claim that it makes room for" with scenarios {
+  with_tool(() => {
+    entered = Situation {
+      ..with_bright([paid("B-1", "2026-08-01"), paid("M-1", "2026-09-01", "Therapy", "music")], []),
+      original_plan: [category("Therapy", 100, "speech music")],
+      revised_plan: [category("Therapy", 100, "speech")],
+    }
+
+    expect printed_under("Change these claims", entered) == [
+      "M-1 2026-09-01 Bright music 100.00 repay to Therapy",
+      "B-1 2026-08-01 Bright speech 100.00 claim from Therapy",
+    ]
+  })
+}
+
+test "moves are listed before new claims, and are to be made together" with scenarios {
+  with_tool(() => {
+    invoices = [
+      paid("B-1", "2026-07-10", amount: 50),
+      paid("B-2", "2026-08-01", "Therapy"),
+      paid("O-1", "2026-09-01", "Core", "ot"),
+    ]
+    entered = Situation {
+      ..with_bright(invoices, []),
+      original_plan: [category("Therapy", 100, "speech ot"), category("Core", 100, "speech ot")],
+      revised_plan: [category("Therapy", 100, "ot"), category("Core", 150, "speech")],
+    }
+
+    expect printed_under("Change these claims", entered) == [
+      "B-2 2026-08-01 Bright speech 100.00 move from Therapy to Core",
+      "O-1 2026-09-01 Bright ot 100.00 move from Core to Therapy",
+      "B-1 2026-07-10 Bright speech 50.00 claim from Core",
+      "Ask the funder to make the moves together.",
+    ]
+  })
+}
+
 // Changes one byte of the example, and expects advice or a refusal.
 test "damaged input doesn't crash or hang the library" (position: u16, new_byte: u8, today: Date) {
   var input = copy family.bytes
