@@ -164,3 +164,70 @@ test "each invoice is printed with who pays how much of it" (families: Families)
     }
   }
 }
+
+const make_together: Str = "Ask the funder to make the moves together."
+
+// A printed change to a claim. A generated invoice's number is its position.
+data Change { invoice: Int, amount: Money, out_of: Text? = none, into: Text? = none }
+
+fn printed_changes(entered: Situation, today: Date) -> List<Change> {
+  rows = rows_under("Change these claims", entered, today).filter(row => row != make_together)
+  rows.map(row => {
+    words = row.words().map(word => Text(word))
+    invoice = words[0].to_int() else panic("not an invoice's number")
+    amount = Money.read(words[4]) else panic("not an amount")
+    match words[5..] {
+      ["repay", "to", source] => Change { invoice, amount, out_of: source }
+      ["move", "from", source, "to", target] => Change {
+        invoice,
+        amount,
+        out_of: source,
+        into: target,
+      }
+      ["claim", "from", target] => Change { invoice, amount, into: target }
+      else => panic("not a change")
+    }
+  })
+}
+
+test "made in the order listed, no new claim takes a category over its revised limit" (
+  families: Families,
+) {
+  for (entered, today) in families.list() {
+    var drawn = Map<Text, Money>()
+    for share in entered.invoices.flat_map(each => each.claimed) {
+      drawn.get_or_insert(share.category, 0) += share.amount
+    }
+
+    for change in printed_changes(entered, today) {
+      if change.out_of is some(name) { drawn[name] -= change.amount }
+      if change.into is some(name) { drawn.get_or_insert(name, 0) += change.amount }
+      if change.out_of is none {
+        expect entered.revised_plan.all(each => (drawn.get(each.name) else 0) <= each.limit)
+      }
+    }
+
+    answer = reassess(entered, today)
+    for c, category in entered.revised_plan {
+      expect (drawn.get(category.name) else 0) == answer.invoices.sum(each => each.funded[c])
+    }
+  }
+}
+
+test "repayments, moves and new claims are listed in turn, each in the order of entry" (
+  families: Families,
+) {
+  for (entered, today) in families.list() {
+    changes = printed_changes(entered, today)
+    repayments = changes.filter(each => each.into is none)
+    moves = changes.filter(each => each.out_of is not none and each.into is not none)
+    new_claims = changes.filter(each => each.out_of is none)
+    expect changes == repayments + moves + new_claims
+    for kind in [repayments, moves, new_claims] {
+      expect kind.map(each => each.invoice).is_sorted()
+    }
+
+    expect rows_under("Change these claims", entered, today)[changes.size..]
+      == if moves.size >= 2 { [Text(make_together)] } else { List<Text>() }
+  }
+}
