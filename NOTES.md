@@ -1,8 +1,7 @@
 # Notes
 
 ## Open questions about the spec
-- **Does the funder take the changes to claims all together?** We take it that it does, and list them
-  by invoice. Made one at a time, a claim may come before the repayment that makes room for it.
+None.
 
 ## Rules that must always hold
 1. No category pays more than its revised limit.
@@ -14,6 +13,8 @@
 7. We're never told to go over our private budget for a session that's cheaper to cancel, counting
    what its funding would save on the other sessions that go ahead.
 8. A session that matches an invoice is never counted unless we marked it separate.
+9. Once we've made the repayments and moves, no new claim, made in the order listed, takes a category
+   over its revised limit.
 
 ## Other rules
 - The revised limits cover the whole plan year. So invoices that were paid before the revision count

@@ -54,11 +54,16 @@ That order has one exception. While you'd be over your private budget, a session
 canceled if that lowers what you pay in all, the least important first. Its funding is offered to
 the sessions that still go ahead, and then to those that were left out.
 
+The changes to claims are listed in the order to make them: repayments, then moves between
+categories, then new claims, each in the order that you entered the invoices. Moves can depend on
+each other, so if there are two or more, the report says to ask the funder to make them together.
+
 ## Using the library
 `reassess` in src/reassess.stet takes a `Situation` and a date. It returns each invoice's funding and
-each booking's decision, or fails with a `Problem`. src/explain.stet gives the claims to change,
-each plan's shortfall and the services that neither plan names (`unnamed_services`), and
-src/report.stet writes it all as text. None of them reads a file or the clock. In your own project, run `stet add THIS_FOLDER/src family/reassess`, and then:
+each booking's decision, or fails with a `Problem`. src/explain.stet gives the claims to change, in
+order (`claim_changes`), the services that neither plan names (`unnamed_services`) and each plan's
+shortfall, and src/report.stet writes it all as text. None of them reads a file or the clock. In your
+own project, run `stet add THIS_FOLDER/src family/reassess`, and then:
 
 ```stet
 import io
@@ -116,7 +121,9 @@ Only tested, on generated families with any number of cents, varied notice terms
   pay in all, even with its funding spent on the rest. That leaves out essential sessions.
 - No claim is moved or repaid if a cent more of it could have stayed, with nothing funded less and
   no other claim moved. That needn't be the fewest changes overall.
-- The claims to change, and each plan's shortfall.
+- The claims to change, and their order. Made as printed, no new claim takes a category over its
+  revised limit.
+- Each plan's shortfall.
 - Which services you're told to check the spelling of, and their order.
 - If you make the cancellations, take their fees off your private budget and ask again on a later
   day, you aren't told to cancel more, and the year costs the same.

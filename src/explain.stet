@@ -4,16 +4,45 @@ pub module
 import time { Date }
 import ./ledger { Ledger }
 import ./plan { Amount, Category, Money, Name }
-import ./reassess { InvoiceFunding }
+import ./reassess { InvoiceFunding, Reassessment }
 import ./refit
-import ./situation { Situation }
+import ./situation { Invoice, Situation }
 
 pub type Payer = category(Name) | family
 
 // Part of an invoice that one payer has paid, and that another should pay instead.
 pub data Move { from: Payer, to: Payer, amount: Amount }
 
+// These are in the order that they should be made, since each kind may make room for the next.
+pub type MoveKind = repayment | between_categories | new_claim
+
+pub data ClaimChange { invoice: Invoice, move: Move }
+
 pub type Reason = outside_plan_year | service_not_allowed | no_room_left
+
+pub fn Move.kind(self) -> MoveKind {
+  if @to == :family {
+    :repayment
+  } else if @from == :family {
+    :new_claim
+  } else {
+    :between_categories
+  }
+}
+
+// Returns every invoice's moves: the repayments, then the moves between categories, then the new
+// claims, each in the order that the invoices were entered. Moves between categories can depend on
+// each other, so the funder should make those together.
+pub fn claim_changes(answer: Reassessment, revised_plan: [Category]) -> List<ClaimChange> {
+  var changes = List<ClaimChange>()
+  for funding in answer.invoices {
+    for move in moves(funding, revised_plan) {
+      changes.push(ClaimChange { invoice: funding.invoice, move })
+    }
+  }
+
+  changes.sorted_by(each => Int(each.move.kind()))
+}
 
 // Returns the moves that take an invoice from how it was paid to how it's now funded.
 pub fn moves(funding: InvoiceFunding, revised_plan: [Category]) -> List<Move> {

@@ -71,22 +71,22 @@ fn Report.going_ahead(self, title: Str, decision: Decision) -> Text {
 }
 
 fn Report.moves(self) -> Text {
-  var rows = List<List<Text>>()
-  for funding in @answer.invoices {
-    invoice = funding.invoice
-    for move in explain.moves(funding, @situation.revised_plan) {
-      rows.push([
-        invoice.number,
-        "{invoice.date}",
-        invoice.provider,
-        invoice.service,
-        money(move.amount),
-        instruction(move.from, move.to),
-      ])
-    }
+  changes = explain.claim_changes(@answer, @situation.revised_plan)
+  rows: List<List<Text>> = changes.map(each => [
+    each.invoice.number,
+    "{each.invoice.date}",
+    each.invoice.provider,
+    each.invoice.service,
+    money(each.move.amount),
+    instruction(each.move.from, each.move.to),
+  ])
+
+  var listed = section("Change these claims", "Invoice|Date|Provider|Service|>Amount|To do", rows)
+  if changes.count(each => each.move.kind() == :between_categories) >= 2 {
+    listed.add("Ask the funder to make the moves together.\n")
   }
 
-  section("Change these claims", "Invoice|Date|Provider|Service|>Amount|To do", rows)
+  listed
 }
 
 fn Report.invoices(self) -> Text {

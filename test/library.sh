@@ -11,9 +11,9 @@ import time { Date }
 import family/reassess { reassess }
 import family/reassess/explain
 import family/reassess/notice { Provider }
-import family/reassess/plan { Category, PlanYear }
+import family/reassess/plan { Category, PlanYear, Share }
 import family/reassess/report
-import family/reassess/situation { Session, Situation }
+import family/reassess/situation { Invoice, Session, Situation }
 
 fn june(day: Int) -> Date { Date { year: 2027, month: 6, day } }
 
@@ -34,6 +34,28 @@ fn main() {
   Console.print("{explain.shortfall(entered, entered.revised_plan)} short")
   for service in explain.unnamed_services(entered) { Console.print("{service} is unnamed") }
   Console.print(report.text(entered, answer, june(1)).lines()[0])
+
+  unclaimed =
+    Invoice { number: "1", provider: "Clinic", service: "speech", date: june(2), amount: 50 }
+  claimed = [Share { category: "Core", amount: 50 }]
+  paid = Situation {
+    ..entered,
+    invoices: [unclaimed, Invoice { ..unclaimed, number: "2", service: "music", claimed }],
+  }
+
+  for each in explain.claim_changes(reassess(paid, june(3)), paid.revised_plan) {
+    Console.print("{each.move.kind()} of {each.move.amount} for invoice {each.invoice.number}")
+  }
+
+  twice = Situation { ..entered, invoices: [Invoice { ..unclaimed, date: june(20) }] }
+  ignored = Situation {
+    ..entered,
+    providers: [Provider { name: "Clinic", notice_days: 7, holidays: [june(18)] }],
+  }
+
+  for slip in [twice, ignored] {
+    _ = reassess(slip, june(3)) catch problem { Console.print("{problem}") }
+  }
 }
 END
 
@@ -44,4 +66,8 @@ cancel by 2027-06-20
 140.00 short
 speach is unnamed
 Support budget reassessed on Tue 2027-06-01
+repayment of 50.00 for invoice 2
+new_claim of 50.00 for invoice 1
+invoice 1 matches a session on 2027-06-20; remove the session, or mark it "separate": true
+"Clinic" lists holidays, which only apply with "counting": "business_days"
 END
