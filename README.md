@@ -104,6 +104,8 @@ Proved, for every answer that `reassess` returns:
 - Moving spending can't help you further, without leaving you more to pay on some invoice or on a
   session that goes ahead. It can't lower what you pay on any of those, or fund enough of a canceled
   session for its fee and what's left of your private budget to cover the rest.
+- Once you've made the repayments and moves that `claim_changes` lists, no new claim, made in the
+  order listed, takes a category over its revised limit.
 
 Where the proofs stop:
 - They don't say that `reassess` returns an answer. That it accepts a sound file, and finishes
@@ -121,8 +123,8 @@ Only tested, on generated families with any number of cents, varied notice terms
   pay in all, even with its funding spent on the rest. That leaves out essential sessions.
 - No claim is moved or repaid if a cent more of it could have stayed, with nothing funded less and
   no other claim moved. That needn't be the fewest changes overall.
-- The claims to change, and their order. Made as printed, no new claim takes a category over its
-  revised limit.
+- That each invoice's changes lead to its funding, and the report's order of changes. Made as
+  printed, no new claim takes a category over its revised limit.
 - Each plan's shortfall.
 - Which services you're told to check the spelling of, and their order.
 - If you make the cancellations, take their fees off your private budget and ask again on a later

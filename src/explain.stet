@@ -2,9 +2,9 @@
 pub module
 
 import time { Date }
-import ./ledger { Ledger }
-import ./plan { Amount, Category, Money, Name }
-import ./reassess { InvoiceFunding, Reassessment }
+import ./ledger { Ledger, share_at }
+import ./plan { Amount, Category, Money, Name, Share, has_distinct_names }
+import ./reassess { InvoiceFunding, Reassessment, reassess }
 import ./refit
 import ./situation { Invoice, Situation }
 
@@ -30,13 +30,64 @@ pub fn Move.kind(self) -> MoveKind {
   }
 }
 
+// How much more the payer pays after the move.
+spec fn Move.added_to(self, payer: Payer) -> Money {
+  (if @to == payer { @amount } else { 0 }) - (if @from == payer { @amount } else { 0 })
+}
+
+spec fn claimed_from(shares: [Share], name: Name) -> Money {
+  shares.sum(each => if each.category == name { each.amount } else { 0 })
+}
+
+// Whether the invoice is shared out exactly, among the family and categories with different names.
+spec fn adds_up(funding: InvoiceFunding, categories: [Category]) -> Bool {
+  has_distinct_names(categories)
+    and funding.funded.size == categories.size
+    and funding.funded.sum() + funding.family_paid == funding.invoice.amount
+}
+
+// What the category has paid, once these changes have been made.
+spec fn drawn_from(name: Name, invoices: [InvoiceFunding], made: [ClaimChange]) -> Money {
+  invoices.sum(each => claimed_from(each.invoice.claimed, name))
+    + made.sum(each => each.move.added_to(:category(name)))
+}
+
 // Returns every invoice's moves: the repayments, then the moves between categories, then the new
 // claims, each in the order that the invoices were entered. Moves between categories can depend on
 // each other, so the funder should make those together.
 pub fn claim_changes(answer: Reassessment, revised_plan: [Category]) -> List<ClaimChange> {
+  // Once they're all made, each category has paid what the answer gives it.
+  claim if answer.invoices.all(each => adds_up(each, revised_plan)) {
+    every c, category in revised_plan {
+      drawn_from(category.name, answer.invoices, result)
+        == answer.invoices.sum(each => share_at(each.funded, c))
+    }
+  }
+
+  claim every i, one in result {
+    every j, other in result {
+      if i < j { Int(one.move.kind()) <= Int(other.move.kind()) }
+    }
+  }
+
   var changes = List<ClaimChange>()
-  for funding in answer.invoices {
-    for move in moves(funding, revised_plan) {
+  for at, funding in answer.invoices {
+    invariant if answer.invoices.all(each => adds_up(each, revised_plan)) {
+      every c, category in revised_plan {
+        drawn_from(category.name, answer.invoices[..at], changes)
+          == answer.invoices[..at].sum(each => share_at(each.funded, c))
+      }
+    }
+
+    spec before = changes
+    found = moves(funding, revised_plan)
+    for done, move in found {
+      invariant every category in revised_plan {
+        changes.sum(each => each.move.added_to(:category(category.name)))
+          == before.sum(each => each.move.added_to(:category(category.name)))
+            + found[..done].sum(each => each.added_to(:category(category.name)))
+      }
+
       changes.push(ClaimChange { invoice: funding.invoice, move })
     }
   }
@@ -44,15 +95,73 @@ pub fn claim_changes(answer: Reassessment, revised_plan: [Category]) -> List<Cla
   changes.sorted_by(each => Int(each.move.kind()))
 }
 
+// Once any new claim has been made, with all that's listed before it, no category is over its
+// limit.
+pub proof fn no_new_claim_overdraws(
+  situation: Situation,
+  today: Date,
+  answer: Reassessment,
+  changes: [ClaimChange],
+  at: Int,
+) {
+  require reassess(situation, today) succeeds and answer == reassess(situation, today)
+  require changes == claim_changes(answer, situation.revised_plan)
+  require 0 <= at < changes.size
+    and changes[at].move.from == :family
+    and changes[at].move.to != :family
+  claim every category in situation.revised_plan {
+    drawn_from(category.name, answer.invoices, changes[..at + 1]) <= category.limit
+  }
+
+  prove every each in changes[at + 1..] { each.move.from == :family }
+  prove every c, category in situation.revised_plan {
+    drawn_from(category.name, answer.invoices, changes[..at + 1]) <= category.limit
+  } by {
+    prove changes[at + 1..].sum(each => each.move.added_to(:category(category.name))) >= 0
+    prove changes == changes[..at + 1] + changes[at + 1..]
+    prove drawn_from(category.name, answer.invoices, changes[..at + 1])
+      <= drawn_from(category.name, answer.invoices, changes)
+    prove answer.bookings.sum(each => share_at(each.funded, c)) >= 0
+    prove drawn_from(category.name, answer.invoices, changes)
+      == answer.invoices.sum(each => share_at(each.funded, c))
+  }
+}
+
 // Returns the moves that take an invoice from how it was paid to how it's now funded.
 pub fn moves(funding: InvoiceFunding, revised_plan: [Category]) -> List<Move> {
+  claim if adds_up(funding, revised_plan) {
+    every c, category in revised_plan {
+      claimed_from(funding.invoice.claimed, category.name)
+          + result.sum(each => each.added_to(:category(category.name)))
+        == funding.funded[c]
+    }
+  }
+
   // How much more each payer pays now. These add up to nothing.
   var changes = Map<Payer, Money>()
-  for share in funding.invoice.claimed {
+  for at, share in funding.invoice.claimed {
+    invariant not changes.has(:family)
+    invariant changes.values().sum() == -funding.invoice.claimed[..at].sum(each => each.amount)
+    invariant every category in revised_plan {
+      (changes.get(:category(category.name)) else 0)
+        == -claimed_from(funding.invoice.claimed[..at], category.name)
+    }
+
     changes.get_or_insert(:category(share.category), 0) -= share.amount
   }
 
   for at, category in revised_plan {
+    invariant not changes.has(:family) and at <= funding.funded.size
+    invariant changes.values().sum()
+      == funding.funded[..at].sum() - funding.invoice.claimed.sum(each => each.amount)
+    invariant if has_distinct_names(revised_plan) {
+      every c, each in revised_plan {
+        (changes.get(:category(each.name)) else 0)
+          == (if c < at { share_at(funding.funded, c) } else { 0 })
+            - claimed_from(funding.invoice.claimed, each.name)
+      }
+    }
+
     changes.get_or_insert(:category(category.name), 0) += funding.funded[at]
   }
 
@@ -61,14 +170,41 @@ pub fn moves(funding: InvoiceFunding, revised_plan: [Category]) -> List<Move> {
 
   var found = List<Move>()
   payers = changes.keys()
-  for from in payers {
-    for to in payers {
+  spec due = changes
+  for i, from in payers {
+    invariant changes.keys() == payers and changes.values().sum() == due.values().sum()
+    invariant every payer: Payer {
+      (changes.get(payer) else 0) + found.sum(each => each.added_to(payer))
+        == (due.get(payer) else 0)
+    }
+
+    invariant every one in payers[..i] {
+      every other in payers { changes[one] >= 0 or changes[other] <= 0 }
+    }
+
+    for j, to in payers {
+      invariant changes.keys() == payers and changes.values().sum() == due.values().sum()
+      invariant every payer: Payer {
+        (changes.get(payer) else 0) + found.sum(each => each.added_to(payer))
+          == (due.get(payer) else 0)
+      }
+
+      invariant every one in payers[..i] {
+        every other in payers { changes[one] >= 0 or changes[other] <= 0 }
+      }
+
+      invariant every other in payers[..j] { changes[from] >= 0 or changes[other] <= 0 }
+
       amount = min(-changes[from], changes[to])
       if amount <= 0 { continue }
       found.push(Move { from, to, amount })
       changes[from] += amount
       changes[to] -= amount
     }
+  }
+
+  prove if adds_up(funding, revised_plan) {
+    every each in changes.values() { each == 0 }
   }
 
   found

@@ -19,6 +19,12 @@ pub data Share { category: Name, amount: Amount }
 // An invoice or a session, as far as funding goes.
 pub data Expense { service: Name, date: Date, amount: Amount, claimed: List<Share> = [] }
 
+pub spec fn has_distinct_names(categories: [Category]) -> Bool {
+  every i, one in categories {
+    every j, other in categories { i == j or one.name != other.name }
+  }
+}
+
 pub fn PlanYear.has(self, date: Date) -> Bool { @starts <= date <= @ends }
 
 pub fn Category.allows(self, service: Str) -> Bool { @services.any(allowed => allowed == service) }

@@ -125,6 +125,9 @@ pub fn reassess(situation: Situation, today: Date) -> Reassessment fails Problem
       )
   }
 
+  // A category can be told by its name, as the changes to claims need.
+  claim if succeeds { plan.has_distinct_names(situation.revised_plan) }
+
   // No category pays more than its revised limit.
   claim if succeeds {
     every c, category in situation.revised_plan {

@@ -100,6 +100,7 @@ spec fn Situation.counts_sessions_once(self) -> Bool {
 // Fails with the first mistake that it finds.
 pub fn Situation.validate(self) fails Problem {
   claim if succeeds { @has_distinct_providers() and @counts_sessions_once() }
+  claim if succeeds { plan.has_distinct_names(@revised_plan) }
 
   for categories in [@original_plan, @revised_plan] {
     if first_repeat(categories.map(each => each.name)) is some(name) {
