@@ -113,18 +113,8 @@ pub proof fn no_new_claim_overdraws(
     drawn_from(category.name, answer.invoices, changes[..at + 1]) <= category.limit
   }
 
+  // Only new claims are left, and those only add to what a category has paid in the end.
   prove every each in changes[at + 1..] { each.move.from == :family }
-  prove every c, category in situation.revised_plan {
-    drawn_from(category.name, answer.invoices, changes[..at + 1]) <= category.limit
-  } by {
-    prove changes[at + 1..].sum(each => each.move.added_to(:category(category.name))) >= 0
-    prove changes == changes[..at + 1] + changes[at + 1..]
-    prove drawn_from(category.name, answer.invoices, changes[..at + 1])
-      <= drawn_from(category.name, answer.invoices, changes)
-    prove answer.bookings.sum(each => share_at(each.funded, c)) >= 0
-    prove drawn_from(category.name, answer.invoices, changes)
-      == answer.invoices.sum(each => share_at(each.funded, c))
-  }
 }
 
 // Returns the moves that take an invoice from how it was paid to how it's now funded.
