@@ -101,6 +101,9 @@ spec fn Situation.counts_sessions_once(self) -> Bool {
 pub fn Situation.validate(self) fails Problem {
   claim if succeeds { @has_distinct_providers() and @counts_sessions_once() }
   claim if succeeds { plan.has_distinct_names(@revised_plan) }
+  claim if succeeds {
+    every each in @providers { each.holidays.is_empty() or each.counting == :business_days }
+  }
 
   for categories in [@original_plan, @revised_plan] {
     if first_repeat(categories.map(each => each.name)) is some(name) {
