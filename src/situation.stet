@@ -61,7 +61,8 @@ Problem is Shown {
       :repeated_category(name) => "a plan has two categories named \"{name}\""
       :repeated_provider(name) => "two providers are named \"{name}\""
       :repeated_invoice(number) => "invoice {number} is entered twice for the same service and day"
-      :already_invoiced(invoice, date) => "invoice {invoice} matches a session on {date}; remove the session, or mark it \"separate\": true"
+      :already_invoiced(invoice, date) => "invoice {invoice} matches a session on {date}; "
+        + "remove the session, or mark it \"separate\": true"
       :spelled_two_ways(one, other) => "\"{one}\" is also spelled \"{other}\""
       :unknown_category(invoice, category) =>
         "invoice {invoice} was claimed from \"{category}\", which is in neither plan"

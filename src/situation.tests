@@ -48,6 +48,23 @@ test "an invoice that's entered twice is refused, whatever the case or the space
   expect entered.validate() fails :repeated_invoice(_)
 }
 
+test "of several matches, the refusal is for the first unmarked session and its first invoice" {
+  expect Situation {
+    ..sound(),
+    invoices: [
+      invoice("1", "speech", 50, on: "2027-03-01"),
+      invoice("3", "speech", 50, on: "2027-03-08"),
+      invoice("2", "speech", 50, on: "2027-03-08"),
+    ],
+    sessions: [
+      Session { ..session("speech", 50, "2027-03-08"), separate: true },
+      session("speech", 50, "2027-03-08"),
+      session("speech", 50, "2027-03-01"),
+    ],
+    priorities: [],
+  }.validate() fails :already_invoiced("3", day) and day == date("2027-03-08")
+}
+
 // Invoices for the session, and others that differ from those in one way.
 fn invoices_like(booked: Session, amount: Amount) -> List<Invoice> {
   same = Invoice {
