@@ -1,7 +1,10 @@
 # Notes
 
 ## Open questions about the spec
-None.
+- **Should a session that's entered twice be refused too?** Sessions are only compared with invoices,
+  so two bookings with the same provider, service and day both count, and may get another canceled.
+- **Should an invoice's provider have to be among the providers?** It needn't be. So an invoice from
+  "Brite" doesn't match a session with "Bright", which then counts twice with no warning.
 
 ## Rules that must always hold
 1. No category pays more than its revised limit.
