@@ -221,7 +221,7 @@ pub fn unnamed_services(situation: Situation) -> List<Name> {
 
 // What a plan would leave unfunded at best, if every session went ahead.
 pub fn shortfall(situation: Situation, categories: [Category]) -> Money {
-  var ledger = Ledger.new(situation.plan_year, categories, situation.expenses())
+  var ledger = Ledger.for_one_plan(situation.plan_year, categories, situation.expenses())
   var total: Money = 0
   for at in 0..ledger.expenses.size {
     refit.fund(edit ledger, at)

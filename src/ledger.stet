@@ -1,11 +1,19 @@
 // Records which category pays how much of each expense. Money only enters the ledger through
 // `pay`, so the code that decides where it should go can't break a plan's rules.
-import ./plan { Amount, Category, Expense, Money, PlanYear }
+import time { Date }
+import ./plan { Amount, Category, Expense, Money, Name, PlanYear }
+
+// The days that decide what may be paid for.
+pub data Calendar { year: PlanYear, revision_starts: Date }
+
+// A category as it stands over the whole year, with the services that it allows before the revision
+// starts and from then on.
+pub data Budget { name: Name, limit: Amount, earlier: List<Name>, later: List<Name> }
 
 // Expenses and categories are identified by their positions in these lists.
 pub type Ledger {
-  pub readonly year: PlanYear,
-  pub readonly categories: List<Category>,
+  pub readonly calendar: Calendar,
+  pub readonly categories: List<Budget>,
   pub readonly expenses: List<Expense>,
   pub readonly shares: List<List<Amount>>,  // By expense, and then by category.
   pub readonly spent: List<Amount>,         // By category.
@@ -17,24 +25,31 @@ pub type Ledger {
   claim every c in 0..@categories.size { @spent[c] == @shares.sum(row => share_at(row, c)) }
   claim every c in 0..@categories.size { @spent[c] <= @categories[c].limit }
 
-  // No category pays for a service that it doesn't allow, or for a day outside the year.
+  // No category pays for a service that it doesn't allow on that day, or for a day outside the
+  // year.
   claim every e in 0..@expenses.size {
     every c in 0..@categories.size {
-      if @shares[e][c] > 0 {
-        @categories[c].services.has(@expenses[e].service)
-          and @year.starts <= @expenses[e].date <= @year.ends
-      }
+      if @shares[e][c] > 0 { covers(@calendar, @categories[c], @expenses[e]) }
     }
   }
 
   // No expense is paid more than once over.
   claim every e in 0..@expenses.size { @shares[e].sum() <= @expenses[e].amount }
 
+spec fn covers(calendar: Calendar, category: Budget, expense: Expense) -> Bool {
+  calendar.year.starts <= expense.date <= calendar.year.ends
+    and if expense.date < calendar.revision_starts {
+      category.earlier.has(expense.service)
+    } else {
+      category.later.has(expense.service)
+    }
+}
+
 pub spec fn share_at(row: [Amount], category: Int) -> Money { row.get(category) else 0 }
 
 // Whether both ledgers are for the same plan and the same expenses.
 pub spec fn Ledger.has_inputs_of(self, other: Ledger) -> Bool {
-  @year == other.year and @categories == other.categories and @expenses == other.expenses
+  @calendar == other.calendar and @categories == other.categories and @expenses == other.expenses
 }
 
 // The part of the expense that's left to the family.
@@ -62,24 +77,47 @@ pub spec fn Ledger.funds_as_much_as(self, other: Ledger) -> Bool {
 pub spec fn Ledger.is_allowed(self, expense: Int, category: Int) -> Bool {
   0 <= expense < @expenses.size
     and 0 <= category < @categories.size
-    and @categories[category].services.has(@expenses[expense].service)
-    and @year.starts <= @expenses[expense].date <= @year.ends
+    and covers(@calendar, @categories[category], @expenses[expense])
 }
 
 // Returns a ledger in which nothing is funded yet.
 pub fn Ledger.new(
-  year: PlanYear,
-  take categories: List<Category>,
+  calendar: Calendar,
+  take categories: List<Budget>,
   take expenses: List<Expense>,
 ) -> Ledger {
   zeros = List<Amount>.filled(categories.size, 0)
-  Ledger { year, shares: List.filled(expenses.size, zeros), spent: zeros, categories, expenses }
+  Ledger { calendar, shares: List.filled(expenses.size, zeros), spent: zeros, categories, expenses }
+}
+
+// The same, for a plan that applies all year.
+pub fn Ledger.for_one_plan(
+  year: PlanYear,
+  categories: [Category],
+  take expenses: List<Expense>,
+) -> Ledger {
+  budgets = categories.map(each => Budget {
+    name: each.name,
+    limit: each.limit,
+    earlier: [],
+    later: each.services,
+  })
+
+  Ledger.new(Calendar { year, revision_starts: year.starts }, budgets, expenses)
 }
 
 pub fn Ledger.may_pay(self, expense: Size, category: Size) -> Bool {
   claim result == @is_allowed(expense, category)
 
-  @year.has(@expenses[expense].date) and @categories[category].allows(@expenses[expense].service)
+  entry = @expenses[expense]
+  if not @calendar.year.has(entry.date) { return false }
+
+  budget = @categories[category]
+  if entry.date < @calendar.revision_starts {
+    budget.earlier.has(entry.service)
+  } else {
+    budget.later.has(entry.service)
+  }
 }
 
 // What the category has left.

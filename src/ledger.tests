@@ -1,7 +1,7 @@
-import ./samples { category, expense, year_2027 }
+import ./samples { category, date, expense, year_2027 }
 
 fn therapy_ledger(expenses: [Expense]) -> Ledger {
-  Ledger.new(year_2027(), [category("Therapy", 100, "speech physio")], expenses)
+  Ledger.for_one_plan(year_2027(), [category("Therapy", 100, "speech physio")], expenses)
 }
 
 test "a category pays up to its limit, and an expense is paid up to its amount" {
@@ -31,4 +31,19 @@ test "what's withdrawn can be spent again" {
   ledger.withdraw(0, 0, 30)
   ledger.pay(1, 0, 60)
   expect ledger.shares == [[70], [30]]
+}
+
+test "what a category allows changes on the day that the revision starts" {
+  var ledger = Ledger.new(
+    Calendar { year: year_2027(), revision_starts: date("2027-03-01") },
+    [Budget { name: "Therapy", limit: 100, earlier: ["music"], later: ["speech"] }],
+    [
+      expense("music", 10, on: "2027-02-28"),
+      expense("music", 10, on: "2027-03-01"),
+      expense("speech", 10, on: "2027-02-28"),
+      expense("speech", 10, on: "2027-03-01"),
+    ],
+  )
+  for at in 0..4 { ledger.pay(at, 0, 10) }
+  expect ledger.shares == [[10], [0], [0], [10]]
 }

@@ -178,10 +178,9 @@ pub fn reassess(situation: Situation, today: Date) -> Reassessment fails Problem
   // No way of moving spending would help the family with one thing, without costing it on another.
   claim if succeeds {
     every rival: Ledger {
-      if rival.year == situation.plan_year
-          and rival.categories == situation.revised_plan
-          and rival.expenses == situation.expenses()
-          and is_as_good(rival, result) {
+      if rival.has_inputs_of(
+        Ledger.for_one_plan(situation.plan_year, situation.revised_plan, situation.expenses())
+      ) and is_as_good(rival, result) {
         is_no_better(rival, result, situation.private_budget - result.total_cost())
       }
     }
@@ -189,7 +188,8 @@ pub fn reassess(situation: Situation, today: Date) -> Reassessment fails Problem
 
   situation.validate()
   candidates = candidates_of(situation, today)
-  var ledger = Ledger.new(situation.plan_year, situation.revised_plan, situation.expenses())
+  var ledger =
+    Ledger.for_one_plan(situation.plan_year, situation.revised_plan, situation.expenses())
   prove every e in 0..ledger.expenses.size { ledger.gap(e) == ledger.expenses[e].amount }
   goes_ahead = fund_year(edit ledger, situation, candidates)
 

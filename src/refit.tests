@@ -5,7 +5,7 @@ import ./plan { Category, Expense, Money, Share }
 import ./samples { category, expense, year_2027 }
 
 fn funded_in_order(categories: [Category], expenses: [Expense]) -> Ledger {
-  var ledger = Ledger.new(year_2027(), categories, expenses)
+  var ledger = Ledger.for_one_plan(year_2027(), categories, expenses)
   for at in 0..expenses.size { fund(edit ledger, at) }
   ledger
 }
@@ -61,7 +61,7 @@ fn claimed_expense(service: Str, amount: Amount, from: Str, part: Amount) -> Exp
 }
 
 test "a claim that still fits stays, even if an earlier one has lost its category" {
-  var ledger = Ledger.new(
+  var ledger = Ledger.for_one_plan(
     year_2027(),
     [category("A", 20, "speech"), category("B", 100, "speech physio")],
     [claimed_expense("speech", 100, "Dropped", 100), claimed_expense("physio", 100, "B", 90)],
@@ -71,7 +71,7 @@ test "a claim that still fits stays, even if an earlier one has lost its categor
 }
 
 test "money that hasn't been claimed is moved before money that has" {
-  var ledger = Ledger.new(
+  var ledger = Ledger.for_one_plan(
     year_2027(),
     [category("A", 100, "speech device"), category("B", 100, "speech")],
     [
@@ -91,7 +91,7 @@ test "money that hasn't been claimed is moved before money that has" {
 // Funds the claims and then the rest, and fails if that takes far longer than it should.
 fn unfunded_promptly(categories: [Category], expenses: [Expense]) -> Money {
   tasks.isolated(limits: tasks.Limits { cpu: :total(2s) }, () => {
-    var ledger = Ledger.new(year_2027(), categories, expenses)
+    var ledger = Ledger.for_one_plan(year_2027(), categories, expenses)
     order = List<Size>.filled_by(expenses.size, at => at)
     fund_claims(edit ledger, order)
     for at in order { fund(edit ledger, at) }
