@@ -3,6 +3,7 @@ pub module
 
 import time { Date }
 import ./ledger { Ledger, share_at }
+import ./opening
 import ./plan { Amount, Category, Money, Name, Share, has_distinct_names }
 import ./reassess { InvoiceFunding, Reassessment, reassess }
 import ./refit
@@ -56,9 +57,11 @@ spec fn drawn_from(name: Name, invoices: [InvoiceFunding], made: [ClaimChange]) 
 // claims, each in the order that the invoices were entered. Moves between categories can depend on
 // each other, so the funder should make those together.
 pub fn claim_changes(answer: Reassessment, revised_plan: [Category]) -> List<ClaimChange> {
+  spec categories = revised_plan + answer.dropped
+
   // Once they're all made, each category has paid what the answer gives it.
-  claim if answer.invoices.all(each => adds_up(each, revised_plan)) {
-    every c, category in revised_plan {
+  claim if answer.invoices.all(each => adds_up(each, categories)) {
+    every c, category in categories {
       drawn_from(category.name, answer.invoices, result)
         == answer.invoices.sum(each => share_at(each.funded, c))
     }
@@ -70,19 +73,20 @@ pub fn claim_changes(answer: Reassessment, revised_plan: [Category]) -> List<Cla
     }
   }
 
+  payers = revised_plan + answer.dropped
   var changes = List<ClaimChange>()
   for at, funding in answer.invoices {
-    invariant if answer.invoices.all(each => adds_up(each, revised_plan)) {
-      every c, category in revised_plan {
+    invariant if answer.invoices.all(each => adds_up(each, categories)) {
+      every c, category in categories {
         drawn_from(category.name, answer.invoices[..at], changes)
           == answer.invoices[..at].sum(each => share_at(each.funded, c))
       }
     }
 
     spec before = changes
-    found = moves(funding, revised_plan)
+    found = moves(funding, payers)
     for done, move in found {
-      invariant every category in revised_plan {
+      invariant every category in categories {
         changes.sum(each => each.move.added_to(:category(category.name)))
           == before.sum(each => each.move.added_to(:category(category.name)))
             + found[..done].sum(each => each.added_to(:category(category.name)))
@@ -109,7 +113,7 @@ pub proof fn no_new_claim_overdraws(
   require 0 <= at < changes.size
     and changes[at].move.from == :family
     and changes[at].move.to != :family
-  claim every category in situation.revised_plan {
+  claim every category in situation.revised_plan + answer.dropped {
     drawn_from(category.name, answer.invoices, changes[..at + 1]) <= category.limit
   }
 
@@ -117,10 +121,12 @@ pub proof fn no_new_claim_overdraws(
   prove every each in changes[at + 1..] { each.move.from == :family }
 }
 
-// Returns the moves that take an invoice from how it was paid to how it's now funded.
-pub fn moves(funding: InvoiceFunding, revised_plan: [Category]) -> List<Move> {
-  claim if adds_up(funding, revised_plan) {
-    every c, category in revised_plan {
+// Returns the moves that take an invoice from how it was paid to how it's now funded. `categories`
+// are those that `funded` is for, which `Situation.categories` gives.
+pub fn moves(funding: InvoiceFunding, categories: [Category]) -> List<Move> {
+  require funding.funded.size == categories.size
+  claim if adds_up(funding, categories) {
+    every c, category in categories {
       claimed_from(funding.invoice.claimed, category.name)
           + result.sum(each => each.added_to(:category(category.name)))
         == funding.funded[c]
@@ -132,7 +138,7 @@ pub fn moves(funding: InvoiceFunding, revised_plan: [Category]) -> List<Move> {
   for at, share in funding.invoice.claimed {
     invariant not changes.has(:family)
     invariant changes.values().sum() == -funding.invoice.claimed[..at].sum(each => each.amount)
-    invariant every category in revised_plan {
+    invariant every category in categories {
       (changes.get(:category(category.name)) else 0)
         == -claimed_from(funding.invoice.claimed[..at], category.name)
     }
@@ -140,12 +146,12 @@ pub fn moves(funding: InvoiceFunding, revised_plan: [Category]) -> List<Move> {
     changes.get_or_insert(:category(share.category), 0) -= share.amount
   }
 
-  for at, category in revised_plan {
+  for at, category in categories {
     invariant not changes.has(:family) and at <= funding.funded.size
     invariant changes.values().sum()
       == funding.funded[..at].sum() - funding.invoice.claimed.sum(each => each.amount)
-    invariant if has_distinct_names(revised_plan) {
-      every c, each in revised_plan {
+    invariant if has_distinct_names(categories) {
+      every c, each in categories {
         (changes.get(:category(each.name)) else 0)
           == (if c < at { share_at(funding.funded, c) } else { 0 })
             - claimed_from(funding.invoice.claimed, each.name)
@@ -193,7 +199,7 @@ pub fn moves(funding: InvoiceFunding, revised_plan: [Category]) -> List<Move> {
     }
   }
 
-  prove if adds_up(funding, revised_plan) {
+  prove if adds_up(funding, categories) {
     every each in changes.values() { each == 0 }
   }
 
@@ -203,7 +209,7 @@ pub fn moves(funding: InvoiceFunding, revised_plan: [Category]) -> List<Move> {
 // Says why an invoice or a session that isn't fully funded wasn't.
 pub fn reason_unfunded(situation: Situation, service: Str, date: Date) -> Reason {
   if not situation.plan_year.has(date) { return :outside_plan_year }
-  if situation.revised_plan.any(category => category.allows(service)) {
+  if situation.plan_on(date).any(category => category.allows(service)) {
     :no_room_left
   } else {
     :service_not_allowed
@@ -219,9 +225,18 @@ pub fn unnamed_services(situation: Situation) -> List<Name> {
     .filter(service => not categories.any(category => category.allows(service)))
 }
 
-// What a plan would leave unfunded at best, if every session went ahead.
+// What would be left unfunded at best, if every session went ahead.
+pub fn revised_shortfall(situation: Situation) -> Money {
+  least_unfunded(opening.ledger_for(situation))
+}
+
+// The same, if just this plan applied all year.
 pub fn shortfall(situation: Situation, categories: [Category]) -> Money {
-  var ledger = Ledger.for_one_plan(situation.plan_year, categories, situation.expenses())
+  least_unfunded(Ledger.for_one_plan(situation.plan_year, categories, situation.expenses()))
+}
+
+fn least_unfunded(take unfunded: Ledger) -> Money {
+  var ledger = unfunded
   var total: Money = 0
   for at in 0..ledger.expenses.size {
     refit.fund(edit ledger, at)

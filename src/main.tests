@@ -2,7 +2,7 @@
 import tasks
 import server/scenarios { CommandResult, run_command, write_file }
 import ./notice { Provider }
-import ./plan { Amount, PlanYear }
+import ./plan { Amount, Category, PlanYear }
 import ./samples { category, date }
 import ./situation { Invoice, Session }
 
@@ -260,6 +260,150 @@ test "moves are listed before new claims, and are to be made together" with scen
       "B-1 2026-07-10 Bright speech 50.00 claim from Core",
       "Ask the funder to make the moves together.",
     ]
+  })
+}
+
+// The revision starts on the first of January.
+fn revised(
+  original_plan: [Category],
+  revised_plan: [Category],
+  invoices: [Invoice],
+  sessions: [Session] = [],
+) -> Situation {
+  Situation {
+    ..with_bright(invoices, sessions),
+    original_plan,
+    revised_plan,
+    revision_starts: date("2027-01-01"),
+  }
+}
+
+fn you_pay(entered: Situation) -> Text { summary_of(entered)[0].words().list()[7] }
+
+fn music_dropped(invoiced_on: Str) -> Situation {
+  revised(
+    [category("Therapy", 400, "speech music")],
+    [category("Therapy", 200, "speech")],
+    [paid("M-1", invoiced_on, "Therapy", "music")],
+    [booked("2027-01-20"), booked("2027-01-27")],
+  )
+}
+
+test "a claim from before the revision stays, and counts against the revised limit" with scenarios {
+  with_tool(() => {
+    entered = music_dropped("2026-12-31")
+    expect printed_under("Change these claims", entered).is_empty()
+    expect printed_under("Keep", entered)
+      == ["Mon 2027-01-18 Wed 2027-01-20 Bright speech 100.00 0.00 Therapy 100.00"]
+    expect printed_under("Cancel", entered)
+      == ["Mon 2027-01-25 Wed 2027-01-27 Bright speech 100.00 0.00 not enough left"]
+    expect you_pay(entered) == "0.00"
+  })
+}
+
+test "the revised plan applies from its very first day" with scenarios {
+  with_tool(() => {
+    entered = music_dropped("2027-01-01")
+    expect printed_under("Change these claims", entered)
+      == ["M-1 2027-01-01 Bright music 100.00 repay to Therapy"]
+    expect printed_under("Paid invoices", entered)
+      == ["M-1 2027-01-01 Bright music 100.00 100.00 no category allows it"]
+    expect printed_under("Keep", entered).size == 2 and you_pay(entered) == "100.00"
+  })
+}
+
+fn cut_below_spending() -> Situation {
+  revised(
+    [category("Therapy", 400, "speech music")],
+    [category("Therapy", 150, "speech")],
+    [paid("M-1", "2026-08-01", "Therapy", "music"), paid("M-2", "2026-09-01", "Therapy", "music")],
+  )
+}
+
+test "earlier spending that's over the revised limit is repaid" with scenarios {
+  with_tool(() => {
+    expect printed_under("Change these claims", cut_below_spending())
+      == ["M-2 2026-09-01 Bright music 50.00 repay to Therapy"]
+    expect printed_under("Paid invoices", cut_below_spending())[1]
+      == "M-2 2026-09-01 Bright music 100.00 50.00 Therapy 50.00; not enough left"
+  })
+}
+
+test "a dropped category pays until the revision starts, up to its original limit" with scenarios {
+  with_tool(() => {
+    var entered = revised(
+      [category("Therapy", 100, "speech"), category("Arts", 150, "music")],
+      [category("Therapy", 200, "speech ot")],
+      [paid("O-1", "2026-10-01", service: "ot")],
+      [booked("2027-01-20", "music"), booked("2027-01-27", "music"), booked("2027-02-01", "music")],
+    )
+    entered.revision_starts = date("2027-02-01")
+    expect printed_under("Paid invoices", entered)
+      == ["O-1 2026-10-01 Bright ot 100.00 100.00 no category allows it"]
+    expect printed_under("Keep", entered)
+      == ["Mon 2027-01-18 Wed 2027-01-20 Bright music 100.00 0.00 Arts 100.00"]
+    expect printed_under("Cancel", entered) == [
+      "Mon 2027-01-25 Wed 2027-01-27 Bright music 100.00 0.00 not enough left",
+      "Sat 2027-01-30 Mon 2027-02-01 Bright music 100.00 0.00 no category allows it",
+    ]
+    expect printed_under("Categories", entered)
+      == ["Therapy 100.00 200.00 0.00 200.00", "Arts 150.00 - 100.00 -"]
+
+    entered.sessions.clear()
+    expect printed_under("Categories", entered)[1] == "Arts 150.00 - - -"
+  })
+}
+
+test "the revised plan's categories pay first, and then the dropped ones in their order"
+    with scenarios {
+  with_tool(() => {
+    entered = revised(
+      ["Old", "B", "Aged", "A"].map(name => category(name, 30, "speech")),
+      ["New", "A", "B"].map(name => category(name, 30, "speech")),
+      [paid("B-1", "2026-08-01", amount: 40), paid("B-2", "2026-09-01", amount: 60)],
+    )
+    expect printed_under("Change these claims", entered) == [
+      "B-1 2026-08-01 Bright speech 30.00 claim from A",
+      "B-1 2026-08-01 Bright speech 10.00 claim from B",
+      "B-2 2026-09-01 Bright speech 20.00 claim from B",
+      "B-2 2026-09-01 Bright speech 30.00 claim from Old",
+      "B-2 2026-09-01 Bright speech 10.00 claim from Aged",
+    ]
+  })
+}
+
+test "the revision has to start within the plan year" with scenarios {
+  with_tool(() => {
+    var entered = music_dropped("2026-12-31")
+    for outside in ["2026-06-30", "2027-07-01"] {
+      entered.revision_starts = date(outside)
+      expect run_on(entered) == refusal(`"revision_starts" is outside the plan year`)
+    }
+
+    entered.revision_starts = date("2027-06-30")
+    expect run_on(entered).exit_code == 0
+    entered.revision_starts = date("2026-07-01")
+    expect run_on(entered) == run_on(Situation { ..entered, revision_starts: none })
+  })
+}
+
+test "the example keeps its music claim if the revision starts in January" with scenarios {
+  with_tool(() => {
+    example = json.decode_strict<Situation>(family)
+    entered = Situation { ..example, revision_starts: date("2027-01-01") }
+    expect printed_under("Change these claims", entered) == [
+      "OT-31 2026-09-03 Hands On OT occupational 540.00 move from Therapy to Core",
+      "HR-55 2026-11-21 Harbor Respite respite 420.00 claim from Core",
+    ]
+    expect printed_under("Paid invoices", entered)[2]
+      == "LN-7 2026-10-17 Little Notes music 180.00 0.00 Core 180.00"
+    expect printed_under("Cancel", entered) == printed_under("Cancel", example)
+    expect printed_under("Pay privately", entered) == [
+      "Tue 2027-01-05 (passed) Fri 2027-01-08 Little Notes music 90.00 90.00 no category allows it",
+      "Mon 2027-01-18 Wed 2027-01-20 Bright Speech speech 193.99 97.93 Therapy 96.06; not enough left",
+      "Mon 2027-02-01 Wed 2027-02-03 Bright Speech speech 193.99 193.99 not enough left",
+    ]
+    expect you_pay(entered) == "381.92"
   })
 }
 

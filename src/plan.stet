@@ -25,6 +25,10 @@ pub spec fn has_distinct_names(categories: [Category]) -> Bool {
   }
 }
 
+pub fn named(categories: [Category], name: Str) -> read Category? {
+  categories.first_where(each => each.name == name)
+}
+
 pub fn PlanYear.has(self, date: Date) -> Bool { @starts <= date <= @ends }
 
 pub fn Category.allows(self, service: Str) -> Bool { @services.any(allowed => allowed == service) }

@@ -5,14 +5,22 @@ import time { Date }
 import ./bookings { Candidate }
 import ./bottleneck { is_at_best }
 import ./ledger { Ledger, share_at }
-import ./plan { Amount, Category, Money, PlanYear }
+import ./opening
+import ./plan { Amount, Category, Money, Name, PlanYear }
 import ./refit
 import ./situation { Invoice, Problem, Session, Situation }
 
 // The lists are in the order that the family entered them.
-pub data Reassessment { invoices: List<InvoiceFunding>, bookings: List<Booking> }
+pub data Reassessment {
+  invoices: List<InvoiceFunding>,
+  bookings: List<Booking>,
 
-// `funded` has an amount for each category of the revised plan, in that plan's order.
+  // The categories that only the original plan has, if the revision starts after the year does.
+  dropped: List<Category> = [],
+}
+
+// `funded` has an amount for each category of the revised plan, in that plan's order, and then one
+// for each that's `dropped`.
 pub data InvoiceFunding { invoice: Invoice, funded: List<Amount>, family_paid: Amount }
 
 pub type Decision =
@@ -29,7 +37,7 @@ pub data Booking {
   last_free_day: Date,
 }
 
-// What a category of the revised plan pays in all.
+// What a category pays in all, given its position in `funded`.
 pub fn Reassessment.spent(self, category: Size) -> Money {
   @invoices.sum(each => each.funded[category]) + @bookings.sum(each => each.funded[category])
 }
@@ -45,9 +53,15 @@ pub spec fn Reassessment.total_cost(self) -> Money {
   @invoices.sum(each => each.family_paid) + @bookings.sum(each => each.family_paid)
 }
 
-spec fn only_allowed(funded: [Amount], categories: [Category], service: Str) -> Bool {
+spec fn only_allowed(
+  funded: [Amount],
+  categories: [Category],
+  situation: Situation,
+  service: Name,
+  date: Date,
+) -> Bool {
   funded.size == categories.size and every c in 0..funded.size {
-    if funded[c] > 0 { categories[c].services.has(service) }
+    if funded[c] > 0 { situation.lets_pay(categories[c].name, service, date) }
   }
 }
 
@@ -115,22 +129,40 @@ pub fn reassess(situation: Situation, today: Date) -> Reassessment fails Problem
     }
   }
 
-  // No category pays for a service that it doesn't allow.
+  // No category pays for a service that it didn't allow on the day of that service.
   claim if succeeds {
     result.invoices.all(
-      each => only_allowed(each.funded, situation.revised_plan, each.invoice.service)
+      each => only_allowed(
+        each.funded,
+        situation.revised_plan + result.dropped,
+        situation,
+        each.invoice.service,
+        each.invoice.date,
+      )
     )
       and result.bookings.all(
-        each => only_allowed(each.funded, situation.revised_plan, each.session.service)
+        each => only_allowed(
+          each.funded,
+          situation.revised_plan + result.dropped,
+          situation,
+          each.session.service,
+          each.session.date,
+        )
       )
   }
 
   // A category can be told by its name, as the changes to claims need.
-  claim if succeeds { plan.has_distinct_names(situation.revised_plan) }
-
-  // No category pays more than its revised limit.
   claim if succeeds {
-    every c, category in situation.revised_plan {
+    plan.has_distinct_names(situation.revised_plan + result.dropped)
+  }
+
+  // No category pays more than its revised limit, or than its original one if it was dropped.
+  claim if succeeds {
+    every each in result.dropped { situation.original_plan.has(each) }
+  }
+
+  claim if succeeds {
+    every c, category in situation.revised_plan + result.dropped {
       result.invoices.sum(each => share_at(each.funded, c))
           + result.bookings.sum(each => share_at(each.funded, c))
         <= category.limit
@@ -178,9 +210,7 @@ pub fn reassess(situation: Situation, today: Date) -> Reassessment fails Problem
   // No way of moving spending would help the family with one thing, without costing it on another.
   claim if succeeds {
     every rival: Ledger {
-      if rival.has_inputs_of(
-        Ledger.for_one_plan(situation.plan_year, situation.revised_plan, situation.expenses())
-      ) and is_as_good(rival, result) {
+      if rival.has_inputs_of(opening.ledger_for(situation)) and is_as_good(rival, result) {
         is_no_better(rival, result, situation.private_budget - result.total_cost())
       }
     }
@@ -188,8 +218,7 @@ pub fn reassess(situation: Situation, today: Date) -> Reassessment fails Problem
 
   situation.validate()
   candidates = candidates_of(situation, today)
-  var ledger =
-    Ledger.for_one_plan(situation.plan_year, situation.revised_plan, situation.expenses())
+  var ledger = opening.ledger_for(situation)
   prove every e in 0..ledger.expenses.size { ledger.gap(e) == ledger.expenses[e].amount }
   goes_ahead = fund_year(edit ledger, situation, candidates)
 
@@ -203,6 +232,7 @@ pub fn reassess(situation: Situation, today: Date) -> Reassessment fails Problem
       candidates.size,
       at => booking_of(ledger, situation.sessions[at], candidates[at], goes_ahead[at]),
     ),
+    dropped: situation.dropped_categories(),
   }
 
   prove answer.invoices.sum(each => each.family_paid)

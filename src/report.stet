@@ -6,14 +6,20 @@ import time { Date }
 import unicode
 import zone
 import ./explain { Payer, Reason }
-import ./plan { Amount, Category, Money }
+import ./plan { Amount, Category, Money, named }
 import ./reassess { Booking, Decision, Reassessment }
 import ./situation { Situation }
 
-type Report { situation: read Situation, answer: read Reassessment, today: Date }
+// `payers` are the categories that the answer's `funded` amounts are for.
+type Report {
+  situation: read Situation,
+  answer: read Reassessment,
+  payers: List<Category>,
+  today: Date,
+}
 
 pub fn text(situation: Situation, answer: Reassessment, today: Date) -> Text {
-  report = Report { situation, answer, today }
+  report = Report { situation, answer, payers: situation.categories(), today }
   sections = [
     report.summary() + report.spelling_checks(),
     report.cancellations(),
@@ -31,7 +37,7 @@ fn Report.summary(self) -> Text {
   budget = @situation.private_budget
   standing = if paid > budget { "{money(paid - budget)} over" } else { "within" }
   original = explain.shortfall(@situation, @situation.original_plan)
-  revised = explain.shortfall(@situation, @situation.revised_plan)
+  revised = explain.revised_shortfall(@situation)
   """
     Support budget reassessed on {day(@today)}
 
@@ -126,9 +132,14 @@ fn Report.categories(self) -> Text {
   }
 
   for category in @situation.original_plan {
-    if named(@situation.revised_plan, category.name) is none {
-      rows.push([category.name, money(category.limit), "-", "-", "-"])
+    if named(@situation.revised_plan, category.name) is not none { continue }
+    used = if @payers.find(category) is some(at) and @answer.spent(at) > 0 {
+      money(@answer.spent(at))
+    } else {
+      "-"
     }
+
+    rows.push([category.name, money(category.limit), "-", used, "-"])
   }
 
   section("Categories", "Category|>Original|>Revised|>Used|>Left", rows)
@@ -161,7 +172,7 @@ fn Report.funding_cells(
   date: Date,
 ) -> List<Text> {
   var parts = List<Text>()
-  for at, category in @situation.revised_plan {
+  for at, category in @payers {
     if funded[at] > 0 { parts.push("{category.name} {money(funded[at])}") }
   }
 
@@ -186,10 +197,6 @@ fn instruction(from: Payer, to: Payer) -> Text {
     (:family, :category(target)) => "claim from {target}"
     (:family, :family) => panic("a move is between two payers")
   }
-}
-
-fn named(categories: [Category], name: Str) -> read Category? {
-  categories.first_where(each => each.name == name)
 }
 
 // A table under a title, or nothing if it has no rows. `headings` are separated by |, and a column

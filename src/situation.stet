@@ -5,7 +5,7 @@ import json { Json }
 import time { Date }
 import unicode
 import ./notice { Provider }
-import ./plan { Amount, Category, Expense, Money, Name, PlanYear, Share }
+import ./plan { Amount, Category, Expense, Money, Name, PlanYear, Share, named }
 
 pub data Situation {
   plan_year: PlanYear,
@@ -14,8 +14,9 @@ pub data Situation {
   providers: List<Provider> = [],
   invoices: List<Invoice> = [],
   sessions: List<Session> = [],
-  priorities: List<Name> = [],  // Services, with the most important first.
-  private_budget: Amount = 0,   // The most that the family wants to pay itself over the year.
+  priorities: List<Name> = [],    // Services, with the most important first.
+  private_budget: Amount = 0,     // The most that the family wants to pay itself over the year.
+  revision_starts: Date? = none,  // The revised plan's first day. By default it's the year's.
 }
 
 pub Situation is Json
@@ -54,6 +55,7 @@ pub type Problem =
   | notice_too_long(provider: Text)
   | holidays_need_business_days(provider: Text)
   | total_too_large
+  | revision_outside_plan_year
 
 Problem is Shown {
   fn text(self) -> Text {
@@ -74,6 +76,7 @@ Problem is Shown {
       :holidays_need_business_days(provider) =>
         "\"{provider}\" lists holidays, which only apply with \"counting\": \"business_days\""
       :total_too_large => "the invoices and sessions come to too much to add up"
+      :revision_outside_plan_year => "\"revision_starts\" is outside the plan year"
     }
   }
 }
@@ -95,6 +98,15 @@ pub spec fn Session.would_repeat(self, invoice: Invoice) -> Bool {
 spec fn Situation.counts_sessions_once(self) -> Bool {
   every session in @sessions {
     every invoice in @invoices { not session.would_repeat(invoice) }
+  }
+}
+
+// Whether the plan that's in force on that day has a category of this name that allows the service.
+pub spec fn Situation.lets_pay(self, name: Name, service: Name, date: Date) -> Bool {
+  if @revision_starts is some(first) and date < first {
+    any each in @original_plan { each.name == name and each.services.has(service) }
+  } else {
+    any each in @revised_plan { each.name == name and each.services.has(service) }
   }
 }
 
@@ -142,7 +154,26 @@ pub fn Situation.validate(self) fails Problem {
       fail :holidays_need_business_days(each.name)
     }
   }
+
+  if not @plan_year.has(@first_revised_day()) { fail :revision_outside_plan_year }
 }
+
+pub fn Situation.first_revised_day(self) -> Date { @revision_starts else @plan_year.starts }
+
+// The plan that says which categories may pay for a service on this day.
+pub fn Situation.plan_on(self, date: Date) -> [Category] {
+  if date < @first_revised_day() { @original_plan } else { @revised_plan }
+}
+
+// The categories that the revised plan drops, if the year has any earlier days for them to pay for.
+pub fn Situation.dropped_categories(self) -> List<Category> {
+  if @first_revised_day() <= @plan_year.starts { return [] }
+  @original_plan.filter(each => named(@revised_plan, each.name) is none)
+}
+
+// The categories that may pay, in the order that they're asked to, each with the limit that binds
+// it.
+pub fn Situation.categories(self) -> List<Category> { @revised_plan + @dropped_categories() }
 
 // The provider that the session names, if there's exactly one.
 pub spec fn Situation.terms(self, session: Session) -> Provider? {
