@@ -116,10 +116,13 @@ test "over its budget, a family can't lower the year's cost by canceling one mor
 test "each plan's shortfall is the least that any allocation leaves" (families: Families) {
   for (entered, _) in families.list() {
     every_session = List.filled_by(entered.sessions.size, at => at)
+    expect explain.revised_shortfall(entered) == least_unfunded(entered, every_session)
+
+    undated = Situation { ..entered, revision_starts: none }
     expect explain.shortfall(entered, entered.revised_plan)
-      == least_unfunded(entered, every_session)
+      == least_unfunded(undated, every_session)
     expect explain.shortfall(entered, entered.original_plan)
-      == least_unfunded(Situation { ..entered, revised_plan: entered.original_plan }, every_session)
+      == least_unfunded(Situation { ..undated, revised_plan: entered.original_plan }, every_session)
   }
 }
 
@@ -132,12 +135,12 @@ test "once the family has made the moves, the advice stands and asks for no more
     for at, funding in answer.invoices {
       var paid = Map<Text, Money>()
       for share in funding.invoice.claimed { paid.get_or_insert(share.category, 0) += share.amount }
-      for move in explain.moves(funding, entered.revised_plan) {
+      for move in explain.moves(funding, entered.categories()) {
         if move.from is :category(name) { paid[name] -= move.amount }
         if move.to is :category(name) { paid.get_or_insert(name, 0) += move.amount }
       }
 
-      expect entered.revised_plan.map(each => paid.get(each.name) else 0)
+      expect entered.categories().map(each => paid.get(each.name) else 0)
         == funding.funded.map(each => Money(each))
       expect paid.values().sum() == funding.funded.sum()
       entered.invoices[at].claimed = paid.map((category, amount) => Share { category, amount })
@@ -145,7 +148,7 @@ test "once the family has made the moves, the advice stands and asks for no more
 
     again = reassess(entered, today)
     expect going_ahead(again) == going_ahead(answer) and again.family_paid() == answer.family_paid()
-    expect again.invoices.all(each => explain.moves(each, entered.revised_plan).is_empty())
+    expect again.invoices.all(each => explain.moves(each, entered.categories()).is_empty())
   }
 }
 
@@ -171,7 +174,7 @@ test "a family that follows the advice isn't told to cancel more once deadlines 
 // Whether a cent more of the invoice could be in the category, with nothing funded less and every
 // other claim that's in its place left there.
 fn could_keep_more(entered: Situation, answer: Reassessment, invoice: Int, category: Int) -> Bool {
-  var left = copy entered.revised_plan, rest = List<Expense>()
+  var left = model.all_categories(entered), rest = List<Expense>()
   for at, each in answer.invoices {
     var movable: Money = each.funded.sum()
     for c, funded in each.funded {
@@ -197,7 +200,7 @@ fn could_keep_more(entered: Situation, answer: Reassessment, invoice: Int, categ
     })
   }
 
-  model.most_fundable(entered.plan_year, left, rest) == rest.sum(each => each.amount)
+  model.most_fundable(entered, left, rest) == rest.sum(each => each.amount)
 }
 
 fn claimed_from(invoice: Invoice, category: Str) -> Money {
@@ -209,9 +212,8 @@ test "no claim is moved or repaid that could have stayed" (families: Families) {
     answer = reassess(entered, today)
     for at, each in answer.invoices {
       invoice = each.invoice
-      if not (entered.plan_year.starts <= invoice.date <= entered.plan_year.ends) { continue }
-      for c, category in entered.revised_plan {
-        if not category.services.has(invoice.service) { continue }
+      for c, category in model.all_categories(entered) {
+        if not model.may_pay(entered, category.name, invoice.service, invoice.date) { continue }
         expect each.funded[c] >= claimed_from(invoice, category.name)
           or not could_keep_more(entered, answer, at, c)
       }

@@ -16,6 +16,11 @@ pub fn Families.list(self) -> List<(Situation, Date)> {
   var dice = Dice { rng: random.new(@seed) }
   for _ in 0..8 { families.push(dice.family()) }
   for _ in 0..4 { families.push(dice.late_family()) }
+  for at in 0..families.size {
+    (entered, today) = families[at]
+    families.push((dice.dated(entered), today))
+  }
+
   families.map(((entered, today)) => (with_matches_marked(entered), today))
 }
 
@@ -139,6 +144,28 @@ fn Dice.late_family(edit self) -> (Situation, Date) {
   }
 
   (entered, today)
+}
+
+// The same family, with a revision that starts on a day of its own. The revised plan may have a new
+// category, and the original one is in any order.
+fn Dice.dated(edit self, undated: Situation) -> Situation {
+  var entered = copy undated
+  year = entered.plan_year
+  entered.revision_starts = min(max(@telling_day(entered), year.starts), year.ends)
+  if @rng.chance(0.5) and @rng.choice(undated.revised_plan) is some(new) {
+    entered.original_plan.retain(each => each.name != new.name)
+  }
+
+  @rng.shuffle(edit entered.original_plan)
+  entered
+}
+
+// A day on or beside that of an invoice or a session, or an end of the plan year.
+fn Dice.telling_day(edit self, entered: Situation) -> Date {
+  days = [entered.plan_year.starts, entered.plan_year.ends]
+    + entered.invoices.map(each => each.date)
+    + entered.sessions.map(each => each.date)
+  @day_near(days[@rng.below(days.size)], 1, 1)
 }
 
 fn Dice.categories(edit self, count: Size) -> List<Category> {

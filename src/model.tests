@@ -2,7 +2,7 @@
 // library.
 import time { Date }
 import ./notice { Provider }
-import ./plan { Amount, Category, Expense, Money, PlanYear }
+import ./plan { Amount, Category, Expense, Money, Name }
 import ./situation { Invoice, Session, Situation }
 
 // A small world, so that generated categories overlap and run out.
@@ -16,30 +16,49 @@ pub fn categories_of(small: [SmallCategory]) -> List<Category> {
   List.filled_by(small.size, at => Category {
     name: "C{at}",
     limit: amount_of(small[at].limit),
-    services: Service.all
-      .filter(each => small[at].allows[Int(each)])
-      .map(each => plan.Name(each.name)),
+    services: Service.all.filter(each => small[at].allows[Int(each)]).map(each => Name(each.name)),
   })
+}
+
+pub fn is_in_year(entered: Situation, day: Date) -> Bool {
+  entered.plan_year.starts <= day <= entered.plan_year.ends
+}
+
+// Whether the plan that's in force on that day lets the category pay for the service.
+pub fn may_pay(entered: Situation, category: Str, service: Name, day: Date) -> Bool {
+  is_revised = day >= (entered.revision_starts else entered.plan_year.starts)
+  in_force = if is_revised { entered.revised_plan[..] } else { entered.original_plan[..] }
+  is_in_year(entered, day)
+    and in_force.any(each => each.name == category and each.services.has(service))
+}
+
+// The revised plan's categories, and then those that it drops.
+pub fn all_categories(entered: Situation) -> List<Category> {
+  entered.revised_plan
+    + entered.original_plan.filter(each => entered.revised_plan.all(kept => kept.name != each.name))
 }
 
 // The most that any allocation can fund. Pick any set of categories: no allocation funds more than
 // their limits, plus the expenses that some other category may pay for. By the max-flow min-cut
 // theorem, the best allocation meets the least of those bounds.
-pub fn most_fundable(year: PlanYear, categories: [Category], expenses: [Expense]) -> Money {
-  in_year = expenses.filter(each => year.starts <= each.date <= year.ends)
-  var least: Money = in_year.sum(each => each.amount)
+pub fn most_fundable(entered: Situation, categories: [Category], expenses: [Expense]) -> Money {
+  // A set of categories has a bit for each.
+  var payers = List.filled(expenses.size, 0)
+  for e, each in expenses {
+    for c, category in categories {
+      if may_pay(entered, category.name, each.service, each.date) { payers[e] += 1 << c }
+    }
+  }
+
+  var least: Money = expenses.sum(each => each.amount)
   for set in 0..(1 << categories.size) {
-    var bound: Money = 0, other_services = List<Text>()
-    for at, category in categories {
-      if ((set >> at) & 1) == 1 {
-        bound += category.limit
-      } else {
-        for service in category.services { other_services.push(service) }
-      }
+    var bound: Money = 0
+    for c, category in categories {
+      if ((set >> c) & 1) == 1 { bound += category.limit }
     }
 
-    for each in in_year {
-      if other_services.has(each.service) { bound += each.amount }
+    for e, each in expenses {
+      if (payers[e] & set) != payers[e] { bound += each.amount }
     }
 
     least = min(least, bound)
@@ -89,8 +108,7 @@ pub fn least_unfunded(entered: Situation, sessions: [Int]) -> Money {
     expenses.push(Expense { service: each.service, date: each.date, amount: each.price })
   }
 
-  expenses.sum(each => each.amount)
-    - most_fundable(entered.plan_year, entered.revised_plan, expenses)
+  expenses.sum(each => each.amount) - most_fundable(entered, all_categories(entered), expenses)
 }
 
 // The least that the year can cost the family, if these sessions go ahead and the rest don't.
@@ -155,12 +173,11 @@ pub fn invoice_costs(entered: Situation) -> List<Money> {
   invoices = entered.invoices
   oldest_first = List.filled_by(invoices.size, at => at).sorted_by(at => (invoices[at].date, at))
   var fitting = List<Money>.filled(invoices.size, 0)
-  for category in entered.revised_plan {
+  for category in all_categories(entered) {
     var left: Money = category.limit
     for at in oldest_first {
       invoice = invoices[at]
-      if not category.services.has(invoice.service) { continue }
-      if not (entered.plan_year.starts <= invoice.date <= entered.plan_year.ends) { continue }
+      if not may_pay(entered, category.name, invoice.service, invoice.date) { continue }
       for share in invoice.claimed.filter(each => each.category == category.name) {
         fitting[at] += min(share.amount, left)
         left -= min(share.amount, left)
@@ -176,7 +193,7 @@ pub fn invoice_costs(entered: Situation) -> List<Money> {
   var costs = invoices.map(each => Money(each.amount)), asked = List<Expense>(), funded: Money = 0
   for (at, amount) in parts {
     asked.push(Expense { service: invoices[at].service, date: invoices[at].date, amount })
-    most = most_fundable(entered.plan_year, entered.revised_plan, asked)
+    most = most_fundable(entered, all_categories(entered), asked)
     costs[at] -= most - funded
     funded = most
   }

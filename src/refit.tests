@@ -2,7 +2,7 @@ import random { Rng }
 import tasks
 import ./model { Service, SmallCategory, Step, amount_of, categories_of, most_fundable }
 import ./plan { Category, Expense, Money, Share }
-import ./samples { category, expense, year_2027 }
+import ./samples { category, expense, situation_with, year_2027 }
 
 fn funded_in_order(categories: [Category], expenses: [Expense]) -> Ledger {
   var ledger = Ledger.for_one_plan(year_2027(), categories, expenses)
@@ -51,8 +51,8 @@ test "each expense gets all that any allocation could add for it" (
   ledger = funded_in_order(categories, expenses)
   for at in 0..expenses.size {
     expect ledger.shares[at].sum()
-      == most_fundable(year_2027(), categories, expenses[..at + 1])
-        - most_fundable(year_2027(), categories, expenses[..at])
+      == most_fundable(situation_with(categories), categories, expenses[..at + 1])
+        - most_fundable(situation_with(categories), categories, expenses[..at])
   }
 }
 

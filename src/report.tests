@@ -142,16 +142,19 @@ test "each invoice is printed with who pays how much of it" (families: Families)
     expect rows.size == entered.invoices.size
     for at, each in reassess(entered, today).invoices {
       paid = each.invoice
+      categories = model.all_categories(entered)
       var parts = List<Text>()
       for c, funded in each.funded {
-        if funded > 0 { parts.push("C{c} {funded}") }
+        if funded > 0 { parts.push("{categories[c].name} {funded}") }
       }
 
       if each.family_paid > 0 {
         parts.push(
-          if not (entered.plan_year.starts <= paid.date <= entered.plan_year.ends) {
+          if not model.is_in_year(entered, paid.date) {
             "outside the plan year"
-          } else if entered.revised_plan.any(allowing => allowing.services.has(paid.service)) {
+          } else if categories.any(
+            one => model.may_pay(entered, one.name, paid.service, paid.date)
+          ) {
             "not enough left"
           } else {
             "no category allows it"
@@ -190,9 +193,7 @@ fn printed_changes(entered: Situation, today: Date) -> List<Change> {
   })
 }
 
-test "made in the order listed, no new claim takes a category over its revised limit" (
-  families: Families,
-) {
+test "made in the order listed, no new claim takes a category over its limit" (families: Families) {
   for (entered, today) in families.list() {
     var drawn = Map<Text, Money>()
     for share in entered.invoices.flat_map(each => each.claimed) {
@@ -203,12 +204,13 @@ test "made in the order listed, no new claim takes a category over its revised l
       if change.out_of is some(name) { drawn[name] -= change.amount }
       if change.into is some(name) { drawn.get_or_insert(name, 0) += change.amount }
       if change.out_of is none {
-        expect entered.revised_plan.all(each => (drawn.get(each.name) else 0) <= each.limit)
+        expect model.all_categories(entered)
+          .all(each => (drawn.get(each.name) else 0) <= each.limit)
       }
     }
 
     answer = reassess(entered, today)
-    for c, category in entered.revised_plan {
+    for c, category in entered.revised_plan + answer.dropped {
       expect (drawn.get(category.name) else 0) == answer.invoices.sum(each => each.funded[c])
     }
   }
