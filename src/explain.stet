@@ -19,7 +19,7 @@ pub type MoveKind = repayment | between_categories | new_claim
 
 pub data ClaimChange { invoice: Invoice, move: Move }
 
-pub type Reason = outside_plan_year | service_not_allowed | no_room_left
+pub type Reason = outside_plan_year | service_not_allowed | claims_closed | no_room_left
 
 pub fn Move.kind(self) -> MoveKind {
   if @to == :family {
@@ -209,11 +209,11 @@ pub fn moves(funding: InvoiceFunding, categories: [Category]) -> List<Move> {
 // Says why an invoice or a session that isn't fully funded wasn't.
 pub fn reason_unfunded(situation: Situation, service: Str, date: Date) -> Reason {
   if not situation.plan_year.has(date) { return :outside_plan_year }
-  if situation.plan_on(date).any(category => category.allows(service)) {
-    :no_room_left
-  } else {
-    :service_not_allowed
+  if not situation.plan_on(date).any(category => category.allows(service)) {
+    return :service_not_allowed
   }
+
+  if situation.is_closed(date) { :claims_closed } else { :no_room_left }
 }
 
 // The services of invoices and then of sessions that neither plan names, each at its first mention.
@@ -225,12 +225,13 @@ pub fn unnamed_services(situation: Situation) -> List<Name> {
     .filter(service => not categories.any(category => category.allows(service)))
 }
 
-// What would be left unfunded at best, if every session went ahead.
+// What would be left unfunded at best, if every session went ahead. The situation has to be one
+// that `reassess` accepts.
 pub fn revised_shortfall(situation: Situation) -> Money {
   least_unfunded(opening.ledger_for(situation))
 }
 
-// The same, if just this plan applied all year.
+// The same, if just this plan applied all year and no claim was closed.
 pub fn shortfall(situation: Situation, categories: [Category]) -> Money {
   least_unfunded(Ledger.for_one_plan(situation.plan_year, categories, situation.expenses()))
 }

@@ -34,3 +34,15 @@ test "each reason for going unfunded" {
   expect reason_unfunded(entered, "physio", date("2027-05-01")) == :service_not_allowed
   expect reason_unfunded(entered, "speech", date("2027-05-01")) == :no_room_left
 }
+
+test "a closed day is only the reason if some category allows the service" {
+  entered = Situation {
+    ..situation_with(two_categories()),
+    claims_closed_through: date("2027-05-01"),
+  }
+
+  expect reason_unfunded(entered, "speech", date("2026-12-31")) == :outside_plan_year
+  expect reason_unfunded(entered, "physio", date("2027-05-01")) == :service_not_allowed
+  expect reason_unfunded(entered, "speech", date("2027-05-01")) == :claims_closed
+  expect reason_unfunded(entered, "speech", date("2027-05-02")) == :no_room_left
+}

@@ -4,7 +4,7 @@ import time { Date }
 import ./plan { Amount, Category, Expense, Money, Name, PlanYear }
 
 // The days that decide what may be paid for.
-pub data Calendar { year: PlanYear, revision_starts: Date }
+pub data Calendar { year: PlanYear, revision_starts: Date, closed_through: Date? = none }
 
 // A category as it stands over the whole year, with the services that it allows before the revision
 // starts and from then on.
@@ -25,8 +25,8 @@ pub type Ledger {
   claim every c in 0..@categories.size { @spent[c] == @shares.sum(row => share_at(row, c)) }
   claim every c in 0..@categories.size { @spent[c] <= @categories[c].limit }
 
-  // No category pays for a service that it doesn't allow on that day, or for a day outside the
-  // year.
+  // No category pays for a service that it doesn't allow on that day, or for a day that's
+  // closed or outside the year.
   claim every e in 0..@expenses.size {
     every c in 0..@categories.size {
       if @shares[e][c] > 0 { covers(@calendar, @categories[c], @expenses[e]) }
@@ -38,6 +38,7 @@ pub type Ledger {
 
 spec fn covers(calendar: Calendar, category: Budget, expense: Expense) -> Bool {
   calendar.year.starts <= expense.date <= calendar.year.ends
+    and not (calendar.closed_through is some(last) and expense.date <= last)
     and if expense.date < calendar.revision_starts {
       category.earlier.has(expense.service)
     } else {
@@ -111,6 +112,7 @@ pub fn Ledger.may_pay(self, expense: Size, category: Size) -> Bool {
 
   entry = @expenses[expense]
   if not @calendar.year.has(entry.date) { return false }
+  if @calendar.closed_through is some(last) and entry.date <= last { return false }
 
   budget = @categories[category]
   if entry.date < @calendar.revision_starts {

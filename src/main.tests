@@ -407,6 +407,71 @@ test "the example keeps its music claim if the revision starts in January" with 
   })
 }
 
+fn closed_through(day: Str, entered: Situation) -> Situation {
+  Situation { ..entered, claims_closed_through: date(day) }
+}
+
+test "a closed claim isn't moved, even to make room for a session" with scenarios {
+  with_tool(() => {
+    both = [category("Therapy", 100, "speech ot"), category("Core", 100, "ot")]
+    entered =
+      revised(both, both, [paid("O-1", "2026-09-30", "Therapy", "ot")], [booked("2027-01-20")])
+
+    open = closed_through("2026-09-29", entered)
+    expect printed_under("Change these claims", open)
+      == ["O-1 2026-09-30 Bright ot 100.00 move from Therapy to Core"]
+    expect printed_under("Keep", open)
+      == ["Mon 2027-01-18 Wed 2027-01-20 Bright speech 100.00 0.00 Therapy 100.00"]
+
+    closed = closed_through("2026-09-30", entered)
+    expect printed_under("Change these claims", closed).is_empty()
+    expect printed_under("Cancel", closed)
+      == ["Mon 2027-01-18 Wed 2027-01-20 Bright speech 100.00 0.00 not enough left"]
+    expect run_on(closed).stdout.lines()[2]
+      == "Unfunded if every session went ahead: 100.00 (under the original plan: 0.00)"
+  })
+}
+
+test "nothing more is claimed for a day that's closed" with scenarios {
+  with_tool(() => {
+    both = [category("Therapy", 500, "speech")]
+    invoices = [paid("B-1", "2026-08-01", "Therapy"), paid("B-2", "2026-10-01")]
+    var entered =
+      closed_through("2026-09-30", revised(both, both, invoices, [booked("2026-09-15")]))
+    entered.invoices[0].claimed[0].amount = 60
+    expect printed_under("Change these claims", entered)
+      == ["B-2 2026-10-01 Bright speech 100.00 claim from Therapy"]
+    expect printed_under("Paid invoices", entered)[0]
+      == "B-1 2026-08-01 Bright speech 100.00 40.00 Therapy 60.00; claims are closed"
+    expect printed_under("Pay privately", entered)
+      == ["Sun 2026-09-13 (passed) Tue 2026-09-15 Bright speech 100.00 100.00 claims are closed"]
+    expect you_pay(entered) == "140.00"
+  })
+}
+
+test "closed claims that break the plan's rules are refused" with scenarios {
+  with_tool(() => {
+    entered = closed_through("2026-08-31", cut_below_spending())
+    expect run_on(entered) == run_on(cut_below_spending())
+    expect run_on(closed_through("2026-09-30", entered)) == refusal(
+      `the closed claims on "Therapy" come to 200.00, which is over its limit of 150.00; `
+        + "a limit includes what's been spent"
+    )
+    expect run_on(Situation { ..entered, revision_starts: none }) == refusal(
+      `invoice M-1 has a closed claim on "Therapy", which may not pay for that service on that day`
+    )
+  })
+}
+
+test "claims can only be closed through a day that has passed" with scenarios {
+  with_tool(() => {
+    entered = music_dropped("2026-12-31")
+    expect run_on(closed_through("2027-01-06", entered))
+      == refusal(`"claims_closed_through" has to be before today`)
+    expect run_on(closed_through("2027-01-05", entered)) == run_on(entered)
+  })
+}
+
 // Changes one byte of the example, and expects advice or a refusal.
 test "damaged input doesn't crash or hang the library" (position: u16, new_byte: u8, today: Date) {
   var input = copy family.bytes

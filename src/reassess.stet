@@ -216,18 +216,14 @@ pub fn reassess(situation: Situation, today: Date) -> Reassessment fails Problem
     }
   }
 
-  situation.validate()
+  situation.validate(today)
   candidates = candidates_of(situation, today)
   var ledger = opening.ledger_for(situation)
   prove every e in 0..ledger.expenses.size { ledger.gap(e) == ledger.expenses[e].amount }
   goes_ahead = fund_year(edit ledger, situation, candidates)
 
   answer = Reassessment {
-    invoices: List.filled_by(situation.invoices.size, at => InvoiceFunding {
-      invoice: situation.invoices[at],
-      funded: ledger.shares[at],
-      family_paid: ledger.unfunded(at),
-    }),
+    invoices: List.filled_by(situation.invoices.size, at => funding_of(ledger, situation, at)),
     bookings: List.filled_by(
       candidates.size,
       at => booking_of(ledger, situation.sessions[at], candidates[at], goes_ahead[at]),
@@ -351,6 +347,20 @@ fn fund_invoices(edit ledger: Ledger, oldest_first: [Size]) {
 
   refit.fund_claims(edit ledger, oldest_first)
   for at in oldest_first { refit.fund(edit ledger, at) }
+}
+
+// The ledger leaves out closed claims, which stay just as they were entered.
+fn funding_of(ledger: Ledger, situation: Situation, at: Size) -> InvoiceFunding {
+  invoice = situation.invoices[at]
+  InvoiceFunding {
+    invoice,
+    funded: if situation.is_closed(invoice.date) {
+      ledger.categories.map(each => invoice.claimed_from(each.name))
+    } else {
+      ledger.shares[at]
+    },
+    family_paid: ledger.unfunded(at),
+  }
 }
 
 fn booking_of(ledger: Ledger, session: Session, candidate: Candidate, goes_ahead: Bool) -> Booking {

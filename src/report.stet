@@ -187,6 +187,7 @@ fn Report.reason(self, service: Str, date: Date) -> Text {
 table wording(reason: Reason) -> Str {
   :outside_plan_year   => "outside the plan year"
   :service_not_allowed => "no category allows it"
+  :claims_closed       => "claims are closed"
   :no_room_left        => "not enough left"
 }
 

@@ -14,9 +14,10 @@ pub data Situation {
   providers: List<Provider> = [],
   invoices: List<Invoice> = [],
   sessions: List<Session> = [],
-  priorities: List<Name> = [],    // Services, with the most important first.
-  private_budget: Amount = 0,     // The most that the family wants to pay itself over the year.
+  priorities: List<Name> = [],  // Services, with the most important first.
+  private_budget: Amount = 0,  // The most that the family wants to pay itself over the year.
   revision_starts: Date? = none,  // The revised plan's first day. By default it's the year's.
+  claims_closed_through: Date? = none,  // The last day of service whose claims can't be changed.
 }
 
 pub Situation is Json
@@ -56,6 +57,9 @@ pub type Problem =
   | holidays_need_business_days(provider: Text)
   | total_too_large
   | revision_outside_plan_year
+  | closing_not_before_today
+  | closed_claim_not_allowed(invoice: Text, category: Text)
+  | closed_claims_over_limit(category: Text, limit: Amount, total: Amount)
 
 Problem is Shown {
   fn text(self) -> Text {
@@ -77,6 +81,13 @@ Problem is Shown {
         "\"{provider}\" lists holidays, which only apply with \"counting\": \"business_days\""
       :total_too_large => "the invoices and sessions come to too much to add up"
       :revision_outside_plan_year => "\"revision_starts\" is outside the plan year"
+      :closing_not_before_today => "\"claims_closed_through\" has to be before today"
+      :closed_claim_not_allowed(invoice, category) =>
+        "invoice {invoice} has a closed claim on \"{category}\", "
+          + "which may not pay for that service on that day"
+      :closed_claims_over_limit(category, limit, total) =>
+        "the closed claims on \"{category}\" come to {total.text().with_commas()}, which is over "
+          + "its limit of {limit.text().with_commas()}; a limit includes what's been spent"
     }
   }
 }
@@ -110,8 +121,9 @@ pub spec fn Situation.lets_pay(self, name: Name, service: Name, date: Date) -> B
   }
 }
 
-// Fails with the first mistake that it finds.
-pub fn Situation.validate(self) fails Problem {
+// Fails with the first mistake that it finds. Without `today`, it can't tell whether
+// `claims_closed_through` is in the past.
+pub fn Situation.validate(self, today: Date? = none) fails Problem {
   claim if succeeds { @has_distinct_providers() and @counts_sessions_once() }
   claim if succeeds { plan.has_distinct_names(@revised_plan) }
   claim if succeeds {
@@ -156,6 +168,8 @@ pub fn Situation.validate(self) fails Problem {
   }
 
   if not @plan_year.has(@first_revised_day()) { fail :revision_outside_plan_year }
+  if today is some(day) and @is_closed(day) { fail :closing_not_before_today }
+  @check_closed_claims()
 }
 
 pub fn Situation.first_revised_day(self) -> Date { @revision_starts else @plan_year.starts }
@@ -174,6 +188,16 @@ pub fn Situation.dropped_categories(self) -> List<Category> {
 // The categories that may pay, in the order that they're asked to, each with the limit that binds
 // it.
 pub fn Situation.categories(self) -> List<Category> { @revised_plan + @dropped_categories() }
+
+// Whether the funder takes no more changes for a service on this day.
+pub fn Situation.is_closed(self, date: Date) -> Bool {
+  @claims_closed_through is some(last) and date <= last
+}
+
+// What the category has paid in claims that are closed.
+pub fn Situation.closed_total(self, category: Name) -> Amount {
+  @invoices.sum(each => if @is_closed(each.date) { each.claimed_from(category) } else { 0 })
+}
 
 // The provider that the session names, if there's exactly one.
 pub spec fn Situation.terms(self, session: Session) -> Provider? {
@@ -222,6 +246,10 @@ pub fn Situation.rank(self, service: Str) -> Size {
   @priorities.find_where(each => each == service) else @priorities.size
 }
 
+pub fn Invoice.claimed_from(self, category: Name) -> Amount {
+  @claimed.sum(share => if share.category == category { share.amount } else { 0 })
+}
+
 fn Invoice.check_claims(self, category_names: [Name]) fails Problem {
   var unclaimed = @amount
   for share in @claimed {
@@ -251,6 +279,26 @@ fn Situation.check_not_invoiced(self) fails Problem {
     if invoiced.find((each.date, each.service, unicode.name_key(each.provider))) is some(at) {
       fail :already_invoiced(@invoices[at].number, each.date)
     }
+  }
+}
+
+// A closed claim can't be moved or repaid, so no advice could mend one that breaks a plan's rules.
+fn Situation.check_closed_claims(self) fails Problem {
+  for invoice in @invoices {
+    if not @is_closed(invoice.date) { continue }
+    for share in invoice.claimed {
+      is_allowed = @plan_year.has(invoice.date)
+        and @plan_on(invoice.date)
+          .any(each => each.name == share.category and each.allows(invoice.service))
+      if share.amount > 0 and not is_allowed {
+        fail :closed_claim_not_allowed(invoice.number, share.category)
+      }
+    }
+  }
+
+  for each in @categories() {
+    total = @closed_total(each.name)
+    if total > each.limit { fail :closed_claims_over_limit(each.name, each.limit, total) }
   }
 }
 

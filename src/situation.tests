@@ -157,6 +157,37 @@ test "an invoice's claims can't come to more than it does" {
   expect entered.validate() fails :overclaimed("1")
 }
 
+test "the two dates are checked last, and then the closed claims" {
+  today = date("2027-06-01")
+  var entered = Situation {
+    ..sound(),
+    invoices: [
+      invoice("1", "speech", 101, claimed_from: "Therapy"),
+      invoice("3", "swimming", 5, claimed_from: "Therapy", on: "2027-04-01"),
+      invoice("2", "speech", 5, claimed_from: "Therapy", on: "2026-12-31"),
+    ],
+    revision_starts: date("2028-01-01"),
+    claims_closed_through: today,
+  }
+
+  entered.providers[0].holidays.push(today)
+  expect entered.validate(today) fails :holidays_need_business_days("Clinic")
+  entered.providers[0].holidays.clear()
+  expect entered.validate(today) fails :revision_outside_plan_year
+  entered.revision_starts = none
+  expect entered.validate(today) fails :closing_not_before_today
+  entered.claims_closed_through = date("2027-05-31")
+  expect entered.validate(today) fails :closed_claim_not_allowed("3", "Therapy")
+  entered.invoices[1].claimed[0].amount = 0
+  expect entered.validate(today) fails :closed_claim_not_allowed("2", "Therapy")
+  entered.invoices[2].claimed.clear()
+  expect entered.validate(today) fails :closed_claims_over_limit("Therapy", limit, total)
+    and limit == 100
+    and total == 101
+  entered.invoices[0].claimed[0].amount = 100
+  entered.validate(today)
+}
+
 test "numbers that can't be worked with are refused" {
   var entered = sound()
   entered.invoices[0].amount = Money.units(Int.max_value())
