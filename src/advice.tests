@@ -118,7 +118,7 @@ test "each plan's shortfall is the least that any allocation leaves" (families: 
     every_session = List.filled_by(entered.sessions.size, at => at)
     expect explain.revised_shortfall(entered) == least_unfunded(entered, every_session)
 
-    undated = Situation { ..entered, revision_starts: none }
+    undated = Situation { ..entered, revision_starts: none, claims_closed_through: none }
     expect explain.shortfall(entered, entered.revised_plan)
       == least_unfunded(undated, every_session)
     expect explain.shortfall(entered, entered.original_plan)
@@ -218,5 +218,38 @@ test "no claim is moved or repaid that could have stayed" (families: Families) {
           or not could_keep_more(entered, answer, at, c)
       }
     }
+  }
+}
+
+test "nothing is changed or funded for a day that's closed" (families: Families) {
+  for (entered, today) in families.list() {
+    answer = reassess(entered, today)
+    for change in explain.claim_changes(answer, entered.revised_plan) {
+      expect model.is_open(entered, change.invoice.date)
+    }
+
+    for each in answer.bookings {
+      expect model.is_open(entered, each.session.date) or each.family_paid == each.session.price
+    }
+  }
+}
+
+test "once the family has made the changes, closing its claims costs it nothing" (
+  families: Families,
+) {
+  for (before, today) in families.list() {
+    answer = reassess(before, today)
+    var entered = Situation { ..before, claims_closed_through: today.plus_days(-1) }
+    for at, funding in answer.invoices {
+      entered.invoices[at].claimed = List.filled_by(funding.funded.size, c => Share {
+        category: before.categories()[c].name,
+        amount: funding.funded[c],
+      })
+    }
+
+    // A session that was held and never invoiced would lose its funding.
+    if answer.bookings.any(each => each.session.date < today and each.funded.sum() > 0) { continue }
+    again = reassess(entered, today)
+    expect going_ahead(again) == going_ahead(answer) and again.family_paid() == answer.family_paid()
   }
 }

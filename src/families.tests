@@ -16,9 +16,10 @@ pub fn Families.list(self) -> List<(Situation, Date)> {
   var dice = Dice { rng: random.new(@seed) }
   for _ in 0..8 { families.push(dice.family()) }
   for _ in 0..4 { families.push(dice.late_family()) }
-  for at in 0..families.size {
-    (entered, today) = families[at]
-    families.push((dice.dated(entered), today))
+  for (entered, today) in copy families {
+    dated = dice.dated(entered)
+    families.push((dated, today))
+    families.push((dice.closed(if dice.rng.chance(0.3) { entered } else { dated }, today), today))
   }
 
   families.map(((entered, today)) => (with_matches_marked(entered), today))
@@ -157,6 +158,29 @@ fn Dice.dated(edit self, undated: Situation) -> Situation {
   }
 
   @rng.shuffle(edit entered.original_plan)
+  entered
+}
+
+// The same family, with claims closed through a day that has passed. A closed claim that would be
+// refused is put on a category that may pay it, and cut to what that has left.
+fn Dice.closed(edit self, open: Situation, today: Date) -> Situation {
+  var entered = copy open, left = model.all_categories(open)
+  last = min(@telling_day(open), @day_near(today, 1, -1))
+  entered.claims_closed_through = last
+  for edit invoice in entered.invoices {
+    if invoice.date > last { continue }
+    payers = List
+      .filled_by(left.size, at => at)
+      .filter(at => model.may_pay(open, left[at].name, invoice.service, invoice.date))
+    if payers.is_empty() { invoice.claimed.clear() }
+    for edit share in invoice.claimed {
+      at = payers.first_where(each => left[each].name == share.category)
+        else payers[@rng.below(payers.size)]
+      share = Share { category: left[at].name, amount: min(share.amount, left[at].limit) }
+      left[at].limit -= share.amount
+    }
+  }
+
   entered
 }
 

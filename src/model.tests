@@ -2,7 +2,7 @@
 // library.
 import time { Date }
 import ./notice { Provider }
-import ./plan { Amount, Category, Expense, Money, Name }
+import ./plan { Amount, Category, Expense, Money, Name, Share }
 import ./situation { Invoice, Session, Situation }
 
 // A small world, so that generated categories overlap and run out.
@@ -38,13 +38,35 @@ pub fn all_categories(entered: Situation) -> List<Category> {
     + entered.original_plan.filter(each => entered.revised_plan.all(kept => kept.name != each.name))
 }
 
-// The most that any allocation can fund. Pick any set of categories: no allocation funds more than
-// their limits, plus the expenses that some other category may pay for. By the max-flow min-cut
-// theorem, the best allocation meets the least of those bounds.
+pub fn is_open(entered: Situation, day: Date) -> Bool {
+  last = entered.claims_closed_through else return true
+  day > last
+}
+
+pub fn closed_claims(entered: Situation) -> List<Share> {
+  entered.invoices.filter(each => not is_open(entered, each.date)).flat_map(each => each.claimed)
+}
+
+// The categories, each with what the closed claims leave of its limit.
+fn open_categories(entered: Situation) -> List<Category> {
+  var categories = all_categories(entered)
+  for share in closed_claims(entered) {
+    for edit each in categories {
+      if each.name == share.category { each.limit -= share.amount }
+    }
+  }
+
+  categories
+}
+
+// The most that any allocation can fund of the expenses that are open. Pick any set of categories:
+// no allocation funds more than their limits, plus the expenses that some other category may pay
+// for. By the max-flow min-cut theorem, the best allocation meets the least of those bounds.
 pub fn most_fundable(entered: Situation, categories: [Category], expenses: [Expense]) -> Money {
   // A set of categories has a bit for each.
   var payers = List.filled(expenses.size, 0)
   for e, each in expenses {
+    if not is_open(entered, each.date) { continue }
     for c, category in categories {
       if may_pay(entered, category.name, each.service, each.date) { payers[e] += 1 << c }
     }
@@ -108,7 +130,9 @@ pub fn least_unfunded(entered: Situation, sessions: [Int]) -> Money {
     expenses.push(Expense { service: each.service, date: each.date, amount: each.price })
   }
 
-  expenses.sum(each => each.amount) - most_fundable(entered, all_categories(entered), expenses)
+  expenses.sum(each => each.amount)
+    - closed_claims(entered).sum(each => each.amount)
+    - most_fundable(entered, open_categories(entered), expenses)
 }
 
 // The least that the year can cost the family, if these sessions go ahead and the rest don't.
@@ -167,13 +191,17 @@ pub fn session_costs(entered: Situation, today: Date) -> List<Money> {
   costs
 }
 
-// What each invoice costs the family. The plan is asked for the claims that still fit, then for the
-// other claims, and then for the rest. Each part gets what it adds to the most that can be funded.
+// What each invoice costs the family. Closed claims stand. The plan is then asked for the claims
+// that still fit, then for the other claims, and then for the rest. Each part gets what it adds to
+// the most that can be funded.
 pub fn invoice_costs(entered: Situation) -> List<Money> {
   invoices = entered.invoices
-  oldest_first = List.filled_by(invoices.size, at => at).sorted_by(at => (invoices[at].date, at))
+  oldest_first = List
+    .filled_by(invoices.size, at => at)
+    .filter(at => is_open(entered, invoices[at].date))
+    .sorted_by(at => (invoices[at].date, at))
   var fitting = List<Money>.filled(invoices.size, 0)
-  for category in all_categories(entered) {
+  for category in open_categories(entered) {
     var left: Money = category.limit
     for at in oldest_first {
       invoice = invoices[at]
@@ -191,9 +219,13 @@ pub fn invoice_costs(entered: Situation) -> List<Money> {
     + oldest_first.map(at => (at, invoices[at].amount - claimed[at]))
 
   var costs = invoices.map(each => Money(each.amount)), asked = List<Expense>(), funded: Money = 0
+  for at, each in invoices {
+    if not is_open(entered, each.date) { costs[at] -= claimed[at] }
+  }
+
   for (at, amount) in parts {
     asked.push(Expense { service: invoices[at].service, date: invoices[at].date, amount })
-    most = most_fundable(entered, all_categories(entered), asked)
+    most = most_fundable(entered, open_categories(entered), asked)
     costs[at] -= most - funded
     funded = most
   }

@@ -84,6 +84,7 @@ test "each service that neither plan names is pointed out once, in order of firs
       original_plan: without(before.original_plan, not_in_original),
       revised_plan: without(before.revised_plan, not_in_revised),
       priorities: [],
+      claims_closed_through: none,  // A closed claim for a service that's taken off is refused.
     }
 
     mentions =
@@ -155,7 +156,7 @@ test "each invoice is printed with who pays how much of it" (families: Families)
           } else if categories.any(
             one => model.may_pay(entered, one.name, paid.service, paid.date)
           ) {
-            "not enough left"
+            if model.is_open(entered, paid.date) { "not enough left" } else { "claims are closed" }
           } else {
             "no category allows it"
           }

@@ -188,6 +188,48 @@ test "the two dates are checked last, and then the closed claims" {
   entered.validate(today)
 }
 
+// Why the closed claims should be refused, if they should.
+fn closed_claims_problem(entered: Situation) -> Problem? {
+  for paid in entered.invoices.filter(each => not model.is_open(entered, each.date)) {
+    for share in paid.claimed.filter(each => each.amount > 0) {
+      if not model.may_pay(entered, share.category, paid.service, paid.date) {
+        return :closed_claim_not_allowed(paid.number, share.category)
+      }
+    }
+  }
+
+  for each in model.all_categories(entered) {
+    total = model.closed_claims(entered)
+      .filter(share => share.category == each.name)
+      .sum(share => share.amount)
+    if total > each.limit {
+      return :closed_claims_over_limit(each.name, each.limit, total)
+    }
+  }
+
+  none
+}
+
+test "closed claims are refused just when they aren't allowed or are over a limit" (
+  families: Families,
+  days_ago: model.Step,
+) {
+  for (before, today) in families.list() {
+    var entered = Situation { ..before, claims_closed_through: today.plus_days(-1 - days_ago) }
+
+    // Taking out each claim that's refused brings the next problem to light.
+    while closed_claims_problem(entered) is some(expected) {
+      expect entered.validate(today) fails problem and problem == expected
+      :closed_claim_not_allowed(number, name) = expected else break
+      for edit paid in entered.invoices {
+        if paid.number == number { paid.claimed.retain(share => share.category != name) }
+      }
+    }
+
+    if closed_claims_problem(entered) is none { entered.validate(today) }
+  }
+}
+
 test "numbers that can't be worked with are refused" {
   var entered = sound()
   entered.invoices[0].amount = Money.units(Int.max_value())
