@@ -4,7 +4,7 @@ pub module
 import time { Date }
 import ./ledger { Ledger, share_at }
 import ./opening
-import ./plan { Amount, Category, Money, Name, Share, has_distinct_names }
+import ./plan { Amount, Category, Money, Name, claimed_from, has_distinct_names }
 import ./reassess { InvoiceFunding, Reassessment, reassess }
 import ./refit
 import ./situation { Invoice, Situation }
@@ -34,10 +34,6 @@ pub fn Move.kind(self) -> MoveKind {
 // How much more the payer pays after the move.
 spec fn Move.added_to(self, payer: Payer) -> Money {
   (if @to == payer { @amount } else { 0 }) - (if @from == payer { @amount } else { 0 })
-}
-
-spec fn claimed_from(shares: [Share], name: Name) -> Money {
-  shares.sum(each => if each.category == name { each.amount } else { 0 })
 }
 
 // Whether the invoice is shared out exactly, among the family and categories with different names.

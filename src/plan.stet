@@ -25,6 +25,38 @@ pub spec fn has_distinct_names(categories: [Category]) -> Bool {
   }
 }
 
+pub spec fn claimed_from(shares: [Share], name: Name) -> Money {
+  shares.sum(each => if each.category == name { each.amount } else { 0 })
+}
+
+// Claims that are all on these categories add up to what each of the categories has paid.
+pub proof fn claims_add_up(shares: [Share], categories: [Category]) {
+  require has_distinct_names(categories)
+  require every share in shares {
+    share.amount == 0 or any each in categories { each.name == share.category }
+  }
+
+  claim categories.sum(each => claimed_from(shares, each.name)) == shares.sum(each => each.amount)
+
+  if shares.last() is some(last) {
+    rest = shares[..shares.size - 1]
+    claims_add_up(rest, categories)
+    prove every each in categories {
+      claimed_from(shares, each.name)
+        == claimed_from(rest, each.name) + if each.name == last.category { last.amount } else { 0 }
+    }
+
+    if categories.find_where(each => each.name == last.category) is some(at) {
+      sum_differs_at(
+        categories,
+        at,
+        each => claimed_from(shares, each.name).units,
+        each => claimed_from(rest, each.name).units,
+      )
+    }
+  }
+}
+
 pub fn named(categories: [Category], name: Str) -> read Category? {
   categories.first_where(each => each.name == name)
 }

@@ -69,6 +69,15 @@ spec fn only_within(funded: [Amount], year: PlanYear, date: Date) -> Bool {
   funded.all(each => each == 0) or year.starts <= date <= year.ends
 }
 
+// Whether each category pays just what was claimed from it, and the family pays the rest.
+spec fn keeps_claims(funding: InvoiceFunding, categories: [Category]) -> Bool {
+  claims = funding.invoice.claimed
+  funding.family_paid == funding.invoice.amount - claims.sum(each => each.amount)
+    and every c, each in categories {
+      share_at(funding.funded, c) == plan.claimed_from(claims, each.name)
+    }
+}
+
 // Whether `rival` leaves the family no more to pay than the answer does, on each invoice and on
 // each session that goes ahead. A Ledger is any allocation that keeps to its plan's rules.
 spec fn is_as_good(rival: Ledger, answer: Reassessment) -> Bool {
@@ -169,6 +178,21 @@ pub fn reassess(situation: Situation, today: Date) -> Reassessment fails Problem
     }
   }
 
+  // A closed invoice keeps exactly its claims, and a closed session gets no funding.
+  claim if succeeds {
+    every each in result.invoices {
+      if situation.has_closed(each.invoice.date) {
+        keeps_claims(each, situation.revised_plan + result.dropped)
+      }
+    }
+  }
+
+  claim if succeeds {
+    every each in result.bookings {
+      if situation.has_closed(each.session.date) { each.funded.sum() == 0 }
+    }
+  }
+
   // Nothing outside the plan year is funded.
   claim if succeeds {
     result.invoices.all(each => only_within(each.funded, situation.plan_year, each.invoice.date))
@@ -207,7 +231,8 @@ pub fn reassess(situation: Situation, today: Date) -> Reassessment fails Problem
     }
   }
 
-  // No way of moving spending would help the family with one thing, without costing it on another.
+  // No way of moving open spending would help the family with one thing, without costing it on
+  // another. `ledger_for` claims which ways those are.
   claim if succeeds {
     every rival: Ledger {
       if rival.has_inputs_of(opening.ledger_for(situation)) and is_as_good(rival, result) {
@@ -218,12 +243,16 @@ pub fn reassess(situation: Situation, today: Date) -> Reassessment fails Problem
 
   situation.validate(today)
   candidates = candidates_of(situation, today)
+  categories = situation.categories()
   var ledger = opening.ledger_for(situation)
-  prove every e in 0..ledger.expenses.size { ledger.gap(e) == ledger.expenses[e].amount }
   goes_ahead = fund_year(edit ledger, situation, candidates)
+  prove opening.is_ledger_for(ledger, situation, categories)
 
   answer = Reassessment {
-    invoices: List.filled_by(situation.invoices.size, at => funding_of(ledger, situation, at)),
+    invoices: List.filled_by(
+      situation.invoices.size,
+      at => funding_of(ledger, situation, categories, at),
+    ),
     bookings: List.filled_by(
       candidates.size,
       at => booking_of(ledger, situation.sessions[at], candidates[at], goes_ahead[at]),
@@ -243,9 +272,53 @@ pub fn reassess(situation: Situation, today: Date) -> Reassessment fails Problem
     prove rival.funds_as_much_as(ledger)
   }
 
-  prove ledger.shares
-    == answer.invoices.map(each => each.funded) + answer.bookings.map(each => each.funded)
+  prove categories == situation.revised_plan + answer.dropped
+  prove every at, each in answer.bookings {
+    each.funded == ledger.shares[situation.invoices.size + at]
+  }
+
+  prove every c, category in categories {
+    answer.invoices.sum(each => share_at(each.funded, c))
+        + answer.bookings.sum(each => share_at(each.funded, c))
+      <= category.limit
+  } by {
+    keeps_to_limit(ledger, situation, answer, c, category)
+  }
+
   answer
+}
+
+// A category pays its closed claims and what the ledger has it pay, which fits in the rest.
+proof fn keeps_to_limit(
+  ledger: Ledger,
+  situation: Situation,
+  answer: Reassessment,
+  c: Int,
+  category: Category,
+) {
+  require 0 <= c < ledger.categories.size and answer.invoices.size == situation.invoices.size
+  require ledger.shares.size == answer.invoices.size + answer.bookings.size
+  require ledger.categories[c].limit
+    == category.limit - situation.invoices.sum(each => situation.closed_part(each, category.name))
+  require every at, each in answer.invoices {
+    share_at(each.funded, c)
+      == share_at(ledger.shares[at], c)
+        + situation.closed_part(situation.invoices[at], category.name)
+  }
+
+  require every at, each in answer.bookings {
+    each.funded == ledger.shares[answer.invoices.size + at]
+  }
+
+  claim answer.invoices.sum(each => share_at(each.funded, c))
+      + answer.bookings.sum(each => share_at(each.funded, c))
+    <= category.limit
+
+  count = answer.invoices.size
+  prove ledger.shares == ledger.shares[..count] + answer.bookings.map(each => each.funded)
+  prove answer.invoices.sum(each => share_at(each.funded, c))
+    == ledger.shares[..count].sum(row => share_at(row, c))
+      + situation.invoices.sum(each => situation.closed_part(each, category.name))
 }
 
 // What's left of the private budget, once the family has paid its part of the invoices.
@@ -350,16 +423,40 @@ fn fund_invoices(edit ledger: Ledger, oldest_first: [Size]) {
 }
 
 // The ledger leaves out closed claims, which stay just as they were entered.
-fn funding_of(ledger: Ledger, situation: Situation, at: Size) -> InvoiceFunding {
+fn funding_of(
+  ledger: Ledger,
+  situation: Situation,
+  categories: [Category],
+  at: Size,
+) -> InvoiceFunding {
+  proved require opening.is_ledger_for(ledger, situation, categories)
+    and at < situation.invoices.size
+  proved require plan.has_distinct_names(categories) and situation.is_covered_by(categories)
+  proved require situation.allows_closed_claims(situation.invoices[at])
+  claim result.invoice == situation.invoices[at] and result.family_paid == ledger.gap(at)
+  claim result.funded.sum() + result.family_paid == result.invoice.amount
+  claim only_allowed(
+    result.funded, categories, situation, result.invoice.service, result.invoice.date,
+  )
+  claim only_within(result.funded, situation.plan_year, result.invoice.date)
+  claim if situation.has_closed(result.invoice.date) { keeps_claims(result, categories) }
+  claim every c, each in categories {
+    share_at(result.funded, c)
+      == share_at(ledger.shares[at], c) + situation.closed_part(result.invoice, each.name)
+  }
+
   invoice = situation.invoices[at]
+  family_paid = ledger.unfunded(at)
+  if not situation.is_closed(invoice.date) {
+    return InvoiceFunding { invoice, funded: ledger.shares[at], family_paid }
+  }
+
+  prove every c in 0..categories.size { not ledger.is_allowed(at, c) and ledger.shares[at][c] == 0 }
+  proof plan.claims_add_up(invoice.claimed, categories)
   InvoiceFunding {
     invoice,
-    funded: if situation.is_closed(invoice.date) {
-      ledger.categories.map(each => invoice.claimed_from(each.name))
-    } else {
-      ledger.shares[at]
-    },
-    family_paid: ledger.unfunded(at),
+    funded: categories.map(each => invoice.claimed_from(each.name)),
+    family_paid,
   }
 }
 

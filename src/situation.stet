@@ -121,11 +121,52 @@ pub spec fn Situation.lets_pay(self, name: Name, service: Name, date: Date) -> B
   }
 }
 
+pub spec fn Situation.has_closed(self, date: Date) -> Bool {
+  match @claims_closed_through {
+    some(last) => date <= last
+    none => false
+  }
+}
+
+// What the category has paid of the invoice, in claims that are closed.
+pub spec fn Situation.closed_part(self, invoice: Invoice, name: Name) -> Money {
+  if @has_closed(invoice.date) { plan.claimed_from(invoice.claimed, name) } else { 0 }
+}
+
+// Whether the invoice's claims, if they're closed, are all on categories that may pay for it.
+pub spec fn Situation.allows_closed_claims(self, invoice: Invoice) -> Bool {
+  not @has_closed(invoice.date) or every share in invoice.claimed {
+    share.amount == 0
+      or @plan_year.starts <= invoice.date <= @plan_year.ends
+        and @lets_pay(share.category, invoice.service, invoice.date)
+  }
+}
+
+pub spec fn Situation.has_distinct_categories(self) -> Bool {
+  plan.has_distinct_names(@original_plan) and plan.has_distinct_names(@revised_plan)
+}
+
+// Whether the list names every category of each plan that's in force on some day of the year.
+pub spec fn Situation.is_covered_by(self, categories: [Category]) -> Bool {
+  (every one in @revised_plan {
+    any each in categories { each.name == one.name }
+  })
+    and if @revision_starts is some(first) and first > @plan_year.starts {
+      every one in @original_plan {
+        any each in categories { each.name == one.name }
+      }
+    }
+}
+
 // Fails with the first mistake that it finds. Without `today`, it can't tell whether
 // `claims_closed_through` is in the past.
 pub fn Situation.validate(self, today: Date? = none) fails Problem {
   claim if succeeds { @has_distinct_providers() and @counts_sessions_once() }
-  claim if succeeds { plan.has_distinct_names(@revised_plan) }
+  claim if succeeds { @has_distinct_categories() }
+  claim if succeeds {
+    every each in @invoices { @allows_closed_claims(each) }
+  }
+
   claim if succeeds {
     every each in @providers { each.holidays.is_empty() or each.counting == :business_days }
   }
@@ -181,6 +222,10 @@ pub fn Situation.plan_on(self, date: Date) -> [Category] {
 
 // The categories that the revised plan drops, if the year has any earlier days for them to pay for.
 pub fn Situation.dropped_categories(self) -> List<Category> {
+  claim every each in result { @original_plan.has(each) }
+  claim if @has_distinct_categories() { plan.has_distinct_names(@revised_plan + result) }
+  claim @is_covered_by(@revised_plan + result)
+
   if @first_revised_day() <= @plan_year.starts { return [] }
   @original_plan.filter(each => named(@revised_plan, each.name) is none)
 }
@@ -196,6 +241,8 @@ pub fn Situation.is_closed(self, date: Date) -> Bool {
 
 // What the category has paid in claims that are closed.
 pub fn Situation.closed_total(self, category: Name) -> Amount {
+  claim result == @invoices.sum(each => @closed_part(each, category))
+
   @invoices.sum(each => if @is_closed(each.date) { each.claimed_from(category) } else { 0 })
 }
 
@@ -224,8 +271,10 @@ spec fn is_for(expense: Expense, service: Str, date: Date, amount: Amount) -> Bo
 pub fn Situation.expenses(self) -> List<Expense> {
   claim result.size == @invoices.size + @sessions.size
   claim every at, each in @invoices { is_for(result[at], each.service, each.date, each.amount) }
+  claim every at, each in @invoices { result[at].claimed == each.claimed }
   claim every at, each in @sessions {
     is_for(result[@invoices.size + at], each.service, each.date, each.price)
+      and result[@invoices.size + at].claimed.is_empty()
   }
 
   invoices = @invoices.map(each => Expense {
@@ -284,6 +333,10 @@ fn Situation.check_not_invoiced(self) fails Problem {
 
 // A closed claim can't be moved or repaid, so no advice could mend one that breaks a plan's rules.
 fn Situation.check_closed_claims(self) fails Problem {
+  claim if succeeds {
+    every each in @invoices { @allows_closed_claims(each) }
+  }
+
   for invoice in @invoices {
     if not @is_closed(invoice.date) { continue }
     for share in invoice.claimed {
