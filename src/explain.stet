@@ -5,7 +5,7 @@ import time { Date }
 import ./ledger { Ledger, share_at }
 import ./opening
 import ./plan { Amount, Category, Money, Name, claimed_from, has_distinct_names }
-import ./reassess { InvoiceFunding, Reassessment, reassess }
+import ./reassess { InvoiceFunding, Reassessment, keeps_claims, reassess }
 import ./refit
 import ./situation { Invoice, Situation }
 
@@ -63,6 +63,15 @@ pub fn claim_changes(answer: Reassessment, revised_plan: [Category]) -> List<Cla
     }
   }
 
+  // An invoice that keeps its claims isn't listed.
+  claim if has_distinct_names(categories) {
+    every change in result {
+      any each in answer.invoices {
+        each.invoice == change.invoice and not keeps_claims(each, categories)
+      }
+    }
+  }
+
   claim every i, one in result {
     every j, other in result {
       if i < j { Int(one.move.kind()) <= Int(other.move.kind()) }
@@ -117,6 +126,14 @@ pub proof fn no_new_claim_overdraws(
   prove every each in changes[at + 1..] { each.move.from == :family }
 }
 
+// The family is never asked to move, repay or add to a claim that's closed.
+pub proof fn no_closed_claim_changes(situation: Situation, today: Date, answer: Reassessment) {
+  require reassess(situation, today) succeeds and answer == reassess(situation, today)
+  claim every each in claim_changes(answer, situation.revised_plan) {
+    not situation.has_closed(each.invoice.date)
+  }
+}
+
 // Returns the moves that take an invoice from how it was paid to how it's now funded. `categories`
 // are those that `funded` is for, which `Situation.categories` gives.
 pub fn moves(funding: InvoiceFunding, categories: [Category]) -> List<Move> {
@@ -129,6 +146,10 @@ pub fn moves(funding: InvoiceFunding, categories: [Category]) -> List<Move> {
     }
   }
 
+  claim if has_distinct_names(categories) and keeps_claims(funding, categories) {
+    result.is_empty()
+  }
+
   // How much more each payer pays now. These add up to nothing.
   var changes = Map<Payer, Money>()
   for at, share in funding.invoice.claimed {
@@ -138,6 +159,8 @@ pub fn moves(funding: InvoiceFunding, categories: [Category]) -> List<Move> {
       (changes.get(:category(category.name)) else 0)
         == -claimed_from(funding.invoice.claimed[..at], category.name)
     }
+
+    invariant every payer: Payer { (changes.get(payer) else 0) <= 0 }
 
     changes.get_or_insert(:category(share.category), 0) -= share.amount
   }
@@ -154,6 +177,10 @@ pub fn moves(funding: InvoiceFunding, categories: [Category]) -> List<Move> {
       }
     }
 
+    invariant if has_distinct_names(categories) and keeps_claims(funding, categories) {
+      every payer: Payer { (changes.get(payer) else 0) <= 0 }
+    }
+
     changes.get_or_insert(:category(category.name), 0) += funding.funded[at]
   }
 
@@ -163,7 +190,9 @@ pub fn moves(funding: InvoiceFunding, categories: [Category]) -> List<Move> {
   var found = List<Move>()
   payers = changes.keys()
   spec due = changes
+  spec is_settled = every payer: Payer { (due.get(payer) else 0) <= 0 }
   for i, from in payers {
+    invariant if is_settled { found.is_empty() }
     invariant changes.keys() == payers and changes.values().sum() == due.values().sum()
     invariant every payer: Payer {
       (changes.get(payer) else 0) + found.sum(each => each.added_to(payer))
@@ -175,6 +204,7 @@ pub fn moves(funding: InvoiceFunding, categories: [Category]) -> List<Move> {
     }
 
     for j, to in payers {
+      invariant if is_settled { found.is_empty() }
       invariant changes.keys() == payers and changes.values().sum() == due.values().sum()
       invariant every payer: Payer {
         (changes.get(payer) else 0) + found.sum(each => each.added_to(payer))

@@ -70,7 +70,7 @@ spec fn only_within(funded: [Amount], year: PlanYear, date: Date) -> Bool {
 }
 
 // Whether each category pays just what was claimed from it, and the family pays the rest.
-spec fn keeps_claims(funding: InvoiceFunding, categories: [Category]) -> Bool {
+pub spec fn keeps_claims(funding: InvoiceFunding, categories: [Category]) -> Bool {
   claims = funding.invoice.claimed
   funding.family_paid == funding.invoice.amount - claims.sum(each => each.amount)
     and every c, each in categories {
