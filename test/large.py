@@ -1,6 +1,6 @@
 #!/usr/bin/env python3
 # Runs the built program on a year that's busier than any real one, and checks that what it prints
-# for each invoice, session and category adds up.
+# for each invoice, session and category adds up. It does that without the two dates, and then with.
 import collections, datetime, json, os, random, re, subprocess
 from decimal import Decimal
 
@@ -42,34 +42,65 @@ situation = {
     "priorities": services[:3],
     "private_budget": 50 * COUNT,
 }
-with open("large.json", "w") as file:
-    json.dump(situation, file)
-
-command = [os.environ["PROGRAM"], "--today", "2027-06-01", "large.json"]
-report = subprocess.run(command, check=True, capture_output=True, text=True, timeout=60).stdout
-tables = {}
-for section in report.split("\n\n")[2:]:
-    title, _headings, *rows = section.splitlines()
-    tables[title] = [re.split(r" {2,}", row) for row in rows]
 
 
 def money(text):
     return Decimal(text.replace(",", ""))
 
 
-assert len(tables["Paid invoices"]) == COUNT
-assert sum(len(tables[title]) for title in ["Cancel", "Pay privately", "Keep"]) == COUNT
-assert not any("(essential)" in row[3] for row in tables["Cancel"])
+def by_name(plan):
+    return {category["name"]: category for category in situation[plan]}
 
-categories = {category["name"]: category for category in situation["revised_plan"]}
-used = collections.Counter()
-for row in tables["Paid invoices"] + tables["Pay privately"] + tables["Keep"]:
-    service, amount, family_paid, funding = row[3:]
-    shares = re.findall(r"(C\d+) ([\d,.]+)", funding)
-    assert sum(money(share) for _, share in shares) + money(family_paid) == money(amount), row
-    for name, share in shares:
-        assert service.removesuffix(" (essential)") in categories[name]["services"], row
-        used[name] += money(share)
 
-for name, _original, _revised, spent, _left in tables["Categories"]:
-    assert used[name] == money(spent) <= categories[name]["limit"], name
+def in_force(date):
+    return by_name("original_plan" if date < situation.get("revision_starts", "") else "revised_plan")
+
+
+def checked_tables():
+    with open("large.json", "w") as file:
+        json.dump(situation, file)
+
+    command = [os.environ["PROGRAM"], "--today", "2027-06-01", "large.json"]
+    report = subprocess.run(command, check=True, capture_output=True, text=True, timeout=60).stdout
+    tables = {}
+    for section in report.split("\n\n")[2:]:
+        title, _headings, *rows = section.splitlines()
+        tables[title] = [re.split(r" {2,}", row) for row in rows]
+
+    assert len(tables["Paid invoices"]) == COUNT
+    assert sum(len(tables[title]) for title in ["Cancel", "Pay privately", "Keep"]) == COUNT
+    assert not any("(essential)" in row[3] for row in tables["Cancel"])
+
+    used = collections.Counter()
+    for row in tables["Paid invoices"] + tables["Pay privately"] + tables["Keep"]:
+        service, amount, family_paid, funding = row[3:]
+        shares = re.findall(r"(C\d+) ([\d,.]+)", funding)
+        assert sum(money(share) for _, share in shares) + money(family_paid) == money(amount), row
+        for name, share in shares:
+            allowed = in_force(row[1][-10:])[name]["services"]
+            assert service.removesuffix(" (essential)") in allowed, row
+            used[name] += money(share)
+
+    categories = by_name("original_plan") | by_name("revised_plan")
+    for name, _original, _revised, spent, _left in tables["Categories"]:
+        assert used[name] == money(spent) <= categories[name]["limit"], name
+
+    return tables
+
+
+checked_tables()
+
+# Three categories are dropped, and January's claims are closed, each on a category that allowed it.
+del situation["revised_plan"][:3]
+situation |= {"revision_starts": "2027-04-01", "claims_closed_through": "2027-01-31"}
+closed = {each["number"]: each for each in situation["invoices"] if each["date"] <= "2027-01-31"}
+for invoice in closed.values():
+    payers = [each for each in situation["original_plan"] if invoice["service"] in each["services"]]
+    invoice["claimed"] = [{"category": rng.choice(payers)["name"], "amount": 100}] if payers else []
+
+tables = checked_tables()
+assert closed and not any(row[0] in closed for row in tables["Change these claims"])
+for row in tables["Paid invoices"]:
+    if row[0] in closed:
+        claims = [f"{each['category']} 100.00" for each in closed[row[0]]["claimed"]]
+        assert row[-1].split("; ")[:-1] == claims, row

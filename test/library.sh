@@ -53,7 +53,30 @@ fn main() {
     providers: [Provider { name: "Clinic", notice_days: 7, holidays: [june(18)] }],
   }
 
-  for slip in [twice, ignored] {
+  arts = Category { name: "Arts", limit: 80, services: ["music"] }
+  music = Invoice { ..unclaimed, service: "music", claimed: [Share { category: "Arts", amount: 20 }] }
+  dated = Situation {
+    ..entered,
+    original_plan: entered.original_plan + [arts],
+    invoices: [Invoice { ..music, date: june(1) }, Invoice { ..music, number: "2" }],
+    revision_starts: june(10),
+    claims_closed_through: june(1),
+  }
+
+  advice = reassess(dated, june(3))
+  for at, each in advice.dropped {
+    Console.print("{each.name} pays {advice.spent(dated.revised_plan.size + at)}")
+  }
+
+  for each in explain.claim_changes(advice, dated.revised_plan) {
+    Console.print("{each.move.kind()} of {each.move.amount} for invoice {each.invoice.number}")
+  }
+
+  Console.print("{explain.revised_shortfall(dated)} short")
+
+  closed_today = Situation { ..dated, claims_closed_through: june(3) }
+  never_allowed = Situation { ..dated, revision_starts: none }
+  for slip in [twice, ignored, closed_today, never_allowed] {
     _ = reassess(slip, june(3)) catch problem { Console.print("{problem}") }
   }
 }
@@ -68,6 +91,11 @@ speach is unnamed
 Support budget reassessed on Tue 2027-06-01
 repayment of 50.00 for invoice 2
 new_claim of 50.00 for invoice 1
+Arts pays 70.00
+new_claim of 30.00 for invoice 2
+170.00 short
 invoice 1 matches a session on 2027-06-20; remove the session, or mark it "separate": true
 "Clinic" lists holidays, which only apply with "counting": "business_days"
+"claims_closed_through" has to be before today
+invoice 1 has a closed claim on "Arts", which may not pay for that service on that day
 END
