@@ -165,6 +165,11 @@ pub fn reassess(situation: Situation, today: Date) -> Reassessment fails Problem
     plan.has_distinct_names(situation.revised_plan + result.dropped)
   }
 
+  // Each category that could pay for some day is there to be asked.
+  claim if succeeds {
+    situation.is_covered_by(situation.revised_plan + result.dropped)
+  }
+
   // No category pays more than its revised limit, or than its original one if it was dropped.
   claim if succeeds {
     every each in result.dropped { situation.original_plan.has(each) }
