@@ -25,10 +25,16 @@ places. The first three fields are required.
 | `sessions` | What's booked and not yet paid: `provider`, `service`, `date`, `price`, and whether it's `essential` or `separate` (see below). |
 | `priorities` | Services, with the most important first. |
 | `private_budget` | The most that you want to pay yourselves over the year, counting unfunded invoices and fees. It's 0 by default. |
+| `revision_starts` | The revised plan's first day, past or future, within the plan year. By default it's the year's first day. |
+| `claims_closed_through` | The last day of service for which the funder takes no more changes. It has to be before today. By default nothing is closed. |
 
 When you enter a session's invoice, take the session out. One with the same provider, service and
 day as an invoice is refused. If it really is a second session that day, mark it `"separate": true`.
 A marked session is never compared with invoices, so remember to take it out once it's paid too.
+
+Two slips aren't caught. Two bookings that are alike count as two sessions, so don't enter one twice.
+And an invoice's provider needn't be among the `providers`, so an invoice from "Brite" doesn't match
+a session with "Bright", and both count.
 
 If neither plan names the service of an invoice or a session, the report says to check its spelling.
 The advice stays, since you may really buy it privately. A slip in a plan's own list may not be
@@ -38,8 +44,33 @@ places.
 Notice is in whole days. If a provider asks for 48 hours, enter 2, and on the last free day cancel
 before the session's time of day.
 
+### When the revision starts
+For an invoice or a session before `revision_starts`, the original plan says which categories may
+pay. From that day on, the revised plan does.
+- A category in both plans has only its revised limit. Earlier spending counts against that, and any
+  excess is moved or repaid.
+- A category that's new in the revised plan pays for no earlier day.
+- A category that the revised plan drops may pay for earlier days, up to its original limit. It's
+  asked after the revised plan's categories, and the Categories table shows what it pays under Used.
+
+Categories are matched by name. **If one was only renamed, give it its new name throughout the
+file,** in the original plan and in your claims too. Otherwise it's taken for one that was dropped
+and one that's new, and you'd be advised as if you had both limits to spend.
+
+### Closed claims
+An invoice dated on or before `claims_closed_through` keeps exactly the claims that you entered, and
+you pay the rest of it. A session on or before that day gets no funding. This works with or without
+`revision_starts`.
+
+The file is refused if a closed claim is on a category that may not pay for that service on that day,
+or if a category's closed claims are over its limit. If the original plan allowed the claim, check
+`revision_starts`. If it's from outside the plan year, leave its invoice out.
+
+"Unfunded if every session went ahead" follows both dates. The original plan's figure beside it
+ignores them.
+
 ## How it decides
-The plan's money goes to these in turn, and nothing loses its funding to a later group:
+Closed claims count against their categories' limits first. The rest of the plan's money goes to these in turn, and nothing loses its funding to a later group:
 1. Paid invoices: claims that still fit, then other claims, then what you paid yourselves, each
    oldest first. A claim that fits stays in its category, unless moving it lets more be funded.
 2. Sessions that go ahead whatever happens: those that are essential, and those that cost as much
@@ -61,9 +92,15 @@ each other, so if there are two or more, the report says to ask the funder to ma
 ## Using the library
 `reassess` in src/reassess.stet takes a `Situation` and a date. It returns each invoice's funding and
 each booking's decision, or fails with a `Problem`. src/explain.stet gives the claims to change, in
-order (`claim_changes`), the services that neither plan names (`unnamed_services`) and each plan's
-shortfall, and src/report.stet writes it all as text. None of them reads a file or the clock. In your
-own project, run `stet add THIS_FOLDER/src family/reassess`, and then:
+order (`claim_changes`), the services that neither plan names (`unnamed_services`), and what's
+unfunded if every session goes ahead (`revised_shortfall`, or `shortfall` for one plan with both dates
+ignored). src/report.stet writes it all as text. None of them reads a file or the clock.
+
+Each `funded` list has an amount for each category of the revised plan, and then for each of the
+answer's `dropped` categories. There are only any of those if the revision starts after the year
+does, and `answer.spent(situation.revised_plan.size + n)` is what `answer.dropped[n]` pays in all.
+
+In your own project, run `stet add THIS_FOLDER/src family/reassess`, and then:
 
 ```stet
 import io
@@ -88,8 +125,12 @@ takes a second for 400 of those.
 
 ## What's proved, and what's tested
 Proved, for every answer that `reassess` returns:
-- No category pays more than its revised limit, over all invoices and bookings together.
-- No category pays for a service that it doesn't allow, or for a day outside the plan year.
+- No category pays more than its limit, over all invoices and bookings together. That's its revised
+  limit, or its original one if it was dropped.
+- No category pays for a service that it didn't allow on the day of that service, or for a day
+  outside the plan year.
+- A closed invoice keeps exactly its claims, and `claim_changes` lists no change to it. A closed
+  session gets no funding.
 - Every session is listed, and an essential one is never proposed for cancellation.
 - No session has the same provider, service and day as an invoice, unless it's marked separate.
 - Every invoice is listed, and its funded and family-paid parts add up to it exactly. So do the
@@ -101,11 +142,11 @@ Proved, for every answer that `reassess` returns:
   than its price.
 - If you pay more than your private budget, your part of each session is no more than that session's
   cancellation fee, unless it's essential.
-- Moving spending can't help you further, without leaving you more to pay on some invoice or on a
-  session that goes ahead. It can't lower what you pay on any of those, or fund enough of a canceled
-  session for its fee and what's left of your private budget to cover the rest.
+- Moving spending that's open can't help you further, without leaving you more to pay on some invoice
+  or on a session that goes ahead. It can't lower what you pay on any of those, or fund enough of a
+  canceled session for its fee and what's left of your private budget to cover the rest.
 - Once you've made the repayments and moves that `claim_changes` lists, no new claim, made in the
-  order listed, takes a category over its revised limit.
+  order listed, takes a category over its limit.
 
 Where the proofs stop:
 - They don't say that `reassess` returns an answer. That it accepts a sound file, and finishes
@@ -116,7 +157,8 @@ Where the proofs stop:
 - They take the calendar and its weekdays from Stet's `time` module, and whether two providers'
   names are the same from its `unicode.name_key`.
 
-Only tested, on generated families with any number of cents, varied notice terms and split claims:
+Only tested, on generated families with any number of cents, varied notice terms and split claims,
+each with and without the two dates:
 - The order above. Which sessions go ahead, and what each invoice and session costs you, are
   compared with a plain model.
 - If you pay more than your private budget, canceling any one more session wouldn't lower what you
@@ -124,16 +166,17 @@ Only tested, on generated families with any number of cents, varied notice terms
 - No claim is moved or repaid if a cent more of it could have stayed, with nothing funded less and
   no other claim moved. That needn't be the fewest changes overall.
 - That each invoice's changes lead to its funding, and the report's order of changes. Made as
-  printed, no new claim takes a category over its revised limit.
+  printed, no new claim takes a category over its limit.
 - Each plan's shortfall.
+- Which closed claims are refused, and what the refusal names.
 - Which services you're told to check the spelling of, and their order.
 - If you make the cancellations, take their fees off your private budget and ask again on a later
   day, you aren't told to cancel more, and the year costs the same.
 - Moving spending is quick even where amounts of a few cents are mixed with huge ones.
 - The report's rows for invoices, and the order, deadlines and costs of those for bookings.
 
-Only tested by examples: which input is accepted or refused, reading the file, which category pays
-when several could, and the rest of the report.
+Only tested by examples: which other input is accepted or refused, reading the file, which category
+pays when several could, and the rest of the report.
 
 Checked at run time: that no amount is negative, no name is blank, a percentage is from 0 to 100 and
 the plan year doesn't end before it starts.
