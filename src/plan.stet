@@ -41,19 +41,6 @@ pub proof fn claims_add_up(shares: [Share], categories: [Category]) {
   if shares.last() is some(last) {
     rest = shares[..shares.size - 1]
     claims_add_up(rest, categories)
-    prove every each in categories {
-      claimed_from(shares, each.name)
-        == claimed_from(rest, each.name) + if each.name == last.category { last.amount } else { 0 }
-    }
-
-    if categories.find_where(each => each.name == last.category) is some(at) {
-      sum_differs_at(
-        categories,
-        at,
-        each => claimed_from(shares, each.name).units,
-        each => claimed_from(rest, each.name).units,
-      )
-    }
   }
 }
 

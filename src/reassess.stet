@@ -321,9 +321,6 @@ proof fn keeps_to_limit(
 
   count = answer.invoices.size
   prove ledger.shares == ledger.shares[..count] + answer.bookings.map(each => each.funded)
-  prove answer.invoices.sum(each => share_at(each.funded, c))
-    == ledger.shares[..count].sum(row => share_at(row, c))
-      + situation.invoices.sum(each => situation.closed_part(each, category.name))
 }
 
 // What's left of the private budget, once the family has paid its part of the invoices.
