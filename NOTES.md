@@ -1,8 +1,9 @@
 # Notes
 
 ## Open questions about the spec
-- **Is a closed claim of 0.00 a claim?** It's taken not to be, since it pays nothing. So it isn't
-  refused, even on a category that may not pay for that service on that day.
+- **Does `separate` on an entry that repeats mark all of its days?** It's taken to, as `essential`
+  does. So none of them is compared with invoices, and a day that's been paid counts twice until it's
+  taken off. To mark just one day, put it in `except` and enter it by itself.
 
 ## Rules that must always hold
 1. No category pays more than its limit. That's its revised limit, or its original one if the revised
@@ -20,6 +21,8 @@
 9. Once we've made the repayments and moves, no new claim, made in the order listed, takes a category
    over its limit.
 10. A closed claim is never moved, repaid or added to.
+11. No session is counted for a day in `except`, or after `until`.
+12. A file without `repeats` gets the same report as it did before there was such a field.
 
 ## Other rules
 - The revised limits cover the whole plan year. So invoices that were paid before the revision count
@@ -28,6 +31,8 @@
   drops pays only for such days.
 - An invoice dated on or before `claims_closed_through` keeps exactly its claims, and such a session
   gets no funding. Closed claims count against the limits before anything else.
+- A closed claim of 0.00 is no claim. So it isn't refused, even on a category that may not pay for
+  that service on that day.
 - The reason for an unfunded amount is the first that applies of `outside the plan year`,
   `no category allows it` (on that day), `claims are closed` and `not enough left`.
 - These are refused after every other mistake, in this order: a `revision_starts` outside the plan
@@ -67,6 +72,14 @@
   amounts. Providers are compared as for repeated invoices. If several match, the refusal names the
   first session's day and the first invoice for it.
 - Two bookings that are alike count as two sessions.
+- An entry with `repeats` falls on its `date` and every `every_weeks` weeks after, through `until`.
+  Each such day that isn't in `except` is a session of its own, even on a provider's holiday, and has
+  the entry's place in the order of entry.
+- These are refused: an `until` before `date` or more than 366 days after it, an `every_weeks` that
+  isn't a whole number from 1 to 52, and a day in `except` that the entry doesn't fall on. `until`
+  needn't be a day that it falls on, and a day may be in `except` twice.
+- An entry whose days are all off adds nothing to the report. Its provider still has to be listed,
+  and its service still has to be spelled one way and may be a priority.
 - An invoice's provider needn't be among the providers.
 - Nothing is remembered between runs. Once a session is canceled and taken out of the file, the
   family lowers its private budget by any fee that it paid.
