@@ -3,6 +3,7 @@ import tasks
 import server/scenarios { CommandResult, run_command, write_file }
 import ./notice { Provider }
 import ./plan { Amount, Category, PlanYear }
+import ./repeats { Repeats, Weeks }
 import ./samples { category, date }
 import ./situation { Invoice, Session }
 
@@ -469,6 +470,165 @@ test "claims can only be closed through a day that has passed" with scenarios {
     expect run_on(closed_through("2027-01-06", entered))
       == refusal(`"claims_closed_through" has to be before today`)
     expect run_on(closed_through("2027-01-05", entered)) == run_on(entered)
+  })
+}
+
+// Both plans have 300 for speech.
+fn standing(sessions: [Session]) -> Situation {
+  therapy = [category("Therapy", 300, "speech")]
+  Situation { ..with_bright([], sessions), original_plan: therapy, revised_plan: therapy }
+}
+
+fn weekly(from: Str, until: Str, every_weeks: Weeks = 1, except: [Str] = []) -> Session {
+  Session {
+    ..booked(from),
+    repeats: Repeats { until: date(until), every_weeks, except: except.map(day => date(day)) },
+  }
+}
+
+fn five_tuesdays() -> Situation { standing([weekly("2027-01-12", "2027-02-09")]) }
+
+// The day of each session in the table with this title.
+fn days_under(title: Str, entered: Situation) -> List<Text> {
+  printed_under(title, entered).map(row => Text(row.words().list()[3]))
+}
+
+fn unfunded(entered: Situation) -> Text { run_on(entered).stdout.lines()[2].words().list()[6] }
+
+test "each day of a booking that repeats gets its own decision and its own row" with scenarios {
+  with_tool(() => {
+    expect printed_under("Keep", five_tuesdays()) == [
+      "Sun 2027-01-10 Tue 2027-01-12 Bright speech 100.00 0.00 Therapy 100.00",
+      "Sun 2027-01-17 Tue 2027-01-19 Bright speech 100.00 0.00 Therapy 100.00",
+      "Sun 2027-01-24 Tue 2027-01-26 Bright speech 100.00 0.00 Therapy 100.00",
+    ]
+    expect printed_under("Cancel", five_tuesdays()) == [
+      "Sun 2027-01-31 Tue 2027-02-02 Bright speech 100.00 0.00 not enough left",
+      "Sun 2027-02-07 Tue 2027-02-09 Bright speech 100.00 0.00 not enough left",
+    ]
+    expect you_pay(five_tuesdays()) == "0.00"
+    expect run_on(five_tuesdays()).stdout.lines()[2]
+      == "Unfunded if every session went ahead: 200.00 (under the original plan: 200.00)"
+  })
+}
+
+test "no session is counted after a booking's last day" with scenarios {
+  with_tool(() => {
+    four = standing([weekly("2027-01-12", "2027-02-08")])
+    expect days_under("Keep", four).size == 3 and days_under("Cancel", four) == ["2027-02-02"]
+    expect run_on(standing([weekly("2027-01-12", "2027-01-12")]))
+      == run_on(standing([booked("2027-01-12")]))
+  })
+}
+
+test "a booking may skip weeks, and have days off" with scenarios {
+  with_tool(() => {
+    fortnightly = standing([weekly("2027-01-12", "2027-02-09", every_weeks: 2)])
+    expect days_under("Keep", fortnightly) == ["2027-01-12", "2027-01-26", "2027-02-09"]
+    with_breaks =
+      standing([weekly("2027-01-12", "2027-02-09", except: ["2027-01-12", "2027-01-26"])])
+    expect days_under("Keep", with_breaks) == ["2027-01-19", "2027-02-02", "2027-02-09"]
+    for entered in [fortnightly, with_breaks] {
+      expect printed_under("Cancel", entered).is_empty() and unfunded(entered) == "0.00"
+    }
+  })
+}
+
+test "a booking whose days are all off adds nothing, though its names are checked" with scenarios {
+  with_tool(() => {
+    var entered =
+      standing([weekly("2027-01-12", "2027-01-19", except: ["2027-01-12", "2027-01-19"])])
+    entered.sessions[0].service = "swimming"
+    entered.priorities = ["swimming"]
+    expect run_on(entered) == run_on(standing([]))
+
+    entered.sessions[0].provider = "Brite"
+    expect run_on(entered) == refusal(`a session is with "Brite", who isn't among the providers`)
+  })
+}
+
+test "every session of an essential booking goes ahead" with scenarios {
+  with_tool(() => {
+    var entered = five_tuesdays()
+    entered.sessions[0].essential = true
+    expect days_under("Keep", entered) == ["2027-01-12", "2027-01-19", "2027-01-26"]
+    expect days_under("Pay privately", entered) == ["2027-02-02", "2027-02-09"]
+    expect you_pay(entered) == "200.00"
+  })
+}
+
+test "a provider's holiday moves a deadline, and doesn't take a day off" with scenarios {
+  with_tool(() => {
+    var entered = standing([weekly("2027-01-20", "2027-02-03")])
+    entered.providers[0].counting = :business_days
+    entered.providers[0].holidays = [date("2027-01-26")]
+    expect printed_under("Keep", entered) == [
+      "Mon 2027-01-18 Wed 2027-01-20 Bright speech 100.00 0.00 Therapy 100.00",
+      "Fri 2027-01-22 Wed 2027-01-27 Bright speech 100.00 0.00 Therapy 100.00",
+      "Mon 2027-02-01 Wed 2027-02-03 Bright speech 100.00 0.00 Therapy 100.00",
+    ]
+
+    entered.sessions = five_tuesdays().sessions
+    expect days_under("Keep", entered) == ["2027-01-12", "2027-01-19", "2027-01-26"]
+  })
+}
+
+test "each day of a booking comes under the plan that's in force on it" with scenarios {
+  with_tool(() => {
+    var entered = standing([Session { ..weekly("2027-01-13", "2027-01-27"), service: "music" }])
+    entered.original_plan[0].services.push("music")
+    entered.revision_starts = date("2027-01-20")
+    expect days_under("Keep", entered) == ["2027-01-13"]
+    expect printed_under("Cancel", entered) == [
+      "Mon 2027-01-18 Wed 2027-01-20 Bright music 100.00 0.00 no category allows it",
+      "Mon 2027-01-25 Wed 2027-01-27 Bright music 100.00 0.00 no category allows it",
+    ]
+  })
+}
+
+test "in a tie, each day of a booking has its entry's place" with scenarios {
+  with_tool(() => {
+    var entered = standing([
+      weekly("2027-01-12", "2027-01-26"),
+      Session { ..booked("2027-01-26"), provider: "Clear" },
+    ])
+    entered.providers.push(Provider { name: "Clear", notice_days: 2 })
+    expect printed_under("Cancel", entered)
+      == ["Sun 2027-01-24 Tue 2027-01-26 Clear speech 100.00 0.00 not enough left"]
+
+    entered.sessions.reverse()
+    expect printed_under("Cancel", entered)
+      == ["Sun 2027-01-24 Tue 2027-01-26 Bright speech 100.00 0.00 not enough left"]
+  })
+}
+
+test "the example gets the same advice with its standing bookings entered once" with scenarios {
+  with_tool(() => {
+    once = family.lines()
+      .filter(line => not line.contains("2027-02-03") and not line.contains("2027-02-08"))
+      .join("\n")
+      .replace(`"2027-01-20"`, `"2027-01-20", "repeats": {"until": "2027-02-03", "every_weeks": 2}`)
+      .replace(`"2027-01-11"`, `"2027-01-11", "repeats": {"until": "2027-02-08", "every_weeks": 4}`)
+    expect json.decode_strict<Situation>(once).sessions.size == 7
+    write_file("once", once)
+    expect run_command("once --today 2027-01-06") == CommandResult { stdout: advice }
+  })
+}
+
+test "any day of a booking that matches an invoice is refused, until it's off or separate"
+    with scenarios {
+  with_tool(() => {
+    var entered = standing([weekly("2026-12-29", "2027-01-12")])
+    entered.invoices = [paid("B-1", "2027-01-05", "Therapy")]
+    expect run_on(entered) == refusal(already_invoiced)
+
+    entered.sessions[0].separate = true
+    expect printed_under("Keep", entered).size == 2
+    expect days_under("Cancel", entered) == ["2027-01-12"]
+
+    entered.invoices.push(paid("B-0", "2026-12-29", "Therapy"))
+    entered.sessions = [weekly("2026-12-29", "2027-01-12", except: ["2026-12-29", "2027-01-05"])]
+    expect days_under("Keep", entered) == ["2027-01-12"] and unfunded(entered) == "0.00"
   })
 }
 

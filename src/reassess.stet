@@ -10,7 +10,8 @@ import ./plan { Amount, Category, Money, Name, PlanYear }
 import ./refit
 import ./situation { Invoice, Problem, Session, Situation }
 
-// The lists are in the order that the family entered them.
+// The lists are in the order that the family entered them. An entry that repeats has a booking for
+// each of its sessions, earliest first.
 pub data Reassessment {
   invoices: List<InvoiceFunding>,
   bookings: List<Booking>,
@@ -28,7 +29,8 @@ pub type Decision =
   | pay_privately  // It goes ahead, and the family pays some or all of it.
   | cancel
 
-// If the session is canceled, `family_paid` is the fee for doing that today.
+// `session` is for one day, and never repeats. If it's canceled, `family_paid` is the fee for doing
+// that today.
 pub data Booking {
   session: Session,
   decision: Decision,
@@ -247,6 +249,7 @@ pub fn reassess(situation: Situation, today: Date) -> Reassessment fails Problem
   }
 
   situation.validate(today)
+  sessions = situation.single_sessions()
   candidates = candidates_of(situation, today)
   categories = situation.categories()
   var ledger = opening.ledger_for(situation)
@@ -260,7 +263,7 @@ pub fn reassess(situation: Situation, today: Date) -> Reassessment fails Problem
     ),
     bookings: List.filled_by(
       candidates.size,
-      at => booking_of(ledger, situation.sessions[at], candidates[at], goes_ahead[at]),
+      at => booking_of(ledger, sessions[at], candidates[at], goes_ahead[at]),
     ),
     dropped: situation.dropped_categories(),
   }
@@ -396,7 +399,7 @@ fn candidates_of(situation: Situation, today: Date) -> List<Candidate> fails Pro
   }
 
   var candidates = List<Candidate>()
-  for at, session in situation.sessions {
+  for at, session in situation.single_sessions() {
     candidates.push(Candidate {
       expense: situation.invoices.size + at,
       rank: situation.rank(session.service),

@@ -6,6 +6,7 @@ import time { Date }
 import unicode
 import ./notice { Provider }
 import ./plan { Amount, Category, Expense, Money, Name, PlanYear, Share, named }
+import ./repeats { Repeats }
 
 pub data Situation {
   plan_year: PlanYear,
@@ -33,14 +34,15 @@ pub data Invoice {
   claimed: List<Share> = [],
 }
 
-// A booked session that hasn't been paid for.
+// A booked session that hasn't been paid for, or with `repeats` a standing booking of several.
 pub data Session {
   provider: Name,
   service: Name,
   date: Date,
-  price: Amount,
+  price: Amount,  // For one session.
   essential: Bool = false,
   separate: Bool = false,  // It isn't the one on an invoice for the same provider, service and day.
+  repeats: Repeats? = none,
 }
 
 pub type Problem =
@@ -194,11 +196,14 @@ pub fn Situation.validate(self, today: Date? = none) fails Problem {
   }
 
   for invoice in @invoices { invoice.check_claims(category_names) }
-  for session in @sessions { _ = @last_free_day(session) }
+  for entry in @sessions {
+    _ = @provider_of(entry)  // It has to be listed, even if every day is off.
+    for session in entry.single_sessions() { _ = @last_free_day(session) }
+  }
 
   var total: Money = 0
-  for amount in @invoices.map(each => each.amount) + @sessions.map(each => each.price) {
-    total = total.checked_add(amount) else fail :total_too_large
+  for each in @expenses() {
+    total = total.checked_add(each.amount) else fail :total_too_large
   }
 
   @check_not_invoiced()
@@ -211,6 +216,16 @@ pub fn Situation.validate(self, today: Date? = none) fails Problem {
   if not @plan_year.has(@first_revised_day()) { fail :revision_outside_plan_year }
   if today is some(day) and @is_closed(day) { fail :closing_not_before_today }
   @check_closed_claims()
+}
+
+// One session for each day that's booked, in order of entry and then of day. None of them repeats.
+pub fn Situation.single_sessions(self) -> List<Session> {
+  @sessions.flat_map(each => each.single_sessions())
+}
+
+fn Session.single_sessions(self) -> List<Session> {
+  repeats = @repeats else return [self]
+  repeats.days(@date).map(date => Session { ..self, date, repeats: none })
 }
 
 pub fn Situation.first_revised_day(self) -> Date { @revision_starts else @plan_year.starts }
@@ -267,7 +282,7 @@ spec fn is_for(expense: Expense, service: Str, date: Date, amount: Amount) -> Bo
   expense.service == service and expense.date == date and expense.amount == amount
 }
 
-// The invoices, followed by the sessions.
+// The invoices, followed by the single sessions.
 pub fn Situation.expenses(self) -> List<Expense> {
   claim result.size == @invoices.size + @sessions.size
   claim every at, each in @invoices { is_for(result[at], each.service, each.date, each.amount) }
@@ -284,8 +299,8 @@ pub fn Situation.expenses(self) -> List<Expense> {
     claimed: each.claimed,
   })
 
-  sessions =
-    @sessions.map(each => Expense { service: each.service, date: each.date, amount: each.price })
+  sessions = @single_sessions()
+    .map(each => Expense { service: each.service, date: each.date, amount: each.price })
 
   invoices + sessions
 }
@@ -323,7 +338,7 @@ fn Situation.check_not_invoiced(self) fails Problem {
   claim succeeds == @counts_sessions_once()
 
   invoiced = @invoices.map(each => (each.date, each.service, unicode.name_key(each.provider)))
-  for each in @sessions {
+  for each in @single_sessions() {
     if each.separate { continue }
     if invoiced.find((each.date, each.service, unicode.name_key(each.provider))) is some(at) {
       fail :already_invoiced(@invoices[at].number, each.date)

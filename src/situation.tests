@@ -1,5 +1,6 @@
 import ./families { Families }
 import ./model
+import ./repeats { Repeats }
 import ./samples { category, date, invoice, session, situation_with }
 
 fn sound() -> Situation {
@@ -233,6 +234,12 @@ test "closed claims are refused just when they aren't allowed or are over a limi
 test "numbers that can't be worked with are refused" {
   var entered = sound()
   entered.invoices[0].amount = Money.units(Int.max_value())
+  expect entered.validate() fails :total_too_large
+
+  entered = sound()
+  entered.sessions[0].price = Money.units(Int.max_value() / 2)
+  entered.validate()
+  entered.sessions[0].repeats = Repeats { until: date("2027-07-08") }
   expect entered.validate() fails :total_too_large
 
   entered = sound()
