@@ -632,6 +632,64 @@ test "any day of a booking that matches an invoice is refused, until it's off or
   })
 }
 
+test "a booking has to end from 0 to 366 days after it begins" with scenarios {
+  with_tool(() => {
+    for until in ["2027-01-11", "2028-01-14", "0000-01-01", "9999-12-31"] {
+      expect run_on(standing([weekly("2027-01-12", until)])) == refusal(
+        `the booking with "Bright" from 2027-01-12 needs an "until" that's 0 to 366 days after that`
+      )
+    }
+
+    longest = standing([weekly("2027-01-12", "2028-01-13")])
+    expect days_under("Keep", longest).size == 3 and days_under("Cancel", longest).size == 50
+    expect printed_under("Cancel", longest)[49]
+      == "Sun 2028-01-09 Tue 2028-01-11 Bright speech 100.00 0.00 outside the plan year"
+  })
+}
+
+test "a day off has to be one that the booking falls on" with scenarios {
+  with_tool(() => {
+    for (day, every_weeks) in [
+      ("2027-01-20", 1),
+      ("2027-02-16", 1),
+      ("2027-01-05", 1),
+      ("2027-01-19", 2),
+    ] {
+      entered = standing([weekly("2027-01-12", "2027-02-09", every_weeks, ["2027-01-26", day])])
+      expect run_on(entered) == refusal(
+        "the booking with \"Bright\" from 2027-01-12 has {day} in \"except\", "
+          + "but doesn't fall on that day"
+      )
+    }
+  })
+}
+
+// Runs the command on the example, with these fields in its first session's `repeats`.
+fn run_repeating(fields: Str) -> CommandResult {
+  run_changed(`"price": 90`, `"price": 90, "repeats": {` + fields + "}")
+}
+
+test "a booking repeats every 1 to 52 whole weeks, and a mistake in its fields is named"
+    with scenarios {
+  with_tool(() => {
+    expect run_repeating(`"until": "2027-06-30", "every_weeks": 52`)
+      == CommandResult { stdout: advice }
+    for weeks in ["0", "-1", "53"] {
+      expect run_repeating(`"until": "2027-06-30", "every_weeks": ` + weeks)
+        == refusal(`"sessions[0].repeats.every_weeks": must be 1 to 52`)
+    }
+
+    for weeks in ["1.5", `"2"`] {
+      expect run_repeating(`"until": "2027-06-30", "every_weeks": ` + weeks)
+        == refusal(`"sessions[0].repeats.every_weeks": must be a whole number`)
+    }
+
+    expect run_repeating(`"every_weeks": 2`) == refusal(`"sessions[0].repeats.until": is needed`)
+    expect run_repeating(`"until": "2027-06-30", "exept": []`)
+      == refusal(`"sessions[0].repeats": line 28: exept isn't allowed here. Did you mean except?`)
+  })
+}
+
 // Changes one byte of the example, and expects advice or a refusal.
 test "damaged input doesn't crash or hang the library" (position: u16, new_byte: u8, today: Date) {
   var input = copy family.bytes

@@ -3,6 +3,8 @@ pub module
 
 import time { Date }
 
+pub const max_span_days = 366  // From a booking's first day to its `until`.
+
 pub type Weeks = Int where 1 <= it <= 52
 
 // A booking falls on its first day and again every `every_weeks` weeks, up to and including

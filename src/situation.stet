@@ -6,7 +6,7 @@ import time { Date }
 import unicode
 import ./notice { Provider }
 import ./plan { Amount, Category, Expense, Money, Name, PlanYear, Share, named }
-import ./repeats { Repeats }
+import ./repeats { Repeats, max_span_days }
 
 pub data Situation {
   plan_year: PlanYear,
@@ -55,6 +55,8 @@ pub type Problem =
   | unknown_provider(Text)
   | unknown_priority(Text)
   | overclaimed(invoice: Text)
+  | until_out_of_range(provider: Text, first: Date)
+  | day_off_not_booked(provider: Text, first: Date, day: Date)
   | notice_too_long(provider: Text)
   | holidays_need_business_days(provider: Text)
   | total_too_large
@@ -78,6 +80,12 @@ Problem is Shown {
       :unknown_priority(name) =>
         "the priority \"{name}\" isn't a service in any plan, invoice or session"
       :overclaimed(invoice) => "more was claimed for invoice {invoice} than its amount"
+      :until_out_of_range(provider, first) =>
+        "the booking with \"{provider}\" from {first} needs an \"until\" that's 0 to "
+          + "{max_span_days} days after that"
+      :day_off_not_booked(provider, first, day) =>
+        "the booking with \"{provider}\" from {first} has {day} in \"except\", "
+          + "but doesn't fall on that day"
       :notice_too_long(provider) => "the notice for \"{provider}\" reaches back before the year 0"
       :holidays_need_business_days(provider) =>
         "\"{provider}\" lists holidays, which only apply with \"counting\": \"business_days\""
@@ -198,6 +206,7 @@ pub fn Situation.validate(self, today: Date? = none) fails Problem {
   for invoice in @invoices { invoice.check_claims(category_names) }
   for entry in @sessions {
     _ = @provider_of(entry)  // It has to be listed, even if every day is off.
+    entry.check_repeats()
     for session in entry.single_sessions() { _ = @last_free_day(session) }
   }
 
@@ -320,6 +329,18 @@ fn Invoice.check_claims(self, category_names: [Name]) fails Problem {
     if not category_names.has(share.category) { fail :unknown_category(@number, share.category) }
     if share.amount > unclaimed { fail :overclaimed(@number) }
     unclaimed -= share.amount
+  }
+}
+
+// A day off that's mistyped would leave the real one counted.
+fn Session.check_repeats(self) fails Problem {
+  repeats = @repeats else return
+  if not (0 <= time.days_between(@date, repeats.until) <= max_span_days) {
+    fail :until_out_of_range(@provider, @date)
+  }
+
+  for day in repeats.except {
+    if not repeats.falls_on(@date, day) { fail :day_off_not_booked(@provider, @date, day) }
   }
 }
 
