@@ -5,6 +5,7 @@ import ./model { Step, fee_on, is_free_to_cancel, least_unfunded, year_cost }
 import ./notice { Counting }
 import ./plan { Expense, Money, Share }
 import ./reassess { Reassessment, reassess }
+import ./report
 import ./situation { Invoice, Situation }
 
 fn going_ahead(answer: Reassessment) -> List<Int> {
@@ -29,6 +30,23 @@ test "each invoice and each session costs the family what the model says" (famil
     expect answer.invoices.map(each => Money(each.family_paid)) == model.invoice_costs(entered)
     expect answer.bookings.map(each => Money(each.family_paid))
       == model.session_costs(entered, today)
+  }
+}
+
+test "standing bookings get the same advice, or the same refusal, as sessions typed by hand" (
+  families: Families,
+) {
+  for (entered, today) in families.with_repeats() {
+    by_hand = model.typed_out(entered)
+    answer = reassess(entered, today) catch problem {
+      expect problem is :already_invoiced(_, _)
+      expect reassess(by_hand, today) fails expected and expected == problem
+      continue
+    }
+
+    expect answer.bookings.map(each => each.session) == by_hand.sessions
+    expect answer == reassess(by_hand, today)
+    expect report.text(entered, answer, today) == report.text(by_hand, answer, today)
   }
 }
 

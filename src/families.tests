@@ -4,6 +4,7 @@ import time { Date }
 import ./model { Service, SmallCategory, Step, amount_of, categories_of }
 import ./notice { Provider }
 import ./plan { Amount, Category, Money, Name, PlanYear, Share }
+import ./repeats { Repeats }
 import ./samples { date, year_2027 }
 import ./situation { Invoice, Session, Situation }
 
@@ -23,6 +24,19 @@ pub fn Families.list(self) -> List<(Situation, Date)> {
   }
 
   families.map(((entered, today)) => (with_matches_marked(entered), today))
+}
+
+// The same families, with some of their sessions made into standing bookings. One of those may come
+// to match an invoice.
+pub fn Families.with_repeats(self) -> List<(Situation, Date)> {
+  var families = @list(), dice = Dice { rng: random.new(~@seed) }
+  for edit family in families {
+    for edit entry in family.0.sessions {
+      if dice.rng.chance(0.4) { entry = dice.repeating(entry) }
+    }
+  }
+
+  families
 }
 
 // A session that happens to match an invoice is a second one on that day.
@@ -238,6 +252,16 @@ fn Dice.session(edit self, today: Date) -> Session {
     price: @amount(),
     essential: @rng.chance(0.25),
   }
+}
+
+// The session as a standing booking, which may have begun up to two weeks earlier.
+fn Dice.repeating(edit self, single: Session) -> Session {
+  first = @day_near(single.date, 14, 0)
+  var repeats = Repeats { until: @day_near(first, 0, 45), every_weeks: @rng.between(1, 3) }
+  entry = Session { ..single, date: first, repeats }
+  repeats.except = model.days_of(entry).filter(_ => @rng.chance(0.3))
+  @rng.shuffle(edit repeats.except)
+  Session { ..entry, repeats }
 }
 
 fn Dice.amount(edit self) -> Amount { Money.units(@rng.between(0, @most_cents)) }

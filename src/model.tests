@@ -89,6 +89,32 @@ pub fn most_fundable(entered: Situation, categories: [Category], expenses: [Expe
   least
 }
 
+// Each day that the entry falls on, off or not, found by stepping from one to the next.
+pub fn days_of(entry: Session) -> List<Date> {
+  repeats = entry.repeats else return [entry.date]
+  var days = List<Date>(), day = entry.date
+  while day <= repeats.until {
+    days.push(day)
+    day = day.plus_days(7 * repeats.every_weeks) else break
+  }
+
+  days
+}
+
+// What the family would have entered, if it had typed each session by hand. The rest of the model
+// is for a situation in which nothing repeats.
+pub fn typed_out(entered: Situation) -> Situation {
+  var sessions = List<Session>()
+  for entry in entered.sessions {
+    for day in days_of(entry) {
+      if entry.repeats is some(repeats) and repeats.except.has(day) { continue }
+      sessions.push(Session { ..entry, date: day, repeats: none })
+    }
+  }
+
+  Situation { ..entered, sessions }
+}
+
 // Whether both are for the same provider, service and day. Generated names are all ASCII.
 pub fn is_match(invoice: Invoice, session: Session) -> Bool {
   invoice.provider.trim().equals_no_case_ascii(session.provider.trim())

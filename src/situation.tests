@@ -1,6 +1,6 @@
 import ./families { Families }
 import ./model
-import ./repeats { Repeats }
+import ./repeats { Repeats, Weeks }
 import ./samples { category, date, invoice, session, situation_with }
 
 fn sound() -> Situation {
@@ -101,6 +101,33 @@ test "a session is refused just when it matches an invoice and isn't marked sepa
       }
 
       entered.validate()
+    }
+  }
+}
+
+type Span = Int where -10 <= it <= 380
+
+test "a booking is refused just when its last day is out of range or a day off isn't its own" (
+  span: Span,
+  every_weeks: Weeks,
+) {
+  first = date("2027-07-01")
+  until = first.plus_days(span) else panic("outside the calendar")
+  var entered = sound()
+  entered.sessions[0].repeats = Repeats { until, every_weeks }
+  if until < first or until > date("2028-07-01") {
+    expect entered.validate() fails :until_out_of_range("Clinic", from) and from == first
+    return
+  }
+
+  days = model.days_of(entered.sessions[0])
+  expect entered.single_sessions().map(each => each.date) == days
+  for off in date("2027-06-20").through(date("2028-07-10")) {
+    entered.sessions[0].repeats = Repeats { until, every_weeks, except: [off] }
+    if days.has(off) {
+      entered.validate()
+    } else {
+      expect entered.validate() fails :day_off_not_booked("Clinic", _, day) and day == off
     }
   }
 }
