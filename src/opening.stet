@@ -2,7 +2,7 @@
 import time { Date }
 import ./ledger { Budget, Calendar, Ledger }
 import ./plan { Category, Expense, Money, Name, named }
-import ./situation { Situation }
+import ./situation { Session, Situation }
 
 // Whether the ledger's expense is for this much, and may be paid by just those of the categories
 // that allowed the service on its day, provided that the day is in the year and isn't closed.
@@ -25,11 +25,16 @@ spec fn has_entry(
     }
 }
 
-// Whether the ledger has the situation's invoices and then its sessions, and these categories, each
-// without its closed claims.
-pub spec fn is_ledger_for(ledger: Ledger, situation: Situation, categories: [Category]) -> Bool {
+// Whether the ledger has the situation's invoices and then these sessions, and these categories,
+// each without its closed claims.
+pub spec fn is_ledger_for(
+  ledger: Ledger,
+  situation: Situation,
+  sessions: [Session],
+  categories: [Category],
+) -> Bool {
   ledger.categories.size == categories.size
-    and ledger.expenses.size == situation.invoices.size + situation.sessions.size
+    and ledger.expenses.size == situation.invoices.size + sessions.size
     and (every c, each in categories {
       ledger.categories[c].name == each.name
         and ledger.categories[c].limit
@@ -45,7 +50,7 @@ pub spec fn is_ledger_for(ledger: Ledger, situation: Situation, categories: [Cat
 
       has_entry(ledger, at, situation, categories, each.service, each.date, each.amount - closed)
     })
-    and every at, each in situation.sessions {
+    and every at, each in sessions {
       has_entry(
         ledger,
         situation.invoices.size + at,
@@ -63,7 +68,7 @@ pub spec fn is_ledger_for(ledger: Ledger, situation: Situation, categories: [Cat
 // them.
 pub fn ledger_for(situation: Situation) -> Ledger {
   claim if situation.has_distinct_categories() {
-    is_ledger_for(result, situation, situation.categories())
+    is_ledger_for(result, situation, situation.single_sessions(), situation.categories())
   }
 
   claim every e in 0..result.expenses.size { result.gap(e) == result.expenses[e].amount }

@@ -112,10 +112,11 @@ pub fn reassess(situation: Situation, today: Date) -> Reassessment fails Problem
     }
   }
 
-  // Every session is in the answer, and an essential one is never canceled.
+  // Every session is in the answer, and an essential one is never canceled. `single_sessions`
+  // claims which those are.
   claim if succeeds {
-    result.bookings.size == situation.sessions.size and every at, each in result.bookings {
-      each.session == situation.sessions[at]
+    result.bookings.size == situation.single_sessions().size and every at, each in result.bookings {
+      each.session == situation.single_sessions()[at]
         and not (each.session.essential and each.decision == :cancel)
     }
   }
@@ -250,11 +251,11 @@ pub fn reassess(situation: Situation, today: Date) -> Reassessment fails Problem
 
   situation.validate(today)
   sessions = situation.single_sessions()
-  candidates = candidates_of(situation, today)
+  candidates = candidates_of(situation, sessions, today)
   categories = situation.categories()
   var ledger = opening.ledger_for(situation)
   goes_ahead = fund_year(edit ledger, situation, candidates)
-  prove opening.is_ledger_for(ledger, situation, categories)
+  prove opening.is_ledger_for(ledger, situation, sessions, categories)
 
   answer = Reassessment {
     invoices: List.filled_by(
@@ -380,18 +381,19 @@ fn fund_year(edit ledger: Ledger, situation: Situation, candidates: [Candidate])
   goes_ahead
 }
 
-fn candidates_of(situation: Situation, today: Date) -> List<Candidate> fails Problem {
+fn candidates_of(situation: Situation, sessions: [Session], today: Date) -> List<Candidate>
+    fails Problem {
   proved require situation.has_distinct_providers()
   claim if succeeds {
-    result.size == situation.sessions.size and every at, each in result {
+    result.size == sessions.size and every at, each in result {
       each.expense == situation.invoices.size + at
-        and each.price == situation.sessions[at].price
-        and each.is_essential == situation.sessions[at].essential
+        and each.price == sessions[at].price
+        and each.is_essential == sessions[at].essential
     }
   }
 
   claim if succeeds {
-    every at, session in situation.sessions {
+    every at, session in sessions {
       situation.terms(session) is some(terms)
         and terms.is_free_until(result[at].last_free_day, session.date)
         and result[at].fee.units == terms.cents_due(session.price, session.date, today)
@@ -399,7 +401,7 @@ fn candidates_of(situation: Situation, today: Date) -> List<Candidate> fails Pro
   }
 
   var candidates = List<Candidate>()
-  for at, session in situation.single_sessions() {
+  for at, session in sessions {
     candidates.push(Candidate {
       expense: situation.invoices.size + at,
       rank: situation.rank(session.service),
@@ -434,7 +436,7 @@ fn funding_of(
   categories: [Category],
   at: Size,
 ) -> InvoiceFunding {
-  proved require opening.is_ledger_for(ledger, situation, categories)
+  proved require opening.is_ledger_for(ledger, situation, situation.single_sessions(), categories)
     and at < situation.invoices.size
   proved require plan.has_distinct_names(categories) and situation.is_covered_by(categories)
   proved require situation.allows_closed_claims(situation.invoices[at])

@@ -116,9 +116,20 @@ pub spec fn Session.would_repeat(self, invoice: Invoice) -> Bool {
     and unicode.name_key(@provider) == unicode.name_key(invoice.provider)
 }
 
-spec fn Situation.counts_sessions_once(self) -> Bool {
-  every session in @sessions {
+spec fn Situation.counts_once(self, sessions: [Session]) -> Bool {
+  every session in sessions {
     every invoice in @invoices { not session.would_repeat(invoice) }
+  }
+}
+
+// What the entry's session on this day would be.
+spec fn Session.on(self, day: Date) -> Session { Session { ..self, date: day, repeats: none } }
+
+// Whether the session is one of this entry's.
+spec fn Session.books(self, session: Session) -> Bool {
+  session == @on(session.date) and match @repeats {
+    some(repeats) => repeats.has_session_on(@date, session.date)
+    none => session.date == @date
   }
 }
 
@@ -171,7 +182,10 @@ pub spec fn Situation.is_covered_by(self, categories: [Category]) -> Bool {
 // Fails with the first mistake that it finds. Without `today`, it can't tell whether
 // `claims_closed_through` is in the past.
 pub fn Situation.validate(self, today: Date? = none) fails Problem {
-  claim if succeeds { @has_distinct_providers() and @counts_sessions_once() }
+  claim if succeeds {
+    @has_distinct_providers() and @counts_once(@single_sessions())
+  }
+
   claim if succeeds { @has_distinct_categories() }
   claim if succeeds {
     every each in @invoices { @allows_closed_claims(each) }
@@ -229,10 +243,38 @@ pub fn Situation.validate(self, today: Date? = none) fails Problem {
 
 // One session for each day that's booked, in order of entry and then of day. None of them repeats.
 pub fn Situation.single_sessions(self) -> List<Session> {
+  // A session is counted once for each entry that books it.
+  claim every session: Session {
+    result.count(each => each == session) == @sessions.count(entry => entry.books(session))
+  }
+
+  // None is counted for a day that's off, or after its booking has ended.
+  claim every each in result {
+    any entry in @sessions {
+      each == entry.on(each.date) and match entry.repeats {
+        some(repeats) => each.date <= repeats.until and not repeats.except.has(each.date)
+        none => each.date == entry.date
+      }
+    }
+  }
+
+  // If nothing repeats, they're just as they were entered.
+  claim if @sessions.all(each => each.repeats is none) { result == @sessions }
+
   @sessions.flat_map(each => each.single_sessions())
 }
 
 fn Session.single_sessions(self) -> List<Session> {
+  claim every session: Session {
+    result.count(each => each == session) == if @books(session) { 1 } else { 0 }
+  }
+
+  claim every i, one in result {
+    every j, other in result {
+      if i < j { one.date < other.date }
+    }
+  }
+
   repeats = @repeats else return [self]
   repeats.days(@date).map(date => Session { ..self, date, repeats: none })
 }
@@ -293,10 +335,10 @@ spec fn is_for(expense: Expense, service: Str, date: Date, amount: Amount) -> Bo
 
 // The invoices, followed by the single sessions.
 pub fn Situation.expenses(self) -> List<Expense> {
-  claim result.size == @invoices.size + @sessions.size
+  claim result.size == @invoices.size + @single_sessions().size
   claim every at, each in @invoices { is_for(result[at], each.service, each.date, each.amount) }
   claim every at, each in @invoices { result[at].claimed == each.claimed }
-  claim every at, each in @sessions {
+  claim every at, each in @single_sessions() {
     is_for(result[@invoices.size + at], each.service, each.date, each.price)
       and result[@invoices.size + at].claimed.is_empty()
   }
@@ -356,7 +398,7 @@ fn check_entered_once(invoices: [Invoice]) fails Problem {
 
 // A session that's left in the file after its invoice is entered would be paid for twice.
 fn Situation.check_not_invoiced(self) fails Problem {
-  claim succeeds == @counts_sessions_once()
+  claim succeeds == @counts_once(@single_sessions())
 
   invoiced = @invoices.map(each => (each.date, each.service, unicode.name_key(each.provider)))
   for each in @single_sessions() {
