@@ -1,6 +1,7 @@
 #!/usr/bin/env python3
 # Runs the built program on a year that's busier than any real one, and checks that what it prints
 # for each invoice, session and category adds up. It does that without the two dates, and then with.
+# Last, it compares long standing bookings with the same sessions entered one by one.
 import collections, datetime, json, os, random, re, subprocess
 from decimal import Decimal
 
@@ -56,14 +57,17 @@ def in_force(date):
     return by_name("original_plan" if date < situation.get("revision_starts", "") else "revised_plan")
 
 
-def checked_tables():
+def printed():
     with open("large.json", "w") as file:
         json.dump(situation, file)
 
     command = [os.environ["PROGRAM"], "--today", "2027-06-01", "large.json"]
-    report = subprocess.run(command, check=True, capture_output=True, text=True, timeout=60).stdout
+    return subprocess.run(command, check=True, capture_output=True, text=True, timeout=60).stdout
+
+
+def checked_tables():
     tables = {}
-    for section in report.split("\n\n")[2:]:
+    for section in printed().split("\n\n")[2:]:
         title, _headings, *rows = section.splitlines()
         tables[title] = [re.split(r" {2,}", row) for row in rows]
 
@@ -104,3 +108,17 @@ for row in tables["Paid invoices"]:
     if row[0] in closed:
         claims = [f"{each['category']} 100.00" for each in closed[row[0]]["claimed"]]
         assert row[-1].split("; ")[:-1] == claims, row
+
+standing, by_hand = [], []
+for entry in situation["sessions"][:60]:
+    first, every_weeks = datetime.date.fromisoformat(entry["date"]), rng.choice([1, 1, 2, 5, 52])
+    days = [str(first + datetime.timedelta(n)) for n in range(0, 367, 7 * every_weeks)]
+    off = [each for each in days if rng.random() < 0.2]
+    until = str(first + datetime.timedelta(366))
+    standing.append(entry | {"repeats": {"until": until, "every_weeks": every_weeks, "except": off}})
+    by_hand += [entry | {"date": each} for each in days if each not in off]
+
+situation["sessions"] = by_hand
+expected = printed()
+situation["sessions"] = standing
+assert len(by_hand) > COUNT and printed() == expected

@@ -12,6 +12,7 @@ import family/reassess { reassess }
 import family/reassess/explain
 import family/reassess/notice { Provider }
 import family/reassess/plan { Category, PlanYear, Share }
+import family/reassess/repeats { Repeats }
 import family/reassess/report
 import family/reassess/situation { Invoice, Session, Situation }
 
@@ -74,9 +75,25 @@ fn main() {
 
   Console.print("{explain.revised_shortfall(dated)} short")
 
+  weekly = Session {
+    provider: "Clinic",
+    service: "speech",
+    date: june(9),
+    price: 20,
+    repeats: Repeats { until: june(30), except: [june(16)] },
+  }
+
+  standing = Situation { ..entered, sessions: [weekly, Session { ..weekly, repeats: none }] }
+  for each in reassess(standing, june(1)).bookings {
+    Console.print("{each.decision} {each.session.date}")
+  }
+
+  Console.print("{explain.revised_shortfall(standing)} short")
+
+  shifted = Situation { ..entered, sessions: [Session { ..weekly, date: june(10) }] }
   closed_today = Situation { ..dated, claims_closed_through: june(3) }
   never_allowed = Situation { ..dated, revision_starts: none }
-  for slip in [twice, ignored, closed_today, never_allowed] {
+  for slip in [twice, ignored, closed_today, never_allowed, shifted] {
     _ = reassess(slip, june(3)) catch problem { Console.print("{problem}") }
   }
 }
@@ -94,8 +111,14 @@ new_claim of 50.00 for invoice 1
 Arts pays 70.00
 new_claim of 30.00 for invoice 2
 170.00 short
+keep 2027-06-09
+keep 2027-06-23
+cancel 2027-06-30
+keep 2027-06-09
+20.00 short
 invoice 1 matches a session on 2027-06-20; remove the session, or mark it "separate": true
 "Clinic" lists holidays, which only apply with "counting": "business_days"
 "claims_closed_through" has to be before today
 invoice 1 has a closed claim on "Arts", which may not pay for that service on that day
+the booking with "Clinic" from 2027-06-10 has 2027-06-16 in "except", but doesn't fall on that day
 END
