@@ -22,7 +22,7 @@ places. The first three fields are required.
 | `original_plan`, `revised_plan` | Categories, each with a `name`, the `services` that it allows, and a `limit` **for the whole year, including what's been spent**. |
 | `providers` | Each one's `name` and `notice_days`. Optionally `counting` (`calendar_days`, the default, or `business_days`), `holidays` that aren't business days (refused without `business_days`), and `late_fee_percent` (100 by default). |
 | `invoices` | What's been paid: `number`, `provider`, `service`, the service's `date`, `amount`, and what was `claimed` from each category. An invoice for several services or days is entered once for each. |
-| `sessions` | What's booked and not yet paid: `provider`, `service`, `date`, `price`, and whether it's `essential` or `separate` (see below). |
+| `sessions` | What's booked and not yet paid: `provider`, `service`, `date`, `price`, whether it's `essential` or `separate`, and how it `repeats` (see below). |
 | `priorities` | Services, with the most important first. |
 | `private_budget` | The most that you want to pay yourselves over the year, counting unfunded invoices and fees. It's 0 by default. |
 | `revision_starts` | The revised plan's first day, past or future, within the plan year. By default it's the year's first day. |
@@ -43,6 +43,28 @@ places.
 
 Notice is in whole days. If a provider asks for 48 hours, enter 2, and on the last free day cancel
 before the session's time of day.
+
+### Standing bookings
+Enter a booking that repeats just once. This is speech every second Tuesday, apart from April 6:
+
+```json
+{"provider": "Bright Speech", "service": "speech", "date": "2027-01-12", "price": 193.99,
+ "repeats": {"until": "2027-06-29", "every_weeks": 2, "except": ["2027-04-06"]}}
+```
+
+| Field | What it holds |
+|-|-|
+| `until` | The last day on which it may fall, from 0 to 366 days after `date`. It's required. |
+| `every_weeks` | A whole number from 1 to 52. It's 1 by default. |
+| `except` | The days that are off, which may include the first, or all of them. Each has to be a day that the booking falls on. A provider's `holidays` don't take a day off. |
+
+Each remaining day is a session at that `price`, with its own decision and its own row in the report.
+Where ties go by the order of entry, they all have the entry's place.
+
+**Once one of its sessions is paid or canceled, add that day to `except`.** That's how to remove the
+session if you're told that it matches an invoice. `essential` and `separate` apply to every day of
+the entry, so if you marked it separate, none of its days would be compared with invoices. To mark
+just one day, put it in `except` and enter it by itself.
 
 ### When the revision starts
 For an invoice or a session before `revision_starts`, the original plan says which categories may
@@ -96,6 +118,10 @@ order (`claim_changes`), the services that neither plan names (`unnamed_services
 unfunded if every session goes ahead (`revised_shortfall`, or `shortfall` for one plan with both dates
 ignored). src/report.stet writes it all as text. None of them reads a file or the clock.
 
+A `Session` may have a `Repeats`, from src/repeats.stet. The answer has one booking for each session,
+in order of entry and then of day, so its positions are those of `situation.single_sessions()`. A
+booking's `session` has its own `date`, and no `repeats`.
+
 Each `funded` list has an amount for each category of the revised plan, and then for each of the
 answer's `dropped` categories. There are only any of those if the revision starts after the year
 does, and `answer.spent(situation.revised_plan.size + n)` is what `answer.dropped[n]` pays in all.
@@ -119,9 +145,9 @@ fn main() {
 ```
 
 A year of 1,000 invoices and sessions takes about 0.2 seconds. The time grows a little faster than
-the square of their number, to about 25 seconds for 10,000. If you're over your budget, it can grow
-with the cube of the number of sessions that are past their free days. The worst case that we found
-takes a second for 400 of those.
+the square of their number, to about 25 seconds for 10,000. Each day of a standing booking counts as
+one. If you're over your budget, it can grow with the cube of the number of sessions that are past
+their free days. The worst case that we found takes a second for 400 of those.
 
 ## What's proved, and what's tested
 Proved, for every answer that `reassess` returns:
@@ -131,7 +157,10 @@ Proved, for every answer that `reassess` returns:
   outside the plan year.
 - A closed invoice keeps exactly its claims, and `claim_changes` lists no change to it. A closed
   session gets no funding.
-- Every session is listed, and an essential one is never proposed for cancellation.
+- Every session is listed, once for each entry that books it, and an essential one is never proposed
+  for cancellation.
+- An entry that repeats has a session on each day that it falls on and that isn't off, and on no
+  other. So it has none on a day in its `except`, or after its `until`.
 - No session has the same provider, service and day as an invoice, unless it's marked separate.
 - Every invoice is listed, and its funded and family-paid parts add up to it exactly. So do the
   parts of each session that goes ahead, and one to keep is funded in full.
@@ -168,6 +197,8 @@ each with and without the two dates:
 - That each invoice's changes lead to its funding, and the report's order of changes. Made as
   printed, no new claim takes a category over its limit.
 - Each plan's shortfall.
+- Standing bookings get the same answer and report as their sessions entered one by one, in order of
+  entry and then of day.
 - Which closed claims are refused, and what the refusal names.
 - Which services you're told to check the spelling of, and their order.
 - If you make the cancellations, take their fees off your private budget and ask again on a later
@@ -175,8 +206,10 @@ each with and without the two dates:
 - Moving spending is quick even where amounts of a few cents are mixed with huge ones.
 - The report's rows for invoices, and the order, deadlines and costs of those for bookings.
 
+Which `until` and which days in `except` are refused is only tested, on generated bookings.
+
 Only tested by examples: which other input is accepted or refused, reading the file, which category
 pays when several could, and the rest of the report.
 
-Checked at run time: that no amount is negative, no name is blank, a percentage is from 0 to 100 and
-the plan year doesn't end before it starts.
+Checked at run time: that no amount is negative, no name is blank, a percentage is from 0 to 100,
+`every_weeks` is from 1 to 52 and the plan year doesn't end before it starts.
