@@ -155,25 +155,25 @@ Proved, for every answer that `reassess` returns:
   limit, or its original one if it was dropped.
 - No category pays for a service that it didn't allow on the day of that service, or for a day
   outside the plan year.
-- A closed invoice keeps exactly its claims, and `claim_changes` lists no change to it. A closed
-  session gets no funding.
-- Every session is listed, once for each entry that books it, and an essential one is never proposed
-  for cancellation.
-- An entry that repeats has a session on each day that it falls on and that isn't off, and on no
-  other. So it has none on a day in its `except`, or after its `until`.
+- An invoice dated on or before `claims_closed_through` keeps exactly its claims, and you're asked
+  for no change to it. A session on such a day gets no funding.
+- Every session that you enter is listed. A standing booking is listed once for each day that it
+  falls on, and never for a day in its `except` or after its `until`.
+- An essential session is never proposed for cancellation.
 - No session has the same provider, service and day as an invoice, unless it's marked separate.
 - Every invoice is listed, and its funded and family-paid parts add up to it exactly. So do the
   parts of each session that goes ahead, and one to keep is funded in full.
 - By the terms of a session's own provider, canceling is free on the last free day that you're given
   and on every day before it, and on none after it.
-- Every provider that lists a holiday counts business days.
-- A session to cancel gets no funding. It costs exactly what those terms charge today, which is less
-  than its price.
+- A provider's holiday is never counted as a day of notice.
+- A session to cancel gets no funding. It costs exactly what its provider's terms charge today, which
+  is less than its price.
 - If you pay more than your private budget, your part of each session is no more than that session's
   cancellation fee, unless it's essential.
-- Moving spending that's open can't help you further, without leaving you more to pay on some invoice
-  or on a session that goes ahead. It can't lower what you pay on any of those, or fund enough of a
-  canceled session for its fee and what's left of your private budget to cover the rest.
+- The plan can't pay more of any invoice, or of any session that goes ahead, unless it pays less of
+  another or a closed claim is changed.
+- Without doing one of those, it can't pay enough of a canceled session for you to afford the rest,
+  from the fee that you'd save and what's left of your private budget.
 - Once you've made the repayments and moves that `claim_changes` lists, no new claim, made in the
   order listed, takes a category over its limit.
 
@@ -182,6 +182,10 @@ Where the proofs stop:
   without crashing, is only tested.
 - They don't say which invoice or session gets the money when there's too little for all, or which
   category pays when several could.
+- They don't say that you stay within your private budget whenever you could. Canceling a different
+  session may cost less.
+- They take your entries as they stand. A session that's entered twice counts twice, and a category
+  that's entered under two names has two limits.
 - They cover the library's answer, and not reading the file or printing the report.
 - They take the calendar and its weekdays from Stet's `time` module, and whether two providers'
   names are the same from its `unicode.name_key`.
