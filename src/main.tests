@@ -632,6 +632,43 @@ test "any day of a booking that matches an invoice is refused, until it's off or
   })
 }
 
+const paid_week: Str = `invoice B-1 matches a standing booking on 2027-01-05; add that day to its `
+  + `"except", and if it was a second session, enter it by itself with "separate": true`
+
+test "a paid day of a standing booking is to be taken off, which keeps the weeks to come"
+    with scenarios {
+  with_tool(() => {
+    var entered = standing([weekly("2027-01-05", "2027-01-19")])
+    entered.invoices = [paid("B-1", "2027-01-05")]
+    expect run_on(entered) == refusal(paid_week)
+
+    entered.sessions = [weekly("2027-01-05", "2027-01-19", except: ["2027-01-05"])]
+    expect days_under("Keep", entered) == ["2027-01-12", "2027-01-19"]
+    expect you_pay(entered) == "0.00"
+
+    entered.sessions.push(booked("2027-01-05"))
+    expect run_on(entered) == refusal(already_invoiced)
+    entered.sessions[1].separate = true
+    expect days_under("Cancel", entered) == ["2027-01-19"]
+
+    entered.sessions = [booked("2027-01-05")]
+    expect run_on(entered) == refusal(already_invoiced)
+  })
+}
+
+test "a standing booking can't be marked separate" with scenarios {
+  with_tool(() => {
+    var entered = standing([Session { ..weekly("2027-01-12", "2027-01-19"), separate: true }])
+    expect run_on(entered) == refusal(
+      `the booking with "Bright" from 2027-01-12 repeats, so it can't be marked "separate"; `
+        + `put the one day in its "except", and enter it by itself`
+    )
+
+    entered.sessions[0].separate = false
+    expect days_under("Keep", entered) == ["2027-01-12", "2027-01-19"]
+  })
+}
+
 test "a booking has to end from 0 to 366 days after it begins" with scenarios {
   with_tool(() => {
     for until in ["2027-01-11", "2028-01-14", "0000-01-01", "9999-12-31"] {
