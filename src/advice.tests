@@ -50,6 +50,54 @@ test "standing bookings get the same advice, or the same refusal, as sessions ty
   }
 }
 
+// Takes the first step that the refusal's words give, on the entry that the invoice matches.
+fn follow_refusal(edit entered: Situation, message: Str) {
+  number = message.words().list()[1]
+  paid = entered.invoices.first_where(each => each.number == number) else panic("no such invoice")
+  at = entered.sessions.find_where(
+    entry => model.sessions_of(entry).any(each => model.is_match(paid, each) and not each.separate)
+  ) else panic("no session matches")
+
+  if message.contains("remove the session") {
+    _ = entered.sessions.remove(at)
+  } else {
+    expect message.contains(`add that day to its "except"`)
+    edit repeats = entered.sessions[at].repeats else panic("not a standing booking")
+    repeats.except.push(paid.date)
+  }
+}
+
+test "a family that does as the refusals say loses each paid session, and no other" (
+  families: Families,
+  position: u8,
+) {
+  for (before, today) in families.with_repeats() {
+    booked = model.typed_out(before).sessions
+    if booked.is_empty() { continue }
+    held = booked[Int(position) % booked.size]
+    var entered = copy before
+    entered.invoices.push(Invoice {
+      number: "new",
+      provider: held.provider,
+      service: held.service,
+      date: held.date,
+      amount: held.price,
+    })
+
+    loop {
+      answer = reassess(entered, today) catch problem {
+        follow_refusal(edit entered, "{problem}")
+        continue
+      }
+
+      expect answer.bookings.map(each => each.session) == booked.filter(
+        each => each.separate or not entered.invoices.any(paid => model.is_match(paid, each))
+      )
+      break
+    }
+  }
+}
+
 test "canceling is free on the day that's given, and not on the next" (families: Families) {
   for (entered, today) in families.list() {
     for booking in reassess(entered, today).bookings {

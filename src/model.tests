@@ -101,18 +101,17 @@ pub fn days_of(entry: Session) -> List<Date> {
   days
 }
 
+// A single session for each of the entry's days that isn't off.
+pub fn sessions_of(entry: Session) -> List<Session> {
+  days_of(entry)
+    .filter(day => not (entry.repeats is some(repeats) and repeats.except.has(day)))
+    .map(day => Session { ..entry, date: day, repeats: none })
+}
+
 // What the family would have entered, if it had typed each session by hand. The rest of the model
 // is for a situation in which nothing repeats.
 pub fn typed_out(entered: Situation) -> Situation {
-  var sessions = List<Session>()
-  for entry in entered.sessions {
-    for day in days_of(entry) {
-      if entry.repeats is some(repeats) and repeats.except.has(day) { continue }
-      sessions.push(Session { ..entry, date: day, repeats: none })
-    }
-  }
-
-  Situation { ..entered, sessions }
+  Situation { ..entered, sessions: entered.sessions.flat_map(entry => sessions_of(entry)) }
 }
 
 // Whether both are for the same provider, service and day. Generated names are all ASCII.

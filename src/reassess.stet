@@ -128,6 +128,9 @@ pub fn reassess(situation: Situation, today: Date) -> Reassessment fails Problem
     }
   }
 
+  // However a standing booking is marked, it has no session on a day that's been invoiced.
+  claim if succeeds { situation.has_paid_days_off() }
+
   // A session that's kept costs the family nothing, and one to pay for privately costs something.
   // One that's canceled gets no funding, and costs less than its price.
   claim if succeeds {

@@ -116,6 +116,18 @@ pub spec fn Session.would_repeat(self, invoice: Invoice) -> Bool {
     and unicode.name_key(@provider) == unicode.name_key(invoice.provider)
 }
 
+// Whether no standing booking has a session for an invoice's provider, service and day.
+pub spec fn Situation.has_paid_days_off(self) -> Bool {
+  every entry in @sessions {
+    every invoice in @invoices {
+      if entry.repeats is some(repeats) and repeats.has_session_on(entry.date, invoice.date) {
+        entry.service != invoice.service
+          or unicode.name_key(entry.provider) != unicode.name_key(invoice.provider)
+      }
+    }
+  }
+}
+
 spec fn Situation.counts_once(self, sessions: [Session]) -> Bool {
   every session in sessions {
     every invoice in @invoices { not session.would_repeat(invoice) }
@@ -186,6 +198,7 @@ pub fn Situation.validate(self, today: Date? = none) fails Problem {
     @has_distinct_providers() and @counts_once(@single_sessions())
   }
 
+  claim if succeeds { @has_paid_days_off() }
   claim if succeeds { @has_distinct_categories() }
   claim if succeeds {
     every each in @invoices { @allows_closed_claims(each) }
