@@ -1,9 +1,7 @@
 # Notes
 
 ## Open questions about the spec
-- **Does `separate` on an entry that repeats mark all of its days?** It's taken to, as `essential`
-  does. So none of them is compared with invoices, and a day that's been paid counts twice until it's
-  taken off. To mark just one day, put it in `except` and enter it by itself.
+None.
 
 ## Rules that must always hold
 1. No category pays more than its limit. That's its revised limit, or its original one if the revised
@@ -17,7 +15,8 @@
    that's open.
 7. We're never told to go over our private budget for a session that's cheaper to cancel, counting
    what its funding would save on the other sessions that go ahead.
-8. A session that matches an invoice is never counted unless we marked it separate.
+8. A session that matches an invoice is never counted unless we marked it separate. A standing
+   booking can't be marked.
 9. Once we've made the repayments and moves, no new claim, made in the order listed, takes a category
    over its limit.
 10. A closed claim is never moved, repaid or added to.
@@ -70,14 +69,16 @@
   provider differs in case or in spaces at the ends.
 - A session matches an invoice if their provider, service and day are the same, whatever their
   amounts. Providers are compared as for repeated invoices. If several match, the refusal names the
-  first session's day and the first invoice for it.
+  first session's day and the first invoice for it. If that's a day of a standing booking, it says to
+  add the day to `except`, and never to remove or mark the entry.
 - Two bookings that are alike count as two sessions.
 - An entry with `repeats` falls on its `date` and every `every_weeks` weeks after, through `until`.
   Each such day that isn't in `except` is a session of its own, even on a provider's holiday, and has
   the entry's place in the order of entry.
 - These are refused: an `until` before `date` or more than 366 days after it, an `every_weeks` that
-  isn't a whole number from 1 to 52, and a day in `except` that the entry doesn't fall on. `until`
-  needn't be a day that it falls on, and a day may be in `except` twice.
+  isn't a whole number from 1 to 52, a day in `except` that the entry doesn't fall on, and `separate`
+  on an entry that repeats, even if all its days are off. `until` needn't be a day that it falls on,
+  and a day may be in `except` twice.
 - An entry whose days are all off adds nothing to the report. Its provider still has to be listed,
   and its service still has to be spelled one way and may be a priority.
 - An invoice's provider needn't be among the providers.

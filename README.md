@@ -61,10 +61,10 @@ Enter a booking that repeats just once. This is speech every second Tuesday, apa
 Each remaining day is a session at that `price`, with its own decision and its own row in the report.
 Where ties go by the order of entry, they all have the entry's place.
 
-**Once one of its sessions is paid or canceled, add that day to `except`.** That's how to remove the
-session if you're told that it matches an invoice. `essential` and `separate` apply to every day of
-the entry, so if you marked it separate, none of its days would be compared with invoices. To mark
-just one day, put it in `except` and enter it by itself.
+**Once one of its sessions is paid or canceled, add that day to `except`.** The file is refused if one
+of its days matches an invoice. `essential` applies to every day of the entry, and an entry that
+repeats can't be marked `separate`. If there really was a second session on an invoice's day, put
+that day in `except`, enter it by itself and mark that.
 
 ### When the revision starts
 For an invoice or a session before `revision_starts`, the original plan says which categories may
@@ -160,7 +160,8 @@ Proved, for every answer that `reassess` returns:
 - Every session that you enter is listed. A standing booking is listed once for each day that it
   falls on, and never for a day in its `except` or after its `until`.
 - An essential session is never proposed for cancellation.
-- No session has the same provider, service and day as an invoice, unless it's marked separate.
+- No session has the same provider, service and day as an invoice, unless it's marked separate. No
+  day of a standing booking does, however it's marked.
 - Every invoice is listed, and its funded and family-paid parts add up to it exactly. So do the
   parts of each session that goes ahead, and one to keep is funded in full.
 - By the terms of a session's own provider, canceling is free on the last free day that you're given
@@ -203,6 +204,7 @@ each with and without the two dates:
 - Each plan's shortfall.
 - Standing bookings get the same answer and report as their sessions entered one by one, in order of
   entry and then of day.
+- If you do as you're told when a session matches an invoice, just the paid sessions are gone.
 - Which closed claims are refused, and what the refusal names.
 - Which services you're told to check the spelling of, and their order.
 - If you make the cancellations, take their fees off your private budget and ask again on a later

@@ -33,14 +33,14 @@ test "each invoice and each session costs the family what the model says" (famil
   }
 }
 
-test "standing bookings get the same advice, or the same refusal, as sessions typed by hand" (
+test "standing bookings get the same advice, or the same day refused, as sessions typed by hand" (
   families: Families,
 ) {
   for (entered, today) in families.with_repeats() {
     by_hand = model.typed_out(entered)
     answer = reassess(entered, today) catch problem {
-      expect problem is :already_invoiced(_, _)
-      expect reassess(by_hand, today) fails expected and expected == problem
+      expect reassess(by_hand, today) fails :already_invoiced(number, day)
+        and problem == :booked_day_invoiced(number, day)
       continue
     }
 

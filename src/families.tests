@@ -254,11 +254,12 @@ fn Dice.session(edit self, today: Date) -> Session {
   }
 }
 
-// The session as a standing booking, which may have begun up to two weeks earlier.
+// The session as a standing booking, which may have begun up to two weeks earlier. One that's
+// marked separate would be refused.
 fn Dice.repeating(edit self, single: Session) -> Session {
   first = @day_near(single.date, 14, 0)
   var repeats = Repeats { until: @day_near(first, 0, 45), every_weeks: @rng.between(1, 3) }
-  entry = Session { ..single, date: first, repeats }
+  entry = Session { ..single, date: first, separate: false, repeats }
   repeats.except = model.days_of(entry).filter(_ => @rng.chance(0.3))
   @rng.shuffle(edit repeats.except)
   Session { ..entry, repeats }

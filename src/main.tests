@@ -615,25 +615,20 @@ test "the example gets the same advice with its standing bookings entered once" 
   })
 }
 
-test "any day of a booking that matches an invoice is refused, until it's off or separate"
-    with scenarios {
+const paid_week: Str = `invoice B-1 matches a standing booking on 2027-01-05; add that day to its `
+  + `"except", and if it was a second session, enter it by itself with "separate": true`
+
+test "any day of a booking that matches an invoice is refused, until it's off" with scenarios {
   with_tool(() => {
     var entered = standing([weekly("2026-12-29", "2027-01-12")])
     entered.invoices = [paid("B-1", "2027-01-05", "Therapy")]
-    expect run_on(entered) == refusal(already_invoiced)
-
-    entered.sessions[0].separate = true
-    expect printed_under("Keep", entered).size == 2
-    expect days_under("Cancel", entered) == ["2027-01-12"]
+    expect run_on(entered) == refusal(paid_week)
 
     entered.invoices.push(paid("B-0", "2026-12-29", "Therapy"))
     entered.sessions = [weekly("2026-12-29", "2027-01-12", except: ["2026-12-29", "2027-01-05"])]
     expect days_under("Keep", entered) == ["2027-01-12"] and unfunded(entered) == "0.00"
   })
 }
-
-const paid_week: Str = `invoice B-1 matches a standing booking on 2027-01-05; add that day to its `
-  + `"except", and if it was a second session, enter it by itself with "separate": true`
 
 test "a paid day of a standing booking is to be taken off, which keeps the weeks to come"
     with scenarios {

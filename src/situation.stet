@@ -50,6 +50,7 @@ pub type Problem =
   | repeated_provider(Text)
   | repeated_invoice(Text)
   | already_invoiced(invoice: Text, date: Date)
+  | booked_day_invoiced(invoice: Text, date: Date)
   | spelled_two_ways(Text, Text)
   | unknown_category(invoice: Text, category: Text)
   | unknown_provider(Text)
@@ -57,6 +58,7 @@ pub type Problem =
   | overclaimed(invoice: Text)
   | until_out_of_range(provider: Text, first: Date)
   | day_off_not_booked(provider: Text, first: Date, day: Date)
+  | separate_repeats(provider: Text, first: Date)
   | notice_too_long(provider: Text)
   | holidays_need_business_days(provider: Text)
   | total_too_large
@@ -73,6 +75,9 @@ Problem is Shown {
       :repeated_invoice(number) => "invoice {number} is entered twice for the same service and day"
       :already_invoiced(invoice, date) => "invoice {invoice} matches a session on {date}; "
         + "remove the session, or mark it \"separate\": true"
+      :booked_day_invoiced(invoice, date) =>
+        "invoice {invoice} matches a standing booking on {date}; add that day to its \"except\", "
+          + "and if it was a second session, enter it by itself with \"separate\": true"
       :spelled_two_ways(one, other) => "\"{one}\" is also spelled \"{other}\""
       :unknown_category(invoice, category) =>
         "invoice {invoice} was claimed from \"{category}\", which is in neither plan"
@@ -86,6 +91,9 @@ Problem is Shown {
       :day_off_not_booked(provider, first, day) =>
         "the booking with \"{provider}\" from {first} has {day} in \"except\", "
           + "but doesn't fall on that day"
+      :separate_repeats(provider, first) =>
+        "the booking with \"{provider}\" from {first} repeats, so it can't be marked "
+          + "\"separate\"; put the one day in its \"except\", and enter it by itself"
       :notice_too_long(provider) => "the notice for \"{provider}\" reaches back before the year 0"
       :holidays_need_business_days(provider) =>
         "\"{provider}\" lists holidays, which only apply with \"counting\": \"business_days\""
@@ -231,7 +239,9 @@ pub fn Situation.validate(self, today: Date? = none) fails Problem {
   }
 
   for invoice in @invoices { invoice.check_claims(category_names) }
-  for entry in @sessions {
+  for done, entry in @sessions {
+    invariant @sessions[..done].all(each => each.repeats is none or not each.separate)
+
     _ = @provider_of(entry)  // It has to be listed, even if every day is off.
     entry.check_repeats()
     for session in entry.single_sessions() { _ = @last_free_day(session) }
@@ -387,8 +397,11 @@ fn Invoice.check_claims(self, category_names: [Name]) fails Problem {
   }
 }
 
-// A day off that's mistyped would leave the real one counted.
+// A day off that's mistyped would leave the real one counted, and `separate` would let every paid
+// day count twice.
 fn Session.check_repeats(self) fails Problem {
+  claim if succeeds { @repeats is none or not @separate }
+
   repeats = @repeats else return
   if not (0 <= time.days_between(@date, repeats.until) <= max_span_days) {
     fail :until_out_of_range(@provider, @date)
@@ -397,6 +410,8 @@ fn Session.check_repeats(self) fails Problem {
   for day in repeats.except {
     if not repeats.falls_on(@date, day) { fail :day_off_not_booked(@provider, @date, day) }
   }
+
+  if @separate { fail :separate_repeats(@provider, @date) }
 }
 
 // An invoice that's entered twice would be claimed twice, however its number and provider are
@@ -412,12 +427,25 @@ fn check_entered_once(invoices: [Invoice]) fails Problem {
 // A session that's left in the file after its invoice is entered would be paid for twice.
 fn Situation.check_not_invoiced(self) fails Problem {
   claim succeeds == @counts_once(@single_sessions())
+  claim if succeeds and @sessions.all(each => each.repeats is none or not each.separate) {
+    @has_paid_days_off()
+  }
 
   invoiced = @invoices.map(each => (each.date, each.service, unicode.name_key(each.provider)))
-  for each in @single_sessions() {
-    if each.separate { continue }
-    if invoiced.find((each.date, each.service, unicode.name_key(each.provider))) is some(at) {
-      fail :already_invoiced(@invoices[at].number, each.date)
+  for done, entry in @sessions {
+    invariant every earlier in @sessions[..done] { @counts_once(earlier.single_sessions()) }
+
+    for each in entry.single_sessions() {
+      if each.separate { continue }
+      at = invoiced.find((each.date, each.service, unicode.name_key(each.provider))) else continue
+      if entry.repeats is none { fail :already_invoiced(@invoices[at].number, each.date) }
+      fail :booked_day_invoiced(@invoices[at].number, each.date)
+    }
+  }
+
+  prove every entry in @sessions {
+    every paid in @invoices {
+      if entry.books(entry.on(paid.date)) { entry.single_sessions().has(entry.on(paid.date)) }
     }
   }
 }
