@@ -664,6 +664,55 @@ test "a standing booking can't be marked separate" with scenarios {
   })
 }
 
+fn check_past(count: Int, first: Str) -> Text {
+  "Check past sessions: {count} counted as held and unpaid, the first on {first}. "
+    + `Take out any that were paid or canceled (by "except" in a standing booking).`
+}
+
+test "past sessions that may be on a month's invoice are pointed out, and the advice stays"
+    with scenarios {
+  with_tool(() => {
+    therapy = [category("Therapy", 600, "speech")]
+    var entered = Situation {
+      ..with_bright([paid("B-1", "2026-12-31", amount: 400)], [weekly("2026-12-08", "2027-01-12")]),
+      original_plan: therapy,
+      revised_plan: therapy,
+    }
+
+    expect you_pay(entered) == "300.00" and days_under("Cancel", entered) == ["2027-01-12"]
+    expect summary_of(entered)[1..] == [check_past(5, "2026-12-08")]
+
+    december = ["2026-12-08", "2026-12-15", "2026-12-22", "2026-12-29"]
+    entered.sessions = [weekly("2026-12-08", "2027-01-12", except: december)]
+    expect printed_under("Keep", entered) == [
+      "Sun 2027-01-03 (passed) Tue 2027-01-05 Bright speech 100.00 0.00 Therapy 100.00",
+      "Sun 2027-01-10 Tue 2027-01-12 Bright speech 100.00 0.00 Therapy 100.00",
+    ]
+    expect you_pay(entered) == "0.00"
+    expect summary_of(entered)[1..] == [check_past(1, "2027-01-05")]
+  })
+}
+
+test "the line about past sessions follows those about spelling, and leaves out today's"
+    with scenarios {
+  with_tool(() => {
+    expect summary_of(standing([booked("2027-01-05"), booked("2026-12-30", "music")]))[1..]
+      == [`Check the spelling: neither plan names "music"`, check_past(2, "2026-12-30")]
+    expect summary_of(standing([booked("2027-01-06")]))[1..].is_empty()
+  })
+}
+
+test "a past day that's off isn't pointed out, and a second session on it is" with scenarios {
+  with_tool(() => {
+    var entered = standing([weekly("2027-01-05", "2027-01-19", except: ["2027-01-05"])])
+    entered.invoices = [paid("B-1", "2027-01-05")]
+    expect summary_of(entered)[1..].is_empty()
+
+    entered.sessions.push(Session { ..booked("2027-01-05"), separate: true })
+    expect summary_of(entered)[1..] == [check_past(1, "2027-01-05")]
+  })
+}
+
 test "a booking has to end from 0 to 366 days after it begins" with scenarios {
   with_tool(() => {
     for until in ["2027-01-11", "2028-01-14", "0000-01-01", "9999-12-31"] {
