@@ -1,5 +1,5 @@
 import ./families { Families }
-import ./model { Service }
+import ./model { Service, Step }
 import ./notice { Provider }
 import ./plan { Name }
 import ./reassess { reassess }
@@ -97,6 +97,27 @@ test "each service that neither plan names is pointed out once, in order of firs
       .sorted_by(name => mentions.find(name) else panic("not mentioned"))
     expect warnings(entered, today)
       == unnamed.map(name => "Check the spelling: neither plan names \"{name}\"")
+        + past_warning(entered, today)
+  }
+}
+
+// The line that the report should have about sessions before today, if there are any.
+fn past_warning(entered: Situation, today: Date) -> List<Text> {
+  days = model.typed_out(entered).sessions.map(each => each.date).sorted()
+  count = days.partition_point(each => each < today)
+  if count == 0 { return [] }
+  [
+    "Check past sessions: {count} counted as held and unpaid, the first on {days[0]}. "
+      + `Take out any that were paid or canceled (by "except" in a standing booking).`,
+  ]
+}
+
+test "no session before today is counted without a word" (families: Families, days_later: Step) {
+  for (before, first_asked) in families.with_repeats() {
+    entered = Situation { ..before, invoices: [] }  // One that matched a booking would be refused.
+    today = first_asked.plus_days(days_later) else panic("outside the calendar")
+    expect warnings(entered, today).filter(line => not line.starts_with("Check the spelling"))
+      == past_warning(entered, today)
   }
 }
 
