@@ -52,7 +52,8 @@ None.
 - A provider that lists any holiday and doesn't count `business_days` is refused, even if no session
   is with it.
 - A late fee is rounded to the nearest cent, with a half going up.
-- A session dated before today is taken to have been held, and is owed in full.
+- A session dated before today is taken to have been held, and is owed in full. The report's
+  line about past sessions counts every one, even if it's closed, marked separate or free.
 - An invoice or a session may be split among categories. Where several could pay, the one that's
   listed first in the revised plan does. Dropped categories come after those, in their original
   order.

@@ -32,6 +32,10 @@ When you enter a session's invoice, take the session out. One with the same prov
 day as an invoice is refused. If it really is a second session that day, mark it `"separate": true`.
 A marked session is never compared with invoices, so remember to take it out once it's paid too.
 
+A session before today is counted as held and unpaid, since the file can't tell whether it was
+canceled, or paid on an invoice with another date. If there are any, the report says how many and
+gives the earliest. Take out those that were paid or canceled, and ask again.
+
 Two slips aren't caught. Two bookings that are alike count as two sessions, so don't enter one twice.
 And an invoice's provider needn't be among the `providers`, so an invoice from "Brite" doesn't match
 a session with "Bright", and both count.
@@ -207,6 +211,7 @@ each with and without the two dates:
 - If you do as you're told when a session matches an invoice, just the paid sessions are gone.
 - Which closed claims are refused, and what the refusal names.
 - Which services you're told to check the spelling of, and their order.
+- How many past sessions you're told to check, and the earliest.
 - If you make the cancellations, take their fees off your private budget and ask again on a later
   day, you aren't told to cancel more, and the year costs the same.
 - Moving spending is quick even where amounts of a few cents are mixed with huge ones.

@@ -21,7 +21,7 @@ type Report {
 pub fn text(situation: Situation, answer: Reassessment, today: Date) -> Text {
   report = Report { situation, answer, payers: situation.categories(), today }
   sections = [
-    report.summary() + report.spelling_checks(),
+    report.summary() + report.spelling_checks() + report.past_check(),
     report.cancellations(),
     report.going_ahead("Pay privately", :pay_privately),
     report.going_ahead("Keep", :keep),
@@ -56,6 +56,14 @@ fn Report.spelling_checks(self) -> Text {
   }
 
   lines
+}
+
+// The file can't tell whether a session that's past has since been paid or canceled.
+fn Report.past_check(self) -> Text {
+  past = @answer.bookings.map(each => each.session.date).filter(date => date < @today)
+  first = past.min() else return ""
+  "Check past sessions: {past.size} counted as held and unpaid, the first on {first}. "
+    + "Take out any that were paid or canceled (by \"except\" in a standing booking).\n"
 }
 
 fn Report.cancellations(self) -> Text {
