@@ -204,6 +204,13 @@ pub fn reassess(situation: Situation, today: Date) -> Reassessment fails Problem
     }
   }
 
+  // Nothing that's dated outside the plan year is counted.
+  claim if succeeds {
+    year = situation.plan_year
+    result.invoices.all(each => year.starts <= each.invoice.date <= year.ends)
+      and result.bookings.all(each => year.starts <= each.session.date <= year.ends)
+  }
+
   // Nothing outside the plan year is funded.
   claim if succeeds {
     result.invoices.all(each => only_within(each.funded, situation.plan_year, each.invoice.date))

@@ -183,6 +183,12 @@ pub spec fn Situation.allows_closed_claims(self, invoice: Invoice) -> Bool {
   }
 }
 
+// Whether every invoice and every session is dated within the plan year.
+pub spec fn Situation.is_within_year(self) -> Bool {
+  @invoices.all(each => @plan_year.starts <= each.date <= @plan_year.ends)
+    and @single_sessions().all(each => @plan_year.starts <= each.date <= @plan_year.ends)
+}
+
 pub spec fn Situation.has_distinct_categories(self) -> Bool {
   plan.has_distinct_names(@original_plan) and plan.has_distinct_names(@revised_plan)
 }
@@ -208,6 +214,7 @@ pub fn Situation.validate(self, today: Date? = none) fails Problem {
 
   claim if succeeds { @has_paid_days_off() }
   claim if succeeds { @has_distinct_categories() }
+  claim if succeeds { @is_within_year() }
   claim if succeeds {
     every each in @invoices { @allows_closed_claims(each) }
   }
