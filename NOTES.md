@@ -21,7 +21,9 @@ None.
    over its limit.
 10. A closed claim is never moved, repaid or added to.
 11. No session is counted for a day in `except`, or after `until`.
-12. A file without `repeats` gets the same report as it did before there was such a field.
+12. Any file that's still accepted gets the decisions and deadlines that it always did, and we pay the
+    same.
+13. Nothing dated outside the plan year is ever counted.
 
 ## Other rules
 - The revised limits cover the whole plan year. So invoices that were paid before the revision count
@@ -32,13 +34,14 @@ None.
   gets no funding. Closed claims count against the limits before anything else.
 - A closed claim of 0.00 is no claim. So it isn't refused, even on a category that may not pay for
   that service on that day.
-- The reason for an unfunded amount is the first that applies of `outside the plan year`,
-  `no category allows it` (on that day), `claims are closed` and `not enough left`.
-- These are refused after every other mistake, in this order: a `revision_starts` outside the plan
-  year, a `claims_closed_through` that isn't before today, a closed claim on a category that may not
-  pay for that service on that day, and closed claims over a category's limit. The refusal names the
-  first such invoice as entered, or the first such category in the order that they pay.
-- No category may pay for a day outside the plan year, so a closed claim for one is refused.
+- The reason for an unfunded amount is the first that applies of `no category allows it` (on that
+  day), `claims are closed` and `not enough left`.
+- These are refused after every other mistake, in this order: an invoice outside the plan year, a
+  session outside it, a `revision_starts` outside it, a `claims_closed_through` that isn't before
+  today, a closed claim on a category that may not pay for that service on that day, and closed claims
+  over a category's limit. The refusal names the first such invoice or session as entered, or the first
+  such category in the order that they pay. For a standing booking, it names the first day outside the
+  year that isn't off.
 - The family pays late fees. A plan never does.
 - The private budget decides between paying privately and canceling.
 - A session past its free day is funded ahead of priorities, and rule 7 outranks both.

@@ -18,7 +18,7 @@ places. The first three fields are required.
 
 | Field | What it holds |
 |-|-|
-| `plan_year` | The days on which it `starts` and `ends`. Nothing outside them is funded. |
+| `plan_year` | The days on which it `starts` and `ends`. Every invoice and session has to be dated within them. |
 | `original_plan`, `revised_plan` | Categories, each with a `name`, the `services` that it allows, and a `limit` **for the whole year, including what's been spent**. |
 | `providers` | Each one's `name` and `notice_days`. Optionally `counting` (`calendar_days`, the default, or `business_days`), `holidays` that aren't business days (refused without `business_days`), and `late_fee_percent` (100 by default). |
 | `invoices` | What's been paid: `number`, `provider`, `service`, the service's `date`, `amount`, and what was `claimed` from each category. An invoice for several services or days is entered once for each. |
@@ -27,6 +27,9 @@ places. The first three fields are required.
 | `private_budget` | The most that you want to pay yourselves over the year, counting unfunded invoices and fees. It's 0 by default. |
 | `revision_starts` | The revised plan's first day, past or future, within the plan year. By default it's the year's first day. |
 | `claims_closed_through` | The last day of service for which the funder takes no more changes. It has to be before today. By default nothing is closed. |
+
+**A file covers one plan year.** It's refused if an invoice or a session is dated outside that year,
+since another year's plan may pay for it. Check the date, or leave it out.
 
 When you enter a session's invoice, take the session out. One with the same provider, service and
 day as an invoice is refused. If it really is a second session that day, mark it `"separate": true`.
@@ -58,7 +61,7 @@ Enter a booking that repeats just once. This is speech every second Tuesday, apa
 
 | Field | What it holds |
 |-|-|
-| `until` | The last day on which it may fall, from 0 to 366 days after `date`. It's required. |
+| `until` | The last day on which it may fall, from 0 to 366 days after `date`. It's required. It may be after the plan year, so long as no session is. |
 | `every_weeks` | A whole number from 1 to 52. It's 1 by default. |
 | `except` | The days that are off, which may include the first, or all of them. Each has to be a day that the booking falls on. A provider's `holidays` don't take a day off. |
 
@@ -90,7 +93,7 @@ you pay the rest of it. A session on or before that day gets no funding. This wo
 
 The file is refused if a closed claim is on a category that may not pay for that service on that day,
 or if a category's closed claims are over its limit. If the original plan allowed the claim, check
-`revision_starts`. If it's from outside the plan year, leave its invoice out.
+`revision_starts`.
 
 "Unfunded if every session went ahead" follows both dates. The original plan's figure beside it
 ignores them.
@@ -157,8 +160,8 @@ their free days. The worst case that we found takes a second for 400 of those.
 Proved, for every answer that `reassess` returns:
 - No category pays more than its limit, over all invoices and bookings together. That's its revised
   limit, or its original one if it was dropped.
-- No category pays for a service that it didn't allow on the day of that service, or for a day
-  outside the plan year.
+- No category pays for a service that it didn't allow on the day of that service.
+- No invoice or session that's dated outside the plan year is counted.
 - An invoice dated on or before `claims_closed_through` keeps exactly its claims, and you're asked
   for no change to it. A session on such a day gets no funding.
 - Every session that you enter is listed. A standing booking is listed once for each day that it
@@ -209,6 +212,7 @@ each with and without the two dates:
 - Standing bookings get the same answer and report as their sessions entered one by one, in order of
   entry and then of day.
 - If you do as you're told when a session matches an invoice, just the paid sessions are gone.
+- Which day outside the plan year a refusal names.
 - Which closed claims are refused, and what the refusal names.
 - Which services you're told to check the spelling of, and their order.
 - How many past sessions you're told to check, and the earliest.

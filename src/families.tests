@@ -17,6 +17,7 @@ pub fn Families.list(self) -> List<(Situation, Date)> {
   var dice = Dice { rng: random.new(@seed) }
   for _ in 0..8 { families.push(dice.family()) }
   for _ in 0..4 { families.push(dice.late_family()) }
+  for edit family in families { widen_year(edit family.0) }
   for (entered, today) in copy families {
     dated = dice.dated(entered)
     families.push((dated, today))
@@ -34,9 +35,21 @@ pub fn Families.with_repeats(self) -> List<(Situation, Date)> {
     for edit entry in family.0.sessions {
       if dice.rng.chance(0.4) { entry = dice.repeating(entry) }
     }
+
+    widen_year(edit family.0)
   }
 
   families
+}
+
+// Makes the plan year take in every invoice and session, since one outside it would be refused. A
+// day that's off may still be outside.
+fn widen_year(edit entered: Situation) {
+  booked = model.typed_out(entered).sessions
+  for day in entered.invoices.map(each => each.date) + booked.map(each => each.date) {
+    year = entered.plan_year
+    entered.plan_year = PlanYear { starts: min(year.starts, day), ends: max(year.ends, day) }
+  }
 }
 
 // A session that happens to match an invoice is a second one on that day.
@@ -53,13 +66,13 @@ fn with_matches_marked(entered: Situation) -> Situation {
 // In a round family, amounts are multiples of 25.05, so that they often tie. Today is June 1, and
 // each provider asks for a week's notice.
 pub table Day  | text: Str {
-  last_year    | "2026-12-31"
+  first_day    | "2027-01-01"
   yesterday    | "2027-05-31"
   today        | "2027-06-01"
   too_late     | "2027-06-07"
   just_in_time | "2027-06-08"
   later        | "2027-09-01"
-  next_year    | "2028-01-01"
+  last_day     | "2027-12-31"
 }
 
 pub table Fee | percent: Int {

@@ -773,10 +773,12 @@ test "a booking has to end from 0 to 366 days after it begins" with scenarios {
       )
     }
 
-    longest = standing([weekly("2027-01-12", "2028-01-13")])
+    var longest = standing([weekly("2027-01-12", "2028-01-13")])
+    expect run_on(longest) == runs_outside("2027-07-06")
+    longest.plan_year.ends = date("2028-01-11")
     expect days_under("Keep", longest).size == 3 and days_under("Cancel", longest).size == 50
     expect printed_under("Cancel", longest)[49]
-      == "Sun 2028-01-09 Tue 2028-01-11 Bright speech 100.00 0.00 outside the plan year"
+      == "Sun 2028-01-09 Tue 2028-01-11 Bright speech 100.00 0.00 not enough left"
   })
 }
 

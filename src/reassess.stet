@@ -6,7 +6,7 @@ import ./bookings { Candidate }
 import ./bottleneck { is_at_best }
 import ./ledger { Ledger, share_at }
 import ./opening
-import ./plan { Amount, Category, Money, Name, PlanYear }
+import ./plan { Amount, Category, Money, Name }
 import ./refit
 import ./situation { Invoice, Problem, Session, Situation }
 
@@ -65,10 +65,6 @@ spec fn only_allowed(
   funded.size == categories.size and every c in 0..funded.size {
     if funded[c] > 0 { situation.lets_pay(categories[c].name, service, date) }
   }
-}
-
-spec fn only_within(funded: [Amount], year: PlanYear, date: Date) -> Bool {
-  funded.all(each => each == 0) or year.starts <= date <= year.ends
 }
 
 // Whether each category pays just what was claimed from it, and the family pays the rest.
@@ -209,14 +205,6 @@ pub fn reassess(situation: Situation, today: Date) -> Reassessment fails Problem
     year = situation.plan_year
     result.invoices.all(each => year.starts <= each.invoice.date <= year.ends)
       and result.bookings.all(each => year.starts <= each.session.date <= year.ends)
-  }
-
-  // Nothing outside the plan year is funded.
-  claim if succeeds {
-    result.invoices.all(each => only_within(each.funded, situation.plan_year, each.invoice.date))
-      and result.bookings.all(
-        each => only_within(each.funded, situation.plan_year, each.session.date)
-      )
   }
 
   // By the terms of the session's provider, canceling is free up to the day that's given and no
@@ -450,12 +438,12 @@ fn funding_of(
     and at < situation.invoices.size
   proved require plan.has_distinct_names(categories) and situation.is_covered_by(categories)
   proved require situation.allows_closed_claims(situation.invoices[at])
+  proved require situation.plan_year.starts <= situation.invoices[at].date
   claim result.invoice == situation.invoices[at] and result.family_paid == ledger.gap(at)
   claim result.funded.sum() + result.family_paid == result.invoice.amount
   claim only_allowed(
     result.funded, categories, situation, result.invoice.service, result.invoice.date,
   )
-  claim only_within(result.funded, situation.plan_year, result.invoice.date)
   claim if situation.has_closed(result.invoice.date) { keeps_claims(result, categories) }
   claim every c, each in categories {
     share_at(result.funded, c)

@@ -139,8 +139,9 @@ test "a session that has been held, or costs nothing, is never canceled" {
   expect advice(booked(0, sessions)) == [(:pay_privately, 100), (:keep, 0)]
 }
 
-test "a session after the plan year isn't funded" {
-  expect advice(booked(500, [session("device", 100, "2028-01-01")])) == [(:cancel, 0)]
+test "a session after the plan year is refused" {
+  entered = booked(500, [session("device", 100, "2028-01-01")])
+  expect advice(entered) fails :session_outside_plan_year("Clinic", _)
 }
 
 test "no claim is moved for a session that's canceled anyway" {

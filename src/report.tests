@@ -172,11 +172,7 @@ test "each invoice is printed with who pays how much of it" (families: Families)
 
       if each.family_paid > 0 {
         parts.push(
-          if not model.is_in_year(entered, paid.date) {
-            "outside the plan year"
-          } else if categories.any(
-            one => model.may_pay(entered, one.name, paid.service, paid.date)
-          ) {
+          if categories.any(one => model.may_pay(entered, one.name, paid.service, paid.date)) {
             if model.is_open(entered, paid.date) { "not enough left" } else { "claims are closed" }
           } else {
             "no category allows it"

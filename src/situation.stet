@@ -62,6 +62,9 @@ pub type Problem =
   | notice_too_long(provider: Text)
   | holidays_need_business_days(provider: Text)
   | total_too_large
+  | invoice_outside_plan_year(invoice: Text, date: Date)
+  | session_outside_plan_year(provider: Text, date: Date)
+  | booked_day_outside_plan_year(provider: Text, date: Date)
   | revision_outside_plan_year
   | closing_not_before_today
   | closed_claim_not_allowed(invoice: Text, category: Text)
@@ -98,6 +101,15 @@ Problem is Shown {
       :holidays_need_business_days(provider) =>
         "\"{provider}\" lists holidays, which only apply with \"counting\": \"business_days\""
       :total_too_large => "the invoices and sessions come to too much to add up"
+      :invoice_outside_plan_year(invoice, date) =>
+        "invoice {invoice} is dated {date}, which is outside the plan year; "
+          + "check the date or leave it out"
+      :session_outside_plan_year(provider, date) =>
+        "the session with \"{provider}\" on {date} is outside the plan year; "
+          + "check the date or leave it out"
+      :booked_day_outside_plan_year(provider, date) =>
+        "the booking with \"{provider}\" has a session on {date}, which is outside the plan year; "
+          + "check its \"date\" and \"until\""
       :revision_outside_plan_year => "\"revision_starts\" is outside the plan year"
       :closing_not_before_today => "\"claims_closed_through\" has to be before today"
       :closed_claim_not_allowed(invoice, category) =>
@@ -177,9 +189,7 @@ pub spec fn Situation.closed_part(self, invoice: Invoice, name: Name) -> Money {
 // Whether the invoice's claims, if they're closed, are all on categories that may pay for it.
 pub spec fn Situation.allows_closed_claims(self, invoice: Invoice) -> Bool {
   not @has_closed(invoice.date) or every share in invoice.claimed {
-    share.amount == 0
-      or @plan_year.starts <= invoice.date <= @plan_year.ends
-        and @lets_pay(share.category, invoice.service, invoice.date)
+    share.amount == 0 or @lets_pay(share.category, invoice.service, invoice.date)
   }
 }
 
@@ -266,6 +276,7 @@ pub fn Situation.validate(self, today: Date? = none) fails Problem {
     }
   }
 
+  @check_within_year()
   if not @plan_year.has(@first_revised_day()) { fail :revision_outside_plan_year }
   if today is some(day) and @is_closed(day) { fail :closing_not_before_today }
   @check_closed_claims()
@@ -457,8 +468,30 @@ fn Situation.check_not_invoiced(self) fails Problem {
   }
 }
 
+// Another year's plan may pay for a day outside this one, so it can't be counted as the family's.
+fn Situation.check_within_year(self) fails Problem {
+  claim succeeds == @is_within_year()
+
+  for each in @invoices {
+    if not @plan_year.has(each.date) { fail :invoice_outside_plan_year(each.number, each.date) }
+  }
+
+  for done, entry in @sessions {
+    invariant every earlier in @sessions[..done] {
+      earlier.single_sessions().all(each => @plan_year.starts <= each.date <= @plan_year.ends)
+    }
+
+    for each in entry.single_sessions() {
+      if @plan_year.has(each.date) { continue }
+      if entry.repeats is none { fail :session_outside_plan_year(each.provider, each.date) }
+      fail :booked_day_outside_plan_year(each.provider, each.date)
+    }
+  }
+}
+
 // A closed claim can't be moved or repaid, so no advice could mend one that breaks a plan's rules.
 fn Situation.check_closed_claims(self) fails Problem {
+  proved require @invoices.all(each => @plan_year.starts <= each.date)
   claim if succeeds {
     every each in @invoices { @allows_closed_claims(each) }
   }
@@ -466,9 +499,8 @@ fn Situation.check_closed_claims(self) fails Problem {
   for invoice in @invoices {
     if not @is_closed(invoice.date) { continue }
     for share in invoice.claimed {
-      is_allowed = @plan_year.has(invoice.date)
-        and @plan_on(invoice.date)
-          .any(each => each.name == share.category and each.allows(invoice.service))
+      is_allowed = @plan_on(invoice.date)
+        .any(each => each.name == share.category and each.allows(invoice.service))
       if share.amount > 0 and not is_allowed {
         fail :closed_claim_not_allowed(invoice.number, share.category)
       }

@@ -94,6 +94,7 @@ test "a session is refused just when it matches an invoice and isn't marked sepa
   for (before, _) in families.list() {
     for added in before.sessions.flat_map(each => invoices_like(each, model.amount_of(amount))) {
       var entered = copy before
+      entered.plan_year.ends = max(before.plan_year.ends, added.date)  // It may be a day later.
       entered.invoices.insert(Int(position) % (before.invoices.size + 1), added)
       if entered.sessions.any(each => model.is_match(added, each) and not each.separate) {
         expect entered.validate() fails :already_invoiced("new", day) and day == added.date
@@ -114,6 +115,7 @@ test "a booking is refused just when its last day is out of range or a day off i
   first = date("2027-07-01")
   until = first.plus_days(span) else panic("outside the calendar")
   var entered = sound()
+  entered.plan_year.ends = date("2028-07-01")
   entered.sessions[0].repeats = Repeats { until, every_weeks }
   if until < first or until > date("2028-07-01") {
     expect entered.validate() fails :until_out_of_range("Clinic", from) and from == first
@@ -185,7 +187,7 @@ test "an invoice's claims can't come to more than it does" {
   expect entered.validate() fails :overclaimed("1")
 }
 
-test "the two dates are checked last, and then the closed claims" {
+test "the plan year is checked last, then the two dates, and then the closed claims" {
   today = date("2027-06-01")
   var entered = Situation {
     ..sound(),
@@ -201,6 +203,8 @@ test "the two dates are checked last, and then the closed claims" {
   entered.providers[0].holidays.push(today)
   expect entered.validate(today) fails :holidays_need_business_days("Clinic")
   entered.providers[0].holidays.clear()
+  expect entered.validate(today) fails :invoice_outside_plan_year("2", _)
+  entered.invoices[2] = invoice("2", "swimming", 5, claimed_from: "Therapy", on: "2027-01-01")
   expect entered.validate(today) fails :revision_outside_plan_year
   entered.revision_starts = none
   expect entered.validate(today) fails :closing_not_before_today
@@ -214,6 +218,51 @@ test "the two dates are checked last, and then the closed claims" {
     and total == 101
   entered.invoices[0].claimed[0].amount = 100
   entered.validate(today)
+}
+
+// The refusal for the first day that's outside the plan year, if there is one.
+fn outside_year_problem(entered: Situation) -> Problem? {
+  for paid in entered.invoices.filter(each => not model.is_in_year(entered, each.date)) {
+    return :invoice_outside_plan_year(paid.number, paid.date)
+  }
+
+  for entry in entered.sessions {
+    days = model.sessions_of(entry).map(each => each.date)
+    day = days.filter(each => not model.is_in_year(entered, each)).min() else continue
+    if entry.repeats is none { return :session_outside_plan_year(entry.provider, day) }
+    return :booked_day_outside_plan_year(entry.provider, day)
+  }
+
+  none
+}
+
+test "a file is refused just when a day is outside the plan year, and the first is named" (
+  families: Families,
+  days_cut: (model.Step, model.Step),
+) {
+  for (before, today) in families.with_repeats() {
+    starts = before.plan_year.starts.plus_days(days_cut.0) else panic("outside the calendar")
+    ends = before.plan_year.ends.plus_days(-days_cut.1) else panic("outside the calendar")
+    var entered = Situation {
+      ..before,
+      plan_year: PlanYear { starts, ends: max(starts, ends) },
+      invoices: before.invoices.map(each => Invoice { ..each, provider: "Matches no session" }),
+      revision_starts: none,
+      claims_closed_through: none,
+    }
+
+    // Taking out each entry that's refused brings the next to light.
+    while outside_year_problem(entered) is some(expected) {
+      expect entered.validate(today) fails problem and problem == expected
+      if expected is :invoice_outside_plan_year(number, _) {
+        entered.invoices.retain(each => each.number != number)
+      } else {
+        _ = entered.sessions.remove(0)
+      }
+    }
+
+    entered.validate(today)
+  }
 }
 
 // Why the closed claims should be refused, if they should.

@@ -109,6 +109,7 @@ for row in tables["Paid invoices"]:
         claims = [f"{each['category']} 100.00" for each in closed[row[0]]["claimed"]]
         assert row[-1].split("; ")[:-1] == claims, row
 
+situation["plan_year"]["ends"] = "2028-12-31"  # So that the longest bookings are within it.
 standing, by_hand = [], []
 for entry in situation["sessions"][:60]:
     first, every_weeks = datetime.date.fromisoformat(entry["date"]), rng.choice([1, 1, 2, 5, 52])
