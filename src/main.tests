@@ -825,6 +825,43 @@ test "a booking repeats every 1 to 52 whole weeks, and a mistake in its fields i
   })
 }
 
+test "a claim that was split in being moved goes back whole, in any order of entry" with scenarios {
+  with_tool(() => {
+    revised_plan: List<Category> = [
+      category("Core", 100, "speech music"),
+      category("Therapy", 200, "speech ot music"),
+      category("Daily", 200, "speech ot"),
+      category("Arts", 200, "music"),
+    ]
+    var original_plan = revised_plan + [category("Old", 100, "speech")]
+    original_plan[1].limit = 300
+
+    // Five invoices have 120 orders, and the first is the one shown.
+    for order in 0..120 {
+      var left: List<Invoice> = [
+        paid("M-2", "2026-12-01", "Core", "music"),
+        paid("S-2", "2026-10-01", "Therapy", amount: 200),
+        paid("M-1", "2026-09-01", "Therapy", "music"),
+        paid("S-1", "2026-08-01", "Old"),
+        paid("O-1", "2026-11-01", service: "ot", amount: 200),
+      ]
+      var entered = Situation { ..with_bright([], []), original_plan, revised_plan }
+      for orders_of_rest in [24, 6, 2, 1, 1] {
+        entered.invoices.push(left.remove(order / orders_of_rest % left.size))
+      }
+
+      expect printed_under("Change these claims", entered).sorted() == [
+        "Ask the funder to make the moves together.",
+        "M-1 2026-09-01 Bright music 100.00 move from Therapy to Arts",
+        "M-2 2026-12-01 Bright music 100.00 move from Core to Arts",
+        "O-1 2026-11-01 Bright ot 200.00 claim from Daily",
+        "S-1 2026-08-01 Bright speech 100.00 move from Old to Core",
+      ]
+      expect you_pay(entered) == "0.00"
+    }
+  })
+}
+
 // Changes one byte of the example, and expects advice or a refusal.
 test "damaged input doesn't crash or hang the library" (position: u16, new_byte: u8, today: Date) {
   var input = copy family.bytes
