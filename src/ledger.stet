@@ -48,6 +48,10 @@ spec fn covers(calendar: Calendar, category: Budget, expense: Expense) -> Bool {
 
 pub spec fn share_at(row: [Amount], category: Int) -> Money { row.get(category) else 0 }
 
+pub spec fn Ledger.share(self, expense: Int, category: Int) -> Money {
+  if 0 <= expense < @shares.size { share_at(@shares[expense], category) } else { 0 }
+}
+
 // Whether both ledgers are for the same plan and the same expenses.
 pub spec fn Ledger.has_inputs_of(self, other: Ledger) -> Bool {
   @calendar == other.calendar and @categories == other.categories and @expenses == other.expenses

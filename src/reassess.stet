@@ -99,6 +99,34 @@ spec fn is_no_better(rival: Ledger, answer: Reassessment, spare: Money) -> Bool 
     }
 }
 
+// How much more of the invoice's claim on the category stays there in `rival` than in the answer. A
+// ledger leaves out closed claims, which stay in both.
+spec fn more_kept(
+  rival: Ledger,
+  answer: Reassessment,
+  situation: Situation,
+  at: Int,
+  c: Int,
+) -> Money {
+  each = answer.invoices.get(at) else return 0
+  category = rival.categories.get(c) else return 0
+  if situation.has_closed(each.invoice.date) { return 0 }
+
+  claimed = plan.claimed_from(each.invoice.claimed, category.name)
+  min(rival.share(at, c), claimed) - min(share_at(each.funded, c), claimed)
+}
+
+// Whether `rival` moves or repays some claim that the answer leaves, or else leaves no more of any.
+spec fn saves_no_change(rival: Ledger, answer: Reassessment, situation: Situation) -> Bool {
+  moves_no_other = every at in 0..answer.invoices.size {
+    every c in 0..rival.categories.size { more_kept(rival, answer, situation, at, c) >= 0 }
+  }
+
+  not moves_no_other or every at in 0..answer.invoices.size {
+    every c in 0..rival.categories.size { more_kept(rival, answer, situation, at, c) == 0 }
+  }
+}
+
 pub fn reassess(situation: Situation, today: Date) -> Reassessment fails Problem {
   // Every invoice is in the answer, and its funded and family-paid parts add up to it.
   claim if succeeds {
@@ -243,6 +271,16 @@ pub fn reassess(situation: Situation, today: Date) -> Reassessment fails Problem
     every rival: Ledger {
       if rival.has_inputs_of(opening.ledger_for(situation)) and is_as_good(rival, result) {
         is_no_better(rival, result, situation.private_budget - result.total_cost())
+      }
+    }
+  }
+
+  // No claim is moved or repaid if a cent more could have stayed, with nothing funded less and no
+  // other claim moved.
+  claim if succeeds {
+    every rival: Ledger {
+      if rival.has_inputs_of(opening.ledger_for(situation)) and is_as_good(rival, result) {
+        saves_no_change(rival, result, situation)
       }
     }
   }
