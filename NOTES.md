@@ -24,6 +24,8 @@ None.
 12. Any file that's still accepted gets the decisions and deadlines that it always did, and we pay the
     same.
 13. Nothing dated outside the plan year is ever counted.
+14. No claim is moved or repaid if a cent more could have stayed, with nothing funded less and no other
+    claim moved.
 
 ## Other rules
 - The revised limits cover the whole plan year. So invoices that were paid before the revision count

@@ -182,6 +182,8 @@ Proved, for every answer that `reassess` returns:
   another or a closed claim is changed.
 - Without doing one of those, it can't pay enough of a canceled session for you to afford the rest,
   from the fee that you'd save and what's left of your private budget.
+- No claim is moved or repaid if a cent more of it could have stayed, with nothing funded less and
+  no other claim moved. That needn't be the fewest changes overall.
 - Once you've made the repayments and moves that `claim_changes` lists, no new claim, made in the
   order listed, takes a category over its limit.
 
@@ -204,8 +206,6 @@ each with and without the two dates:
   compared with a plain model.
 - If you pay more than your private budget, canceling any one more session wouldn't lower what you
   pay in all, even with its funding spent on the rest. That leaves out essential sessions.
-- No claim is moved or repaid if a cent more of it could have stayed, with nothing funded less and
-  no other claim moved. That needn't be the fewest changes overall.
 - That each invoice's changes lead to its funding, and the report's order of changes. Made as
   printed, no new claim takes a category over its limit.
 - Each plan's shortfall.

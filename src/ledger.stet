@@ -52,6 +52,18 @@ pub spec fn Ledger.share(self, expense: Int, category: Int) -> Money {
   if 0 <= expense < @shares.size { share_at(@shares[expense], category) } else { 0 }
 }
 
+// What had been claimed from the category for the expense, before any change.
+pub spec fn Ledger.claimed(self, expense: Int, category: Int) -> Money {
+  entry = @expenses.get(expense) else return 0
+  budget = @categories.get(category) else return 0
+  plan.claimed_from(entry.claimed, budget.name)
+}
+
+// How much of that claim stays where it was made.
+pub spec fn Ledger.kept(self, expense: Int, category: Int) -> Money {
+  min(@share(expense, category), @claimed(expense, category))
+}
+
 // Whether both ledgers are for the same plan and the same expenses.
 pub spec fn Ledger.has_inputs_of(self, other: Ledger) -> Bool {
   @calendar == other.calendar and @categories == other.categories and @expenses == other.expenses
@@ -77,6 +89,13 @@ pub spec fn Ledger.only_adds_to(self, other: Ledger, expense: Int) -> Bool {
 // Whether this one funds every expense at least as much as the other does.
 pub spec fn Ledger.funds_as_much_as(self, other: Ledger) -> Bool {
   @has_inputs_of(other) and every e in 0..@expenses.size { @gap(e) <= other.gap(e) }
+}
+
+// Whether this one leaves in place every claim that the other does.
+pub spec fn Ledger.keeps_claims_of(self, other: Ledger) -> Bool {
+  every e in 0..other.expenses.size {
+    every c in 0..other.categories.size { @share(e, c) >= other.kept(e, c) }
+  }
 }
 
 pub spec fn Ledger.is_allowed(self, expense: Int, category: Int) -> Bool {

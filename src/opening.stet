@@ -63,6 +63,17 @@ pub spec fn is_ledger_for(
     }
 }
 
+// Whether the ledger has the claims of each invoice that's open, and no others.
+pub spec fn has_open_claims(ledger: Ledger, situation: Situation) -> Bool {
+  every e, expense in ledger.expenses {
+    if situation.invoices.get(e) is some(invoice) and not situation.has_closed(invoice.date) {
+      expense.claimed == invoice.claimed
+    } else {
+      expense.claimed.is_empty()
+    }
+  }
+}
+
 // Returns a ledger in which nothing is funded yet, for a situation that `validate` accepts. Closed
 // claims are taken off both the limits and the invoices, so nothing that moves money can reach
 // them.
@@ -71,6 +82,7 @@ pub fn ledger_for(situation: Situation) -> Ledger {
     is_ledger_for(result, situation, situation.single_sessions(), situation.categories())
   }
 
+  claim has_open_claims(result, situation)
   claim every e in 0..result.expenses.size { result.gap(e) == result.expenses[e].amount }
 
   calendar = Calendar {

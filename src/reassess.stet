@@ -3,7 +3,7 @@ pub module
 
 import time { Date }
 import ./bookings { Candidate }
-import ./bottleneck { is_at_best }
+import ./bottleneck { is_at_best, keeps_most }
 import ./ledger { Ledger, share_at }
 import ./opening
 import ./plan { Amount, Category, Money, Name }
@@ -312,9 +312,11 @@ pub fn reassess(situation: Situation, today: Date) -> Reassessment fails Problem
   prove every rival: Ledger {
     if rival.has_inputs_of(ledger) and is_as_good(rival, answer) {
       is_no_better(rival, answer, situation.private_budget - answer.total_cost())
+        and saves_no_change(rival, answer, situation)
     }
   } by {
     prove rival.funds_as_much_as(ledger)
+    leaves_claims(ledger, rival, situation, answer)
   }
 
   prove categories == situation.revised_plan + answer.dropped
@@ -363,6 +365,28 @@ proof fn keeps_to_limit(
   prove ledger.shares == ledger.shares[..count] + answer.bookings.map(each => each.funded)
 }
 
+// The answer's open claims are the ledger's, so no rival keeps more of them.
+proof fn leaves_claims(ledger: Ledger, rival: Ledger, situation: Situation, answer: Reassessment) {
+  require rival.funds_as_much_as(ledger) and opening.has_open_claims(ledger, situation)
+  require answer.invoices.size == situation.invoices.size <= ledger.expenses.size
+  require every at, each in answer.invoices {
+    each.invoice == situation.invoices[at]
+      and (situation.has_closed(each.invoice.date) or each.funded == ledger.shares[at])
+  }
+
+  require every e in 0..situation.invoices.size {
+    every c in 0..ledger.categories.size { keeps_most(ledger, e, c) }
+  }
+
+  claim saves_no_change(rival, answer, situation)
+
+  prove every e in 0..ledger.expenses.size {
+    every c in 0..ledger.categories.size {
+      more_kept(rival, answer, situation, e, c) == rival.kept(e, c) - ledger.kept(e, c)
+    }
+  }
+}
+
 // What's left of the private budget, once the family has paid its part of the invoices.
 spec fn allowance_in(ledger: Ledger, situation: Situation) -> Money {
   situation.private_budget - range_list(0, situation.invoices.size).sum(e => ledger.gap(e))
@@ -383,6 +407,10 @@ fn fund_year(edit ledger: Ledger, situation: Situation, candidates: [Candidate])
     or bookings.none_cheaper_to_cancel(ledger, candidates, result)
 
   claim every e in 0..situation.invoices.size { is_at_best(ledger, e) }
+  claim every e in 0..situation.invoices.size {
+    every c in 0..ledger.categories.size { keeps_most(ledger, e, c) }
+  }
+
   claim bookings.are_at_best(ledger, candidates, result)
   claim every at, each in candidates {
     result[at]
@@ -483,6 +511,7 @@ fn funding_of(
     result.funded, categories, situation, result.invoice.service, result.invoice.date,
   )
   claim if situation.has_closed(result.invoice.date) { keeps_claims(result, categories) }
+  claim situation.has_closed(result.invoice.date) or result.funded == ledger.shares[at]
   claim every c, each in categories {
     share_at(result.funded, c)
       == share_at(ledger.shares[at], c) + situation.closed_part(result.invoice, each.name)

@@ -2,12 +2,12 @@
 //
 // This is a maximum flow, found one augmenting path at a time. lib/graph's would start afresh for
 // each expense, and wouldn't keep what earlier, more important expenses have been given.
-import ./bottleneck { is_at_best, is_behind, is_enclosed }
+import ./bottleneck { is_at_best, is_behind, is_enclosed, is_trapped, keeps_most, pinned }
 import ./ledger { Ledger }
 import ./plan { Amount }
 
 // Moving money that has been claimed means paperwork for the family, so it's the last resort.
-type Movable = unclaimed_money | any_money
+pub type Movable = unclaimed_money | any_money
 
 // Up to `most` of an expense can go from one category to another, which leaves room in the first.
 type Shift { expense: Size, from: Size, to: Size, most: Amount }
@@ -26,6 +26,17 @@ spec fn Route.is_sound(self, ledger: Ledger) -> Bool {
   @payer == @room_after(@shifts.size) and every at, shift in @shifts {
     shift.to == @room_after(at) and ledger.is_allowed(shift.expense, shift.to)
   }
+}
+
+// Whether each shift takes only money that may be moved, and no two take it from one category.
+spec fn Route.only_moves(self, ledger: Ledger, movable: Movable) -> Bool {
+  (every shift in @shifts { shift.only_moves(ledger, movable) }) and every i, one in @shifts {
+    every j, other in @shifts { i == j or one.from != other.from }
+  }
+}
+
+spec fn Shift.only_moves(self, ledger: Ledger, movable: Movable) -> Bool {
+  @most <= ledger.share(@expense, @from) - pinned(ledger, @expense, @from, movable)
 }
 
 // Funds what has been claimed already: where it was claimed if it still fits, or else elsewhere.
@@ -67,33 +78,76 @@ pub fn fund(edit ledger: Ledger, expense: Size, leaving: Amount = 0) {
 // Puts claims back where they were made, as far as moving unclaimed money can make room for them.
 // A route may move a claim where other money would have done, and later routes may free its place.
 pub fn restore_claims(edit ledger: Ledger, order: [Size]) {
+  proved require every e in order { is_at_best(ledger, e) }
   claim ledger.funds_same_as(old ledger)
+  claim every e in order {
+    every c in 0..ledger.categories.size { keeps_most(ledger, e, c) }
+  }
 
-  for expense in order {
+  for turn, expense in order {
+    invariant ledger.funds_same_as(old ledger)
+    invariant every e in order[..turn] {
+      every c in 0..ledger.categories.size { keeps_most(ledger, e, c) }
+    }
+
     for to in 0..ledger.categories.size {
-      if not ledger.may_pay(expense, to) { continue }
-      for from in 0..ledger.categories.size { move_back(edit ledger, expense, from, to) }
+      invariant ledger.funds_same_as(old ledger)
+      invariant every e in order[..turn] {
+        every c in 0..ledger.categories.size { keeps_most(ledger, e, c) }
+      }
+
+      invariant every c in 0..to { keeps_most(ledger, expense, c) }
+
+      if ledger.may_pay(expense, to) { restore_claim(edit ledger, expense, to) }
     }
   }
 }
 
-// Moves as much of the expense as it can from one category, back to one that it was claimed from.
-fn move_back(edit ledger: Ledger, expense: Size, from: Size, to: Size) {
+// Moves as much of the expense as it can back to a category that it was claimed from.
+fn restore_claim(edit ledger: Ledger, expense: Size, to: Size) {
+  proved require ledger.is_allowed(expense, to) and is_at_best(ledger, expense)
+  claim ledger.funds_same_as(old ledger) and ledger.keeps_claims_of(old ledger)
+  claim keeps_most(ledger, expense, to)
+
+  // A route may shift some of this very expense to a category that's had its turn, so one round
+  // isn't enough. Each round puts back at least half of what's left to move.
+  while ledger.shares[expense][to] < claimed(ledger, expense, to)
+      and has_unclaimed_money(ledger, expense) {
+    invariant ledger.funds_same_as(old ledger) and ledger.keeps_claims_of(old ledger)
+
+    for from in 0..ledger.categories.size {
+      invariant ledger.funds_same_as(old ledger) and ledger.keeps_claims_of(old ledger)
+
+      if not move_back(edit ledger, expense, from, to) { return }
+    }
+  }
+
+  prove if ledger.share(expense, to) < ledger.claimed(expense, to) {
+    keeps_most(ledger, expense, to)
+  } by {
+    bottleneck.keeps_all_it_can(ledger, expense, to)
+  }
+}
+
+// Moves the expense's unclaimed money from one category, back to one that it was claimed from.
+// Returns false if no more room can be made there.
+fn move_back(edit ledger: Ledger, expense: Size, from: Size, to: Size) -> Bool {
   proved require ledger.is_allowed(expense, to)
-  claim ledger.funds_same_as(old ledger)
+  claim ledger.funds_same_as(old ledger) and ledger.keeps_claims_of(old ledger)
+  claim result or keeps_most(ledger, expense, to)
 
   amount = min(
     claimed(ledger, expense, to) - ledger.shares[expense][to],
     movable_amount(ledger, expense, from, :unclaimed_money),
   )
-  if amount <= 0 { return }
+  if amount <= 0 { return true }
 
   // Withdrawing it first lets other spending take its place.
   leaving = ledger.unfunded(expense)
   ledger.withdraw(expense, from, amount)
   payers = List.filled_by(ledger.categories.size, category => category == to)
   while ledger.unfunded(expense) > leaving {
-    invariant ledger.has_inputs_of(old ledger)
+    invariant ledger.has_inputs_of(old ledger) and ledger.keeps_claims_of(old ledger)
     invariant every e in 0..ledger.expenses.size {
       e == expense or ledger.gap(e) == (old ledger).gap(e)
     }
@@ -102,11 +156,15 @@ fn move_back(edit ledger: Ledger, expense: Size, from: Size, to: Size) {
       <= ledger.gap(expense) - leaving
       <= ledger.categories[from].limit - ledger.spent[from]
 
-    route = shortest_route(ledger, payers, :unclaimed_money) else break
+    route = shortest_route(ledger, payers, :unclaimed_money) else {
+      ledger.pay(expense, from, ledger.unfunded(expense) - leaving)
+      return false
+    }
+
     pay_by(edit ledger, route, expense, ledger.unfunded(expense) - leaving)
   }
 
-  ledger.pay(expense, from, ledger.unfunded(expense) - leaving)
+  true
 }
 
 // Makes room along the route, and pays as much of `wanted` as then fits.
@@ -114,6 +172,7 @@ fn pay_by(edit ledger: Ledger, route: Route, expense: Size, wanted: Amount) {
   proved require route.is_sound(ledger) and wanted <= ledger.gap(expense)
   proved require ledger.is_allowed(expense, route.payer)
   claim ledger.only_adds_to(old ledger, expense)
+  claim if route.only_moves(old ledger, :unclaimed_money) { ledger.keeps_claims_of(old ledger) }
   claim (old ledger).gap(expense) - ledger.gap(expense) <= wanted
   claim every c in 0..ledger.spent.size {
     ledger.spent[c] - (old ledger).spent[c] <= (old ledger).gap(expense) - ledger.gap(expense)
@@ -127,6 +186,13 @@ fn pay_by(edit ledger: Ledger, route: Route, expense: Size, wanted: Amount) {
         == (old ledger).spent[c] + (if c == route.spare { amount } else { 0 })
     }
 
+    invariant if route.only_moves(old ledger, :unclaimed_money) {
+      ledger.keeps_claims_of(old ledger) and every j in at..route.shifts.size {
+        later = route.shifts[j]
+        ledger.share(later.expense, later.from) >= (old ledger).share(later.expense, later.from)
+      }
+    }
+
     ledger.withdraw(shift.expense, shift.from, amount)
     ledger.pay(shift.expense, shift.to, amount)
   }
@@ -135,11 +201,15 @@ fn pay_by(edit ledger: Ledger, route: Route, expense: Size, wanted: Amount) {
 }
 
 fn claimed(ledger: Ledger, expense: Size, category: Size) -> Amount {
+  claim result == ledger.claimed(expense, category)
+
   ledger.expenses[expense].claimed_from(ledger.categories[category].name)
 }
 
 // How much of what the category pays for the expense may be moved out of it.
 fn movable_amount(ledger: Ledger, expense: Size, category: Size, movable: Movable) -> Amount {
+  claim result == ledger.share(expense, category) - pinned(ledger, expense, category, movable)
+
   share = ledger.shares[expense][category]
   match movable {
     :any_money => share
@@ -147,10 +217,22 @@ fn movable_amount(ledger: Ledger, expense: Size, category: Size, movable: Movabl
   }
 }
 
+fn has_unclaimed_money(ledger: Ledger, expense: Size) -> Bool {
+  claim result
+    or every c in 0..ledger.categories.size { ledger.share(expense, c) == ledger.kept(expense, c) }
+
+  for category in 0..ledger.categories.size {
+    if movable_amount(ledger, expense, category, :unclaimed_money) > 0 { return true }
+  }
+
+  false
+}
+
 // The most room that the route can make.
 fn capacity(ledger: Ledger, route: Route) -> Amount {
   claim route.spare < ledger.spent.size
     and result <= ledger.categories[route.spare].limit - ledger.spent[route.spare]
+  claim every shift in route.shifts { result <= shift.most }
 
   var amount = ledger.room(route.spare)
   for shift in route.shifts { amount = min(amount, shift.most) }
@@ -158,13 +240,20 @@ fn capacity(ledger: Ledger, route: Route) -> Amount {
 }
 
 // Whether following `reached_by` back from any category that's been reached is a way to a payer.
-spec fn is_trail(ledger: Ledger, payers: [Bool], is_reached: [Bool], reached_by: [Shift?]) -> Bool {
+spec fn is_trail(
+  ledger: Ledger,
+  payers: [Bool],
+  movable: Movable,
+  is_reached: [Bool],
+  reached_by: [Shift?],
+) -> Bool {
   is_reached.size == payers.size
     and reached_by.size == payers.size
     and every c, step in reached_by {
       match step {
         some(shift) => shift.to == c
           and ledger.is_allowed(shift.expense, c)
+          and shift.only_moves(ledger, movable)
           and shift.from < is_reached.size
           and is_reached[shift.from]
         none => payers[c] or not is_reached[c]
@@ -172,8 +261,8 @@ spec fn is_trail(ledger: Ledger, payers: [Bool], is_reached: [Bool], reached_by:
     }
 }
 
-// Whether the payers have been reached, and all that's been reached is full. If any money may move,
-// the search has also followed every way out of each such category, unless it's `pending`.
+// Whether the payers have been reached, and all that's been reached is full. The search has also
+// followed every way out of each such category, unless it's `pending`.
 spec fn is_searched(
   ledger: Ledger,
   payers: [Bool],
@@ -187,11 +276,17 @@ spec fn is_searched(
     and every c, is_in in is_reached {
       if is_in {
         ledger.spent[c] == ledger.categories[c].limit
-          and (movable != :any_money or pending.has(c) or is_enclosed(ledger, c, is_reached))
+          and (pending.has(c) or is_enclosed(ledger, c, is_reached, movable))
       } else {
         not payers[c]
       }
     }
+}
+
+spec fn has_room_for(ledger: Ledger, expense: Int) -> Bool {
+  any c in 0..ledger.categories.size {
+    ledger.is_allowed(expense, c) and ledger.spent[c] < ledger.categories[c].limit
+  }
 }
 
 // Searches breadth first, from the categories that are marked in `payers` to one that has room.
@@ -201,10 +296,21 @@ fn shortest_route(ledger: Ledger, payers: [Bool], movable: Movable) -> Route? {
     route.is_sound(ledger) and route.payer < payers.size and payers[route.payer]
   }
 
+  claim if result is some(route) { route.only_moves(ledger, movable) }
+
   // If there's no route, no other way of moving money would help either.
   claim if result is none and movable == :any_money {
     every e in 0..ledger.expenses.size {
       if is_behind(ledger, e, payers) { is_at_best(ledger, e) }
+    }
+  }
+
+  // Nor could a payer take back more of a claim, if the expense may go where there's room.
+  claim if result is none and movable == :unclaimed_money {
+    every e in 0..ledger.expenses.size {
+      every c, is_payer in payers {
+        if is_payer and has_room_for(ledger, e) { keeps_most(ledger, e, c) }
+      }
     }
   }
 
@@ -225,23 +331,19 @@ fn shortest_route(ledger: Ledger, payers: [Bool], movable: Movable) -> Route? {
   }
 
   while waiting.pop_front() is some(from) {
-    invariant is_trail(ledger, payers, is_reached, reached_by)
+    invariant is_trail(ledger, payers, movable, is_reached, reached_by)
     invariant is_searched(ledger, payers, movable, is_reached, waiting.items())
 
     for other in 0..ledger.expenses.size {
-      invariant is_trail(ledger, payers, is_reached, reached_by)
+      invariant is_trail(ledger, payers, movable, is_reached, reached_by)
       invariant is_searched(ledger, payers, movable, is_reached, [from] + waiting.items())
-      invariant movable != :any_money or every e in 0..other {
-        ledger.shares[e][from] == 0 or is_behind(ledger, e, is_reached)
-      }
+      invariant every e in 0..other { is_trapped(ledger, e, from, is_reached, movable) }
 
       most = movable_amount(ledger, other, from, movable)
       if most == 0 { continue }
       for to in 0..count {
         invariant is_searched(ledger, payers, movable, is_reached, [from] + waiting.items())
-        invariant movable != :any_money or every e in 0..other {
-          ledger.shares[e][from] == 0 or is_behind(ledger, e, is_reached)
-        }
+        invariant every e in 0..other { is_trapped(ledger, e, from, is_reached, movable) }
 
         invariant every c in 0..to { is_reached[c] or not ledger.is_allowed(other, c) }
 
@@ -260,15 +362,57 @@ fn shortest_route(ledger: Ledger, payers: [Bool], movable: Movable) -> Route? {
     bottleneck.blocks(ledger, is_reached, e)
   }
 
+  prove every e in 0..ledger.expenses.size {
+    every c, is_payer in payers {
+      if movable == :unclaimed_money and is_payer and has_room_for(ledger, e) {
+        keeps_most(ledger, e, c)
+      }
+    }
+  } by {
+    bottleneck.blocks_claim(ledger, is_reached, e, c)
+  }
+
   none
 }
 
 fn route_to(spare: Size, reached_by: [Shift?]) -> Route {
+  claim result.spare == spare and result.payer == result.room_after(result.shifts.size)
+  claim result.follows(reached_by) and reached_by.get(result.payer) == some(none)
+  claim every i, one in result.shifts {
+    every j, other in result.shifts { i == j or one.from != other.from }
+  }
+
   var route = Route { payer: spare, spare, shifts: [] }
   while reached_by[route.payer] is some(shift) {
+    invariant route.spare == spare and route.payer == route.room_after(route.shifts.size)
+    invariant route.follows(reached_by)
+
     route.shifts.push(shift)
     route.payer = shift.from
   }
 
+  prove every i in 0..=route.shifts.size {
+    every j in i + 1..=route.shifts.size { route.room_after(i) != route.room_after(j) }
+  } by {
+    never_returns(route, reached_by, i, j)
+  }
+
   route
+}
+
+// Whether each shift is the one by which its category was reached.
+spec fn Route.follows(self, reached_by: [Shift?]) -> Bool {
+  every at, shift in @shifts {
+    0 <= @room_after(at) < reached_by.size and reached_by[@room_after(at)] == shift
+  }
+}
+
+// A route that came back to a category would go round for ever, and this one ends.
+proof fn never_returns(route: Route, reached_by: [Shift?], i: Int, j: Int) {
+  require route.follows(reached_by) and 0 <= i < j <= route.shifts.size
+  require reached_by.get(route.room_after(route.shifts.size)) == some(none)
+  claim route.room_after(i) != route.room_after(j)
+  decreases route.shifts.size - j
+
+  if j < route.shifts.size { never_returns(route, reached_by, i + 1, j + 1) }
 }

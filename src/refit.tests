@@ -88,13 +88,14 @@ test "money that hasn't been claimed is moved before money that has" {
   expect ledger.shares == [[30, 20], [0, 50], [50, 0], [20, 0]]
 }
 
-// Funds the claims and then the rest, and fails if that takes far longer than it should.
+// Funds the claims and then the rest, and puts claims back. Fails if that takes far too long.
 fn unfunded_promptly(categories: [Category], expenses: [Expense]) -> Money {
   tasks.isolated(limits: tasks.Limits { cpu: :total(2s) }, () => {
     var ledger = Ledger.for_one_plan(year_2027(), categories, expenses)
     order = List<Size>.filled_by(expenses.size, at => at)
     fund_claims(edit ledger, order)
     for at in order { fund(edit ledger, at) }
+    restore_claims(edit ledger, order)
     order.sum(at => ledger.unfunded(at))
   })
 }
