@@ -862,6 +862,40 @@ test "a claim that was split in being moved goes back whole, in any order of ent
   })
 }
 
+test "the first category pays once a claim has gone back and left it room" with scenarios {
+  with_tool(() => {
+    both: List<Category> = [
+      category("Arts", 100, "music"),
+      category("Therapy", 100, "speech ot"),
+      category("Core", 200, "speech respite music"),
+      category("Daily", 100, "ot"),
+      category("Breaks", 100, "respite"),
+      category("Social", 100, "music"),
+    ]
+    invoices = [paid("S-1", "2026-08-01", "Therapy"), paid("M-1", "2026-09-01", "Core", "music")]
+    sessions = [
+      booked("2027-01-12", "respite"),
+      booked("2027-01-13", "ot"),
+      booked("2027-01-14", "ot"),
+      booked("2027-01-15", "music"),
+    ]
+    kept = Situation { ..with_bright(invoices, sessions), original_plan: both, revised_plan: both }
+    dropped = Situation { ..kept, revised_plan: both[..5], revision_starts: date("2027-02-01") }
+
+    for (entered, social) in [
+      (kept, "Social 100.00 100.00 0.00 100.00"),
+      (dropped, "Social 100.00 - - -"),
+    ] {
+      expect printed_under("Change these claims", entered)
+        == ["S-1 2026-08-01 Bright speech 100.00 move from Therapy to Core"]
+      expect printed_under("Keep", entered).size == 4
+      expect printed_under("Keep", entered)[3]
+        == "Wed 2027-01-13 Fri 2027-01-15 Bright music 100.00 0.00 Arts 100.00"
+      expect printed_under("Categories", entered)[5] == social
+    }
+  })
+}
+
 // Changes one byte of the example, and expects advice or a refusal.
 test "damaged input doesn't crash or hang the library" (position: u16, new_byte: u8, today: Date) {
   var input = copy family.bytes
