@@ -6,7 +6,7 @@ import ./bookings { Candidate }
 import ./bottleneck { is_at_best, keeps_most }
 import ./ledger { Ledger, share_at }
 import ./opening
-import ./plan { Amount, Category, Money, Name }
+import ./plan { Amount, Category, Money, Name, Share }
 import ./refit
 import ./situation { Invoice, Problem, Session, Situation }
 
@@ -53,6 +53,44 @@ pub fn Reassessment.family_paid(self) -> Money {
 
 pub spec fn Reassessment.total_cost(self) -> Money {
   @invoices.sum(each => each.family_paid) + @bookings.sum(each => each.family_paid)
+}
+
+// What `spent` gives, for any position.
+spec fn Reassessment.paid_by(self, category: Int) -> Money {
+  @invoices.sum(each => share_at(each.funded, category))
+    + @bookings.sum(each => share_at(each.funded, category))
+}
+
+// Whether a category only pays more than was claimed from it when each earlier one that may pay has
+// nothing left.
+spec fn asks_in_order(
+  funded: [Amount],
+  claims: [Share],
+  service: Name,
+  date: Date,
+  answer: Reassessment,
+  situation: Situation,
+) -> Bool {
+  categories = situation.revised_plan + answer.dropped
+  every c, payer in categories {
+    if share_at(funded, c) > plan.claimed_from(claims, payer.name) {
+      every earlier, other in categories {
+        if earlier < c and situation.lets_pay(other.name, service, date) {
+          answer.paid_by(earlier) == other.limit
+        }
+      }
+    }
+  }
+}
+
+spec fn Reassessment.pays_in_order(self, situation: Situation) -> Bool {
+  (every each in @invoices {
+    paid = each.invoice
+    asks_in_order(each.funded, paid.claimed, paid.service, paid.date, self, situation)
+  })
+    and every each in @bookings {
+      asks_in_order(each.funded, [], each.session.service, each.session.date, self, situation)
+    }
 }
 
 spec fn only_allowed(
@@ -284,6 +322,10 @@ pub fn reassess(situation: Situation, today: Date) -> Reassessment fails Problem
       }
     }
   }
+
+  // No category pays more of anything than was claimed from it, while one that's asked earlier may
+  // pay and has money left.
+  claim if succeeds { result.pays_in_order(situation) }
 
   situation.validate(today)
   sessions = situation.single_sessions()
