@@ -26,6 +26,8 @@ None.
 13. Nothing dated outside the plan year is ever counted.
 14. No claim is moved or repaid if a cent more could have stayed, with nothing funded less and no other
     claim moved.
+15. No category pays more of anything than was claimed from it, while one that's asked earlier may pay
+    and has money left.
 
 ## Other rules
 - The revised limits cover the whole plan year. So invoices that were paid before the revision count

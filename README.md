@@ -114,6 +114,9 @@ That order has one exception. While you'd be over your private budget, a session
 canceled if that lowers what you pay in all, the least important first. Its funding is offered to
 the sessions that still go ahead, and then to those that were left out.
 
+Categories are asked in the revised plan's order. Apart from the claims that stay, a later one only
+pays when each earlier one that may pay is used up.
+
 The changes to claims are listed in the order to make them: repayments, then moves between
 categories, then new claims, each in the order that you entered the invoices. Moves can depend on
 each other, so if there are two or more, the report says to ask the funder to make them together.
@@ -184,6 +187,8 @@ Proved, for every answer that `reassess` returns:
   from the fee that you'd save and what's left of your private budget.
 - No claim is moved or repaid if a cent more of it could have stayed, with nothing funded less and
   no other claim moved. That needn't be the fewest changes overall.
+- No category pays more of an invoice or a session than was claimed from it, while one that's asked
+  earlier may pay and has money left.
 - Once you've made the repayments and moves that `claim_changes` lists, no new claim, made in the
   order listed, takes a category over its limit.
 
@@ -191,7 +196,8 @@ Where the proofs stop:
 - They don't say that `reassess` returns an answer. That it accepts a sound file, and finishes
   without crashing, is only tested.
 - They don't say which invoice or session gets the money when there's too little for all, or which
-  category pays when several could.
+  of them gets an earlier category that can't pay for all. Nor do they say that dropped categories are
+  asked in their original order.
 - They don't say that you stay within your private budget whenever you could. Canceling a different
   session may cost less.
 - They take your entries as they stand. A session that's entered twice counts twice, and a category
@@ -223,8 +229,8 @@ each with and without the two dates:
 
 Which `until` and which days in `except` are refused is only tested, on generated bookings.
 
-Only tested by examples: which other input is accepted or refused, reading the file, which category
-pays when several could, and the rest of the report.
+Only tested by examples: which other input is accepted or refused, reading the file, the order of
+dropped categories, and the rest of the report.
 
 Checked at run time: that no amount is negative, no name is blank, a percentage is from 0 to 100,
 `every_weeks` is from 1 to 52 and the plan year doesn't end before it starts.

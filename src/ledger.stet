@@ -104,6 +104,23 @@ pub spec fn Ledger.is_allowed(self, expense: Int, category: Int) -> Bool {
     and covers(@calendar, @categories[category], @expenses[expense])
 }
 
+// Whether the category may pay for the expense and has room, while a later one pays more of it than
+// was claimed there.
+pub spec fn Ledger.passes_over(self, expense: Int, category: Int) -> Bool {
+  @is_allowed(expense, category)
+    and @spent[category] < @categories[category].limit
+    and any later in category + 1..@categories.size {
+      @share(expense, later) > @claimed(expense, later)
+    }
+}
+
+// Whether none of the first `count` categories is passed over.
+pub spec fn Ledger.pays_in_order_before(self, count: Int) -> Bool {
+  every e in 0..@expenses.size {
+    every c in 0..count { not @passes_over(e, c) }
+  }
+}
+
 // Returns a ledger in which nothing is funded yet.
 pub fn Ledger.new(
   calendar: Calendar,

@@ -367,18 +367,19 @@ pub fn reassess(situation: Situation, today: Date) -> Reassessment fails Problem
   }
 
   prove every c, category in categories {
-    answer.invoices.sum(each => share_at(each.funded, c))
-        + answer.bookings.sum(each => share_at(each.funded, c))
-      <= category.limit
+    category.limit - answer.paid_by(c) == ledger.categories[c].limit - ledger.spent[c]
   } by {
-    keeps_to_limit(ledger, situation, answer, c, category)
+    leaves_same_room(ledger, situation, answer, c, category)
   }
+
+  proof follows_order(ledger, situation, sessions, answer)
 
   answer
 }
 
-// A category pays its closed claims and what the ledger has it pay, which fits in the rest.
-proof fn keeps_to_limit(
+// A category pays its closed claims and what the ledger has it pay, so it has the ledger's room
+// left.
+proof fn leaves_same_room(
   ledger: Ledger,
   situation: Situation,
   answer: Reassessment,
@@ -399,12 +400,43 @@ proof fn keeps_to_limit(
     each.funded == ledger.shares[answer.invoices.size + at]
   }
 
-  claim answer.invoices.sum(each => share_at(each.funded, c))
-      + answer.bookings.sum(each => share_at(each.funded, c))
-    <= category.limit
+  claim category.limit - answer.paid_by(c) == ledger.categories[c].limit - ledger.spent[c]
 
   count = answer.invoices.size
   prove ledger.shares == ledger.shares[..count] + answer.bookings.map(each => each.funded)
+}
+
+// The answer passes over no category, since the ledger doesn't and closed claims stay as they were.
+proof fn follows_order(
+  ledger: Ledger,
+  situation: Situation,
+  sessions: [Session],
+  answer: Reassessment,
+) {
+  spec categories = situation.revised_plan + answer.dropped
+
+  require opening.is_ledger_for(ledger, situation, sessions, categories)
+  require opening.has_open_claims(ledger, situation)
+  require ledger.pays_in_order_before(ledger.categories.size)
+  require answer.invoices.size == situation.invoices.size and answer.bookings.size == sessions.size
+  require every c, category in categories {
+    category.limit - answer.paid_by(c) == ledger.categories[c].limit - ledger.spent[c]
+  }
+
+  require every at, each in answer.invoices {
+    each.invoice == situation.invoices[at]
+      and if situation.has_closed(each.invoice.date) {
+        keeps_claims(each, categories)
+      } else {
+        each.funded == ledger.shares[at]
+      }
+  }
+
+  require every at, each in answer.bookings {
+    each.session == sessions[at] and each.funded == ledger.shares[answer.invoices.size + at]
+  }
+
+  claim answer.pays_in_order(situation)
 }
 
 // The answer's open claims are the ledger's, so no rival keeps more of them.
@@ -453,6 +485,7 @@ fn fund_year(edit ledger: Ledger, situation: Situation, candidates: [Candidate])
     every c in 0..ledger.categories.size { keeps_most(ledger, e, c) }
   }
 
+  claim ledger.pays_in_order_before(ledger.categories.size)
   claim bookings.are_at_best(ledger, candidates, result)
   claim every at, each in candidates {
     result[at]
@@ -481,6 +514,7 @@ fn fund_year(edit ledger: Ledger, situation: Situation, candidates: [Candidate])
   goes_ahead = bookings.choose(edit ledger, candidates, allowance)
   spec chosen = ledger
   refit.restore_claims(edit ledger, oldest_first)
+  refit.prefer_earlier(edit ledger)
   prove allowance == allowance_in(ledger, situation)
   prove bookings.total_cost(ledger, candidates, goes_ahead, candidates.size)
     == bookings.total_cost(chosen, candidates, goes_ahead, candidates.size)

@@ -167,6 +167,54 @@ fn move_back(edit ledger: Ledger, expense: Size, from: Size, to: Size) -> Bool {
   true
 }
 
+// Moves unclaimed money to the earliest category that may pay it and has room. Putting a claim back
+// can free a category that was full when a later one was asked.
+pub fn prefer_earlier(edit ledger: Ledger) {
+  claim ledger.funds_same_as(old ledger) and ledger.keeps_claims_of(old ledger)
+  claim ledger.pays_in_order_before(ledger.categories.size)
+
+  // Money only leaves the categories after `to`, so one that has had its turn never gets room back.
+  for to in 0..ledger.categories.size {
+    invariant ledger.funds_same_as(old ledger) and ledger.keeps_claims_of(old ledger)
+    invariant ledger.pays_in_order_before(to)
+
+    for expense in 0..ledger.expenses.size {
+      invariant ledger.funds_same_as(old ledger) and ledger.keeps_claims_of(old ledger)
+      invariant ledger.pays_in_order_before(to)
+      invariant every e in 0..expense { not ledger.passes_over(e, to) }
+
+      if ledger.room(to) > 0 and ledger.may_pay(expense, to) { move_up(edit ledger, expense, to) }
+    }
+  }
+}
+
+// Moves what fits of the expense's unclaimed money to a category, from those after it, last first.
+fn move_up(edit ledger: Ledger, expense: Size, to: Size) {
+  proved require ledger.is_allowed(expense, to)
+  claim ledger.funds_same_as(old ledger) and ledger.keeps_claims_of(old ledger)
+  claim not ledger.passes_over(expense, to) and passes_over_no_more(ledger, old ledger, to)
+
+  for from in reverse to + 1..ledger.categories.size {
+    invariant ledger.funds_same_as(old ledger) and ledger.keeps_claims_of(old ledger)
+    invariant passes_over_no_more(ledger, old ledger, to)
+    invariant ledger.spent[to] == ledger.categories[to].limit
+      or every c in from..ledger.categories.size {
+        ledger.share(expense, c) <= ledger.claimed(expense, c)
+      }
+
+    amount = min(ledger.room(to), movable_amount(ledger, expense, from, :unclaimed_money))
+    ledger.withdraw(expense, from, amount)
+    ledger.pay(expense, to, amount)
+  }
+}
+
+// Whether no category, up to and including `last`, is passed over where it wasn't `before`.
+spec fn passes_over_no_more(ledger: Ledger, before: Ledger, last: Int) -> Bool {
+  every e in 0..ledger.expenses.size {
+    every c in 0..=last { before.passes_over(e, c) or not ledger.passes_over(e, c) }
+  }
+}
+
 // Makes room along the route, and pays as much of `wanted` as then fits.
 fn pay_by(edit ledger: Ledger, route: Route, expense: Size, wanted: Amount) {
   proved require route.is_sound(ledger) and wanted <= ledger.gap(expense)
