@@ -37,7 +37,8 @@ None.
 - An invoice dated on or before `claims_closed_through` keeps exactly its claims, and such a session
   gets no funding. Closed claims count against the limits before anything else.
 - A closed claim of 0.00 is no claim. So it isn't refused, even on a category that may not pay for
-  that service on that day.
+  that service on that day. But a claim on a category that's in neither plan is refused, even for
+  0.00.
 - The reason for an unfunded amount is the first that applies of `no category allows it` (on that
   day), `claims are closed` and `not enough left`.
 - These are refused after every other mistake, in this order: an invoice outside the plan year, a
@@ -64,6 +65,7 @@ None.
 - An invoice or a session may be split among categories. Where several could pay, the one that's
   listed first in the revised plan does. Dropped categories come after those, in their original
   order.
+- A claim may move to fund something that's ahead in the order, even if the total is the same.
 - A claim that was moved to make room is put back if unclaimed money can move instead. Where only
   some can be put back, the oldest are.
 - What the family paid without claiming is claimed back before any session is funded.

@@ -101,7 +101,8 @@ ignores them.
 ## How it decides
 Closed claims count against their categories' limits first. The rest of the plan's money goes to these in turn, and nothing loses its funding to a later group:
 1. Paid invoices: claims that still fit, then other claims, then what you paid yourselves, each
-   oldest first. A claim that fits stays in its category, unless moving it lets more be funded.
+   oldest first. A claim that fits stays in its category, unless moving it lets more be funded, or
+   funds something that's ahead in this order. So a move may leave your total the same.
 2. Sessions that go ahead whatever happens: those that are essential, and those that cost as much
    to cancel as to attend.
 3. Sessions that would cost a fee to cancel, if going ahead costs you no more than the fee.

@@ -154,6 +154,18 @@ test "no claim is moved for a session that's canceled anyway" {
   expect answer.bookings[0].decision == :cancel and answer.invoices[0].funded == [100, 0]
 }
 
+test "a claim moves to fund the session that's ahead, even if the total is the same" {
+  answer = on_june_1(Situation {
+    ..situation_with([category("A", 200, "speech physio"), category("B", 200, "physio")]),
+    invoices: [invoice("1", "physio", 200, claimed_from: "A")],
+    sessions: [session("speech", 200, "2027-07-01"), session("physio", 200, "2027-07-02")],
+    private_budget: 200,
+  })
+
+  expect answer.invoices[0].funded == [0, 200]
+  expect answer.bookings.map(each => each.family_paid) == [0, 200]
+}
+
 test "a claim that was moved goes back, once there's room for it again" {
   answer = on_june_1(Situation {
     ..situation_with([

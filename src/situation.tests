@@ -181,6 +181,13 @@ test "a name has to refer to something" {
   }.validate() fails :unknown_category("1", "Core")
 }
 
+test "a claim on a category that's in neither plan is refused, even for nothing" {
+  var entered = Situation { ..sound(), invoices: [invoice("1", "speech", 0, claimed_from: "Core")] }
+  expect entered.validate() fails :unknown_category("1", "Core")
+  entered.claims_closed_through = date("2027-03-31")
+  expect entered.validate() fails :unknown_category("1", "Core")
+}
+
 test "an invoice's claims can't come to more than it does" {
   var entered = sound()
   entered.invoices[0].claimed.push(Share { category: "Therapy", amount: 0.01 })
