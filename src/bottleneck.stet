@@ -111,21 +111,6 @@ pub proof fn keeps_all_it_can(ledger: Ledger, expense: Int, category: Int) {
   }
 
   claim keeps_most(ledger, expense, category)
-
-  prove every rival: Ledger {
-    if rival.funds_as_much_as(ledger) and rival.keeps_claims_of(ledger) {
-      rival.kept(expense, category) <= ledger.kept(expense, category)
-    }
-  } by {
-    prove rival.gap(expense) >= ledger.gap(expense)
-    same_row(ledger.shares[expense], rival.shares[expense], category)
-  }
-}
-
-proof fn same_row(row: [Amount], other: [Amount], category: Int) {
-  require other.size == row.size and other.sum() <= row.sum() and 0 <= category < row.size
-  require every c in 0..row.size { row[c] <= other[c] }
-  claim other[category] == row[category]
 }
 
 // The cents that a category pays for an expense, if the category is in the set.

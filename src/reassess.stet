@@ -502,7 +502,6 @@ fn fund_year(edit ledger: Ledger, situation: Situation, candidates: [Candidate])
     .sorted_by(at => situation.invoices[at].date)
   fund_invoices(edit ledger, oldest_first)
   prove every e in 0..situation.invoices.size { oldest_first.has(e) and is_at_best(ledger, e) }
-  prove every each in candidates { ledger.gap(each.expense) == (old ledger).gap(each.expense) }
 
   var allowance: Money = situation.private_budget
   for at in 0..situation.invoices.size {

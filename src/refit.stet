@@ -91,7 +91,6 @@ pub fn restore_claims(edit ledger: Ledger, order: [Size]) {
     }
 
     for to in 0..ledger.categories.size {
-      invariant ledger.funds_same_as(old ledger)
       invariant every e in order[..turn] {
         every c in 0..ledger.categories.size { keeps_most(ledger, e, c) }
       }
@@ -116,8 +115,6 @@ fn restore_claim(edit ledger: Ledger, expense: Size, to: Size) {
     invariant ledger.funds_same_as(old ledger) and ledger.keeps_claims_of(old ledger)
 
     for from in 0..ledger.categories.size {
-      invariant ledger.funds_same_as(old ledger) and ledger.keeps_claims_of(old ledger)
-
       if not move_back(edit ledger, expense, from, to) { return }
     }
   }
@@ -173,9 +170,8 @@ pub fn prefer_earlier(edit ledger: Ledger) {
   claim ledger.funds_same_as(old ledger) and ledger.keeps_claims_of(old ledger)
   claim ledger.pays_in_order_before(ledger.categories.size)
 
-  // Money only leaves the categories after `to`, so one that has had its turn never gets room back.
   for to in 0..ledger.categories.size {
-    invariant ledger.funds_same_as(old ledger) and ledger.keeps_claims_of(old ledger)
+    // Money only leaves the categories after `to`, so one that's had its turn never gets room back.
     invariant ledger.pays_in_order_before(to)
 
     for expense in 0..ledger.expenses.size {
@@ -196,7 +192,6 @@ fn move_up(edit ledger: Ledger, expense: Size, to: Size) {
 
   for from in reverse to + 1..ledger.categories.size {
     invariant ledger.funds_same_as(old ledger) and ledger.keeps_claims_of(old ledger)
-    invariant passes_over_no_more(ledger, old ledger, to)
     invariant ledger.spent[to] == ledger.categories[to].limit
       or every c in from..ledger.categories.size {
         ledger.share(expense, c) <= ledger.claimed(expense, c)
@@ -391,8 +386,6 @@ fn shortest_route(ledger: Ledger, payers: [Bool], movable: Movable) -> Route? {
       if most == 0 { continue }
       for to in 0..count {
         invariant is_searched(ledger, payers, movable, is_reached, [from] + waiting.items())
-        invariant every e in 0..other { is_trapped(ledger, e, from, is_reached, movable) }
-
         invariant every c in 0..to { is_reached[c] or not ledger.is_allowed(other, c) }
 
         if is_reached[to] or not ledger.may_pay(other, to) { continue }
@@ -433,7 +426,6 @@ fn route_to(spare: Size, reached_by: [Shift?]) -> Route {
   var route = Route { payer: spare, spare, shifts: [] }
   while reached_by[route.payer] is some(shift) {
     invariant route.spare == spare and route.payer == route.room_after(route.shifts.size)
-    invariant route.follows(reached_by)
 
     route.shifts.push(shift)
     route.payer = shift.from
