@@ -34,6 +34,7 @@ since another year's plan may pay for it. Check the date, or leave it out.
 When you enter a session's invoice, take the session out. One with the same provider, service and
 day as an invoice is refused. If it really is a second session that day, mark it `"separate": true`.
 A marked session is never compared with invoices, so remember to take it out once it's paid too.
+A standing booking has its own steps, below.
 
 A session before today is counted as held and unpaid, since the file can't tell whether it was
 canceled, or paid on an invoice with another date. If there are any, the report says how many and
@@ -127,7 +128,8 @@ each other, so if there are two or more, the report says to ask the funder to ma
 each booking's decision, or fails with a `Problem`. src/explain.stet gives the claims to change, in
 order (`claim_changes`), the services that neither plan names (`unnamed_services`), and what's
 unfunded if every session goes ahead (`revised_shortfall`, or `shortfall` for one plan with both dates
-ignored). src/report.stet writes it all as text. None of them reads a file or the clock.
+ignored). src/report.stet writes it all as text. None of them reads a file or the clock. Only
+`reassess` refuses mistakes, such as a day outside the plan year, so call it first.
 
 A `Session` may have a `Repeats`, from src/repeats.stet. The answer has one booking for each session,
 in order of entry and then of day, so its positions are those of `situation.single_sessions()`. A
@@ -186,8 +188,8 @@ Proved, for every answer that `reassess` returns:
   another or a closed claim is changed.
 - Without doing one of those, it can't pay enough of a canceled session for you to afford the rest,
   from the fee that you'd save and what's left of your private budget.
-- No claim is moved or repaid if a cent more of it could have stayed, with nothing funded less and
-  no other claim moved. That needn't be the fewest changes overall.
+- The funding moves or repays no claim if a cent more of it could have stayed, with nothing funded
+  less and no other claim moved. That needn't be the fewest changes overall.
 - No category pays more of an invoice or a session than was claimed from it, while one that's asked
   earlier may pay and has money left.
 - Once you've made the repayments and moves that `claim_changes` lists, no new claim, made in the
@@ -213,8 +215,8 @@ each with and without the two dates:
   compared with a plain model.
 - If you pay more than your private budget, canceling any one more session wouldn't lower what you
   pay in all, even with its funding spent on the rest. That leaves out essential sessions.
-- That each invoice's changes lead to its funding, and the report's order of changes. Made as
-  printed, no new claim takes a category over its limit.
+- That each invoice's changes lead to its funding and touch no claim that stays, and the report's
+  order of changes. Made as printed, no new claim takes a category over its limit.
 - Each plan's shortfall.
 - Standing bookings get the same answer and report as their sessions entered one by one, in order of
   entry and then of day.

@@ -287,6 +287,23 @@ test "no claim is moved or repaid that could have stayed" (families: Families) {
   }
 }
 
+test "the changes take no more out of a category than the claim that doesn't stay there" (
+  families: Families,
+) {
+  for (entered, today) in families.list() {
+    answer = reassess(entered, today)
+    changes = explain.claim_changes(answer, entered.revised_plan)
+    for each in answer.invoices {
+      for c, category in entered.revised_plan + answer.dropped {
+        taken = changes
+          .filter(one => one.invoice == each.invoice and one.move.from == :category(category.name))
+          .sum(one => one.move.amount)
+        expect taken == max(claimed_from(each.invoice, category.name) - each.funded[c], 0)
+      }
+    }
+  }
+}
+
 test "nothing is changed or funded for a day that's closed" (families: Families) {
   for (entered, today) in families.list() {
     answer = reassess(entered, today)

@@ -19,6 +19,7 @@ pub type MoveKind = repayment | between_categories | new_claim
 
 pub data ClaimChange { invoice: Invoice, move: Move }
 
+// Only a caller's own date can be `outside_plan_year`, since `reassess` refuses such an entry.
 pub type Reason = outside_plan_year | service_not_allowed | claims_closed | no_room_left
 
 pub fn Move.kind(self) -> MoveKind {
