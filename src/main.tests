@@ -3,6 +3,7 @@ import tasks
 import server/scenarios { CommandResult, run_command, write_file }
 import ./notice { Provider }
 import ./plan { Amount, Category, PlanYear }
+import ./printed { Printed }
 import ./repeats { Repeats, Weeks }
 import ./samples { category, date }
 import ./situation { Invoice, Session }
@@ -113,13 +114,7 @@ fn run_on(entered: Situation) -> CommandResult {
   run_command("entered --today 2027-01-06")
 }
 
-// The lines below the headings of the table with this title, with one space between words.
-fn printed_under(title: Str, entered: Situation) -> List<Text> {
-  printed = run_on(entered).stdout
-  found =
-    printed.split_text("\n\n").first_where(each => each.starts_with("{title}\n")) else return []
-  found.lines()[2..].map(line => line.words().list().join(" "))
-}
+fn report_on(entered: Situation) -> Printed { Printed { text: run_on(entered).stdout } }
 
 // Yesterday's session has been invoiced, and is still among the bookings.
 fn left_in_bookings() -> Situation {
@@ -135,7 +130,7 @@ test "a session that's left in the file after its invoice is entered is refused"
     expect run_on(entered) == refusal(already_invoiced)
 
     _ = entered.sessions.remove(0)
-    expect printed_under("Keep", entered)
+    expect report_on(entered).rows_under("Keep")
       == ["Mon 2027-01-18 Wed 2027-01-20 Bright speech 100.00 0.00 Therapy 100.00"]
   })
 }
@@ -148,9 +143,9 @@ test "a session at another price still matches, until it's marked separate" with
     expect run_on(entered) == refusal(already_invoiced)
 
     entered.sessions[0].separate = true
-    expect printed_under("Keep", entered)
+    expect report_on(entered).rows_under("Keep")
       == ["Sun 2027-01-03 (passed) Tue 2027-01-05 Bright speech 60.00 0.00 Therapy 60.00"]
-    expect printed_under("Cancel", entered)
+    expect report_on(entered).rows_under("Cancel")
       == ["Mon 2027-01-18 Wed 2027-01-20 Bright speech 100.00 0.00 not enough left"]
   })
 }
@@ -166,9 +161,9 @@ test "another provider's invoice for the same service and day is for another ses
   with_tool(() => {
     var entered = left_in_bookings()
     entered.invoices[0].provider = "Harbor"
-    expect printed_under("Keep", entered)
+    expect report_on(entered).rows_under("Keep")
       == ["Sun 2027-01-03 (passed) Tue 2027-01-05 Bright speech 100.00 0.00 Therapy 100.00"]
-    expect printed_under("Cancel", entered)
+    expect report_on(entered).rows_under("Cancel")
       == ["Mon 2027-01-18 Wed 2027-01-20 Bright speech 100.00 0.00 not enough left"]
   })
 }
@@ -184,7 +179,7 @@ test "holidays are refused unless the provider counts business days" with scenar
     expect run_on(entered) == holidays_refusal("Bright")
 
     entered.providers[0].counting = :business_days
-    expect printed_under("Keep", entered)
+    expect report_on(entered).rows_under("Keep")
       == ["Wed 2027-01-06 (today) Mon 2027-01-11 Bright speech 100.00 0.00 Therapy 100.00"]
 
     expect run_changed(`"counting": "business_days",`, "") == holidays_refusal("Bright Speech")
@@ -199,31 +194,27 @@ test "an empty list of holidays is fine with calendar days" with scenarios {
   })
 }
 
-// The lines of the report's summary, from what the family pays.
-fn summary_of(entered: Situation) -> List<Text> {
-  run_on(entered).stdout.split_text("\n\n").list()[1].lines()[1..].map(line => Text(line))
-}
-
 test "a service that neither plan names is pointed out, and the advice stays" with scenarios {
   with_tool(() => {
     var entered = with_bright(
       [paid("S-1", "2026-08-01", service: "swimming", amount: 40)],
       [booked("2027-01-20", "speach"), booked("2027-01-27", "speach")],
     )
-    expect printed_under("Cancel", entered) == [
+    expect report_on(entered).rows_under("Cancel") == [
       "Mon 2027-01-18 Wed 2027-01-20 Bright speach 100.00 0.00 no category allows it",
       "Mon 2027-01-25 Wed 2027-01-27 Bright speach 100.00 0.00 no category allows it",
     ]
 
     you_pay = "You pay if you follow this advice: 40.00 (40.00 over your private budget of 0.00)"
-    expect summary_of(entered) == [
+    expect report_on(entered).summary()[1..] == [
       you_pay,
       `Check the spelling: neither plan names "swimming"`,
       `Check the spelling: neither plan names "speach"`,
     ]
 
     entered.original_plan[0].services.push("swimming")
-    expect summary_of(entered) == [you_pay, `Check the spelling: neither plan names "speach"`]
+    expect report_on(entered).summary()[1..]
+      == [you_pay, `Check the spelling: neither plan names "speach"`]
   })
 }
 
@@ -235,7 +226,7 @@ test "a repayment is listed before the claim that it makes room for" with scenar
       revised_plan: [category("Therapy", 100, "speech")],
     }
 
-    expect printed_under("Change these claims", entered) == [
+    expect report_on(entered).rows_under("Change these claims") == [
       "M-1 2026-09-01 Bright music 100.00 repay to Therapy",
       "B-1 2026-08-01 Bright speech 100.00 claim from Therapy",
     ]
@@ -255,7 +246,7 @@ test "moves are listed before new claims, and are to be made together" with scen
       revised_plan: [category("Therapy", 100, "ot"), category("Core", 150, "speech")],
     }
 
-    expect printed_under("Change these claims", entered) == [
+    expect report_on(entered).rows_under("Change these claims") == [
       "B-2 2026-08-01 Bright speech 100.00 move from Therapy to Core",
       "O-1 2026-09-01 Bright ot 100.00 move from Core to Therapy",
       "B-1 2026-07-10 Bright speech 50.00 claim from Core",
@@ -279,8 +270,6 @@ fn revised(
   }
 }
 
-fn you_pay(entered: Situation) -> Text { summary_of(entered)[0].words().list()[7] }
-
 fn music_dropped(invoiced_on: Str) -> Situation {
   revised(
     [category("Therapy", 400, "speech music")],
@@ -293,23 +282,24 @@ fn music_dropped(invoiced_on: Str) -> Situation {
 test "a claim from before the revision stays, and counts against the revised limit" with scenarios {
   with_tool(() => {
     entered = music_dropped("2026-12-31")
-    expect printed_under("Change these claims", entered).is_empty()
-    expect printed_under("Keep", entered)
+    expect report_on(entered).rows_under("Change these claims").is_empty()
+    expect report_on(entered).rows_under("Keep")
       == ["Mon 2027-01-18 Wed 2027-01-20 Bright speech 100.00 0.00 Therapy 100.00"]
-    expect printed_under("Cancel", entered)
+    expect report_on(entered).rows_under("Cancel")
       == ["Mon 2027-01-25 Wed 2027-01-27 Bright speech 100.00 0.00 not enough left"]
-    expect you_pay(entered) == "0.00"
+    expect report_on(entered).you_pay() == "0.00"
   })
 }
 
 test "the revised plan applies from its very first day" with scenarios {
   with_tool(() => {
     entered = music_dropped("2027-01-01")
-    expect printed_under("Change these claims", entered)
+    expect report_on(entered).rows_under("Change these claims")
       == ["M-1 2027-01-01 Bright music 100.00 repay to Therapy"]
-    expect printed_under("Paid invoices", entered)
+    expect report_on(entered).rows_under("Paid invoices")
       == ["M-1 2027-01-01 Bright music 100.00 100.00 no category allows it"]
-    expect printed_under("Keep", entered).size == 2 and you_pay(entered) == "100.00"
+    expect report_on(entered).rows_under("Keep").size == 2
+      and report_on(entered).you_pay() == "100.00"
   })
 }
 
@@ -323,9 +313,9 @@ fn cut_below_spending() -> Situation {
 
 test "earlier spending that's over the revised limit is repaid" with scenarios {
   with_tool(() => {
-    expect printed_under("Change these claims", cut_below_spending())
+    expect report_on(cut_below_spending()).rows_under("Change these claims")
       == ["M-2 2026-09-01 Bright music 50.00 repay to Therapy"]
-    expect printed_under("Paid invoices", cut_below_spending())[1]
+    expect report_on(cut_below_spending()).rows_under("Paid invoices")[1]
       == "M-2 2026-09-01 Bright music 100.00 50.00 Therapy 50.00; not enough left"
   })
 }
@@ -339,19 +329,19 @@ test "a dropped category pays until the revision starts, up to its original limi
       [booked("2027-01-20", "music"), booked("2027-01-27", "music"), booked("2027-02-01", "music")],
     )
     entered.revision_starts = date("2027-02-01")
-    expect printed_under("Paid invoices", entered)
+    expect report_on(entered).rows_under("Paid invoices")
       == ["O-1 2026-10-01 Bright ot 100.00 100.00 no category allows it"]
-    expect printed_under("Keep", entered)
+    expect report_on(entered).rows_under("Keep")
       == ["Mon 2027-01-18 Wed 2027-01-20 Bright music 100.00 0.00 Arts 100.00"]
-    expect printed_under("Cancel", entered) == [
+    expect report_on(entered).rows_under("Cancel") == [
       "Mon 2027-01-25 Wed 2027-01-27 Bright music 100.00 0.00 not enough left",
       "Sat 2027-01-30 Mon 2027-02-01 Bright music 100.00 0.00 no category allows it",
     ]
-    expect printed_under("Categories", entered)
+    expect report_on(entered).rows_under("Categories")
       == ["Therapy 100.00 200.00 0.00 200.00", "Arts 150.00 - 100.00 -"]
 
     entered.sessions.clear()
-    expect printed_under("Categories", entered)[1] == "Arts 150.00 - - -"
+    expect report_on(entered).rows_under("Categories")[1] == "Arts 150.00 - - -"
   })
 }
 
@@ -363,7 +353,7 @@ test "the revised plan's categories pay first, and then the dropped ones in thei
       ["New", "A", "B"].map(name => category(name, 30, "speech")),
       [paid("B-1", "2026-08-01", amount: 40), paid("B-2", "2026-09-01", amount: 60)],
     )
-    expect printed_under("Change these claims", entered) == [
+    expect report_on(entered).rows_under("Change these claims") == [
       "B-1 2026-08-01 Bright speech 30.00 claim from A",
       "B-1 2026-08-01 Bright speech 10.00 claim from B",
       "B-2 2026-09-01 Bright speech 20.00 claim from B",
@@ -392,19 +382,19 @@ test "the example keeps its music claim if the revision starts in January" with 
   with_tool(() => {
     example = json.decode_strict<Situation>(family)
     entered = Situation { ..example, revision_starts: date("2027-01-01") }
-    expect printed_under("Change these claims", entered) == [
+    expect report_on(entered).rows_under("Change these claims") == [
       "OT-31 2026-09-03 Hands On OT occupational 540.00 move from Therapy to Core",
       "HR-55 2026-11-21 Harbor Respite respite 420.00 claim from Core",
     ]
-    expect printed_under("Paid invoices", entered)[2]
+    expect report_on(entered).rows_under("Paid invoices")[2]
       == "LN-7 2026-10-17 Little Notes music 180.00 0.00 Core 180.00"
-    expect printed_under("Cancel", entered) == printed_under("Cancel", example)
-    expect printed_under("Pay privately", entered) == [
+    expect report_on(entered).rows_under("Cancel") == report_on(example).rows_under("Cancel")
+    expect report_on(entered).rows_under("Pay privately") == [
       "Tue 2027-01-05 (passed) Fri 2027-01-08 Little Notes music 90.00 90.00 no category allows it",
       "Mon 2027-01-18 Wed 2027-01-20 Bright Speech speech 193.99 97.93 Therapy 96.06; not enough left",
       "Mon 2027-02-01 Wed 2027-02-03 Bright Speech speech 193.99 193.99 not enough left",
     ]
-    expect you_pay(entered) == "381.92"
+    expect report_on(entered).you_pay() == "381.92"
   })
 }
 
@@ -419,16 +409,16 @@ test "a closed claim isn't moved, even to make room for a session" with scenario
       revised(both, both, [paid("O-1", "2026-09-30", "Therapy", "ot")], [booked("2027-01-20")])
 
     open = closed_through("2026-09-29", entered)
-    expect printed_under("Change these claims", open)
+    expect report_on(open).rows_under("Change these claims")
       == ["O-1 2026-09-30 Bright ot 100.00 move from Therapy to Core"]
-    expect printed_under("Keep", open)
+    expect report_on(open).rows_under("Keep")
       == ["Mon 2027-01-18 Wed 2027-01-20 Bright speech 100.00 0.00 Therapy 100.00"]
 
     closed = closed_through("2026-09-30", entered)
-    expect printed_under("Change these claims", closed).is_empty()
-    expect printed_under("Cancel", closed)
+    expect report_on(closed).rows_under("Change these claims").is_empty()
+    expect report_on(closed).rows_under("Cancel")
       == ["Mon 2027-01-18 Wed 2027-01-20 Bright speech 100.00 0.00 not enough left"]
-    expect run_on(closed).stdout.lines()[2]
+    expect report_on(closed).summary()[0]
       == "Unfunded if every session went ahead: 100.00 (under the original plan: 0.00)"
   })
 }
@@ -440,13 +430,13 @@ test "nothing more is claimed for a day that's closed" with scenarios {
     var entered =
       closed_through("2026-09-30", revised(both, both, invoices, [booked("2026-09-15")]))
     entered.invoices[0].claimed[0].amount = 60
-    expect printed_under("Change these claims", entered)
+    expect report_on(entered).rows_under("Change these claims")
       == ["B-2 2026-10-01 Bright speech 100.00 claim from Therapy"]
-    expect printed_under("Paid invoices", entered)[0]
+    expect report_on(entered).rows_under("Paid invoices")[0]
       == "B-1 2026-08-01 Bright speech 100.00 40.00 Therapy 60.00; claims are closed"
-    expect printed_under("Pay privately", entered)
+    expect report_on(entered).rows_under("Pay privately")
       == ["Sun 2026-09-13 (passed) Tue 2026-09-15 Bright speech 100.00 100.00 claims are closed"]
-    expect you_pay(entered) == "140.00"
+    expect report_on(entered).you_pay() == "140.00"
   })
 }
 
@@ -488,26 +478,19 @@ fn weekly(from: Str, until: Str, every_weeks: Weeks = 1, except: [Str] = []) -> 
 
 fn five_tuesdays() -> Situation { standing([weekly("2027-01-12", "2027-02-09")]) }
 
-// The day of each session in the table with this title.
-fn days_under(title: Str, entered: Situation) -> List<Text> {
-  printed_under(title, entered).map(row => Text(row.words().list()[3]))
-}
-
-fn unfunded(entered: Situation) -> Text { run_on(entered).stdout.lines()[2].words().list()[6] }
-
 test "each day of a booking that repeats gets its own decision and its own row" with scenarios {
   with_tool(() => {
-    expect printed_under("Keep", five_tuesdays()) == [
+    expect report_on(five_tuesdays()).rows_under("Keep") == [
       "Sun 2027-01-10 Tue 2027-01-12 Bright speech 100.00 0.00 Therapy 100.00",
       "Sun 2027-01-17 Tue 2027-01-19 Bright speech 100.00 0.00 Therapy 100.00",
       "Sun 2027-01-24 Tue 2027-01-26 Bright speech 100.00 0.00 Therapy 100.00",
     ]
-    expect printed_under("Cancel", five_tuesdays()) == [
+    expect report_on(five_tuesdays()).rows_under("Cancel") == [
       "Sun 2027-01-31 Tue 2027-02-02 Bright speech 100.00 0.00 not enough left",
       "Sun 2027-02-07 Tue 2027-02-09 Bright speech 100.00 0.00 not enough left",
     ]
-    expect you_pay(five_tuesdays()) == "0.00"
-    expect run_on(five_tuesdays()).stdout.lines()[2]
+    expect report_on(five_tuesdays()).you_pay() == "0.00"
+    expect report_on(five_tuesdays()).summary()[0]
       == "Unfunded if every session went ahead: 200.00 (under the original plan: 200.00)"
   })
 }
@@ -515,7 +498,8 @@ test "each day of a booking that repeats gets its own decision and its own row" 
 test "no session is counted after a booking's last day" with scenarios {
   with_tool(() => {
     four = standing([weekly("2027-01-12", "2027-02-08")])
-    expect days_under("Keep", four).size == 3 and days_under("Cancel", four) == ["2027-02-02"]
+    expect report_on(four).days_under("Keep").size == 3
+      and report_on(four).days_under("Cancel") == ["2027-02-02"]
     expect run_on(standing([weekly("2027-01-12", "2027-01-12")]))
       == run_on(standing([booked("2027-01-12")]))
   })
@@ -524,12 +508,13 @@ test "no session is counted after a booking's last day" with scenarios {
 test "a booking may skip weeks, and have days off" with scenarios {
   with_tool(() => {
     fortnightly = standing([weekly("2027-01-12", "2027-02-09", every_weeks: 2)])
-    expect days_under("Keep", fortnightly) == ["2027-01-12", "2027-01-26", "2027-02-09"]
+    expect report_on(fortnightly).days_under("Keep") == ["2027-01-12", "2027-01-26", "2027-02-09"]
     with_breaks =
       standing([weekly("2027-01-12", "2027-02-09", except: ["2027-01-12", "2027-01-26"])])
-    expect days_under("Keep", with_breaks) == ["2027-01-19", "2027-02-02", "2027-02-09"]
+    expect report_on(with_breaks).days_under("Keep") == ["2027-01-19", "2027-02-02", "2027-02-09"]
     for entered in [fortnightly, with_breaks] {
-      expect printed_under("Cancel", entered).is_empty() and unfunded(entered) == "0.00"
+      expect report_on(entered).rows_under("Cancel").is_empty()
+        and report_on(entered).unfunded() == "0.00"
     }
   })
 }
@@ -551,9 +536,9 @@ test "every session of an essential booking goes ahead" with scenarios {
   with_tool(() => {
     var entered = five_tuesdays()
     entered.sessions[0].essential = true
-    expect days_under("Keep", entered) == ["2027-01-12", "2027-01-19", "2027-01-26"]
-    expect days_under("Pay privately", entered) == ["2027-02-02", "2027-02-09"]
-    expect you_pay(entered) == "200.00"
+    expect report_on(entered).days_under("Keep") == ["2027-01-12", "2027-01-19", "2027-01-26"]
+    expect report_on(entered).days_under("Pay privately") == ["2027-02-02", "2027-02-09"]
+    expect report_on(entered).you_pay() == "200.00"
   })
 }
 
@@ -562,14 +547,14 @@ test "a provider's holiday moves a deadline, and doesn't take a day off" with sc
     var entered = standing([weekly("2027-01-20", "2027-02-03")])
     entered.providers[0].counting = :business_days
     entered.providers[0].holidays = [date("2027-01-26")]
-    expect printed_under("Keep", entered) == [
+    expect report_on(entered).rows_under("Keep") == [
       "Mon 2027-01-18 Wed 2027-01-20 Bright speech 100.00 0.00 Therapy 100.00",
       "Fri 2027-01-22 Wed 2027-01-27 Bright speech 100.00 0.00 Therapy 100.00",
       "Mon 2027-02-01 Wed 2027-02-03 Bright speech 100.00 0.00 Therapy 100.00",
     ]
 
     entered.sessions = five_tuesdays().sessions
-    expect days_under("Keep", entered) == ["2027-01-12", "2027-01-19", "2027-01-26"]
+    expect report_on(entered).days_under("Keep") == ["2027-01-12", "2027-01-19", "2027-01-26"]
   })
 }
 
@@ -578,8 +563,8 @@ test "each day of a booking comes under the plan that's in force on it" with sce
     var entered = standing([Session { ..weekly("2027-01-13", "2027-01-27"), service: "music" }])
     entered.original_plan[0].services.push("music")
     entered.revision_starts = date("2027-01-20")
-    expect days_under("Keep", entered) == ["2027-01-13"]
-    expect printed_under("Cancel", entered) == [
+    expect report_on(entered).days_under("Keep") == ["2027-01-13"]
+    expect report_on(entered).rows_under("Cancel") == [
       "Mon 2027-01-18 Wed 2027-01-20 Bright music 100.00 0.00 no category allows it",
       "Mon 2027-01-25 Wed 2027-01-27 Bright music 100.00 0.00 no category allows it",
     ]
@@ -593,11 +578,11 @@ test "in a tie, each day of a booking has its entry's place" with scenarios {
       Session { ..booked("2027-01-26"), provider: "Clear" },
     ])
     entered.providers.push(Provider { name: "Clear", notice_days: 2 })
-    expect printed_under("Cancel", entered)
+    expect report_on(entered).rows_under("Cancel")
       == ["Sun 2027-01-24 Tue 2027-01-26 Clear speech 100.00 0.00 not enough left"]
 
     entered.sessions.reverse()
-    expect printed_under("Cancel", entered)
+    expect report_on(entered).rows_under("Cancel")
       == ["Sun 2027-01-24 Tue 2027-01-26 Bright speech 100.00 0.00 not enough left"]
   })
 }
@@ -626,7 +611,8 @@ test "any day of a booking that matches an invoice is refused, until it's off" w
 
     entered.invoices.push(paid("B-0", "2026-12-29", "Therapy"))
     entered.sessions = [weekly("2026-12-29", "2027-01-12", except: ["2026-12-29", "2027-01-05"])]
-    expect days_under("Keep", entered) == ["2027-01-12"] and unfunded(entered) == "0.00"
+    expect report_on(entered).days_under("Keep") == ["2027-01-12"]
+      and report_on(entered).unfunded() == "0.00"
   })
 }
 
@@ -638,13 +624,13 @@ test "a paid day of a standing booking is to be taken off, which keeps the weeks
     expect run_on(entered) == refusal(paid_week)
 
     entered.sessions = [weekly("2027-01-05", "2027-01-19", except: ["2027-01-05"])]
-    expect days_under("Keep", entered) == ["2027-01-12", "2027-01-19"]
-    expect you_pay(entered) == "0.00"
+    expect report_on(entered).days_under("Keep") == ["2027-01-12", "2027-01-19"]
+    expect report_on(entered).you_pay() == "0.00"
 
     entered.sessions.push(booked("2027-01-05"))
     expect run_on(entered) == refusal(already_invoiced)
     entered.sessions[1].separate = true
-    expect days_under("Cancel", entered) == ["2027-01-19"]
+    expect report_on(entered).days_under("Cancel") == ["2027-01-19"]
 
     entered.sessions = [booked("2027-01-05")]
     expect run_on(entered) == refusal(already_invoiced)
@@ -660,7 +646,7 @@ test "a standing booking can't be marked separate" with scenarios {
     )
 
     entered.sessions[0].separate = false
-    expect days_under("Keep", entered) == ["2027-01-12", "2027-01-19"]
+    expect report_on(entered).days_under("Keep") == ["2027-01-12", "2027-01-19"]
   })
 }
 
@@ -679,26 +665,27 @@ test "past sessions that may be on a month's invoice are pointed out, and the ad
       revised_plan: therapy,
     }
 
-    expect you_pay(entered) == "300.00" and days_under("Cancel", entered) == ["2027-01-12"]
-    expect summary_of(entered)[1..] == [check_past(5, "2026-12-08")]
+    expect report_on(entered).you_pay() == "300.00"
+      and report_on(entered).days_under("Cancel") == ["2027-01-12"]
+    expect report_on(entered).warnings() == [check_past(5, "2026-12-08")]
 
     december = ["2026-12-08", "2026-12-15", "2026-12-22", "2026-12-29"]
     entered.sessions = [weekly("2026-12-08", "2027-01-12", except: december)]
-    expect printed_under("Keep", entered) == [
+    expect report_on(entered).rows_under("Keep") == [
       "Sun 2027-01-03 (passed) Tue 2027-01-05 Bright speech 100.00 0.00 Therapy 100.00",
       "Sun 2027-01-10 Tue 2027-01-12 Bright speech 100.00 0.00 Therapy 100.00",
     ]
-    expect you_pay(entered) == "0.00"
-    expect summary_of(entered)[1..] == [check_past(1, "2027-01-05")]
+    expect report_on(entered).you_pay() == "0.00"
+    expect report_on(entered).warnings() == [check_past(1, "2027-01-05")]
   })
 }
 
 test "the line about past sessions follows those about spelling, and leaves out today's"
     with scenarios {
   with_tool(() => {
-    expect summary_of(standing([booked("2027-01-05"), booked("2026-12-30", "music")]))[1..]
+    expect report_on(standing([booked("2027-01-05"), booked("2026-12-30", "music")])).warnings()
       == [`Check the spelling: neither plan names "music"`, check_past(2, "2026-12-30")]
-    expect summary_of(standing([booked("2027-01-06")]))[1..].is_empty()
+    expect report_on(standing([booked("2027-01-06")])).warnings().is_empty()
   })
 }
 
@@ -706,10 +693,10 @@ test "a past day that's off isn't pointed out, and a second session on it is" wi
   with_tool(() => {
     var entered = standing([weekly("2027-01-05", "2027-01-19", except: ["2027-01-05"])])
     entered.invoices = [paid("B-1", "2027-01-05")]
-    expect summary_of(entered)[1..].is_empty()
+    expect report_on(entered).warnings().is_empty()
 
     entered.sessions.push(Session { ..booked("2027-01-05"), separate: true })
-    expect summary_of(entered)[1..] == [check_past(1, "2027-01-05")]
+    expect report_on(entered).warnings() == [check_past(1, "2027-01-05")]
   })
 }
 
@@ -725,15 +712,15 @@ test "an invoice from outside the plan year is refused, claimed, closed or not" 
     expect run_on(Situation { ..entered, invoices: [paid("B-1", "2026-06-20")] }) == outside
 
     entered.invoices[0].date = date("2026-07-01")
-    expect printed_under("Change these claims", entered).is_empty()
-    expect printed_under("Paid invoices", entered)
+    expect report_on(entered).rows_under("Change these claims").is_empty()
+    expect report_on(entered).rows_under("Paid invoices")
       == ["B-1 2026-07-01 Bright speech 100.00 0.00 Therapy 100.00"]
   })
 }
 
 test "a session after the plan year is refused, and one on its last day isn't" with scenarios {
   with_tool(() => {
-    expect days_under("Keep", standing([booked("2027-06-30")])) == ["2027-06-30"]
+    expect report_on(standing([booked("2027-06-30")])).days_under("Keep") == ["2027-06-30"]
     expect run_on(standing([booked("2027-07-01")])) == refusal(
       `the session with "Bright" on 2027-07-01 is outside the plan year; `
         + "check the date or leave it out"
@@ -759,8 +746,8 @@ test "a booking is refused for its first day outside the plan year that isn't of
       weekly("2027-06-22", "2027-07-05"),
       weekly("2027-06-22", "2027-07-13", except: ["2027-07-06", "2027-07-13"]),
     ] {
-      expect days_under("Keep", standing([entry])) == ["2027-06-22", "2027-06-29"]
-      expect printed_under("Cancel", standing([entry])).is_empty()
+      expect report_on(standing([entry])).days_under("Keep") == ["2027-06-22", "2027-06-29"]
+      expect report_on(standing([entry])).rows_under("Cancel").is_empty()
     }
   })
 }
@@ -776,8 +763,9 @@ test "a booking has to end from 0 to 366 days after it begins" with scenarios {
     var longest = standing([weekly("2027-01-12", "2028-01-13")])
     expect run_on(longest) == runs_outside("2027-07-06")
     longest.plan_year.ends = date("2028-01-11")
-    expect days_under("Keep", longest).size == 3 and days_under("Cancel", longest).size == 50
-    expect printed_under("Cancel", longest)[49]
+    expect report_on(longest).days_under("Keep").size == 3
+      and report_on(longest).days_under("Cancel").size == 50
+    expect report_on(longest).rows_under("Cancel")[49]
       == "Sun 2028-01-09 Tue 2028-01-11 Bright speech 100.00 0.00 not enough left"
   })
 }
@@ -850,14 +838,14 @@ test "a claim that was split in being moved goes back whole, in any order of ent
         entered.invoices.push(left.remove(order / orders_of_rest % left.size))
       }
 
-      expect printed_under("Change these claims", entered).sorted() == [
+      expect report_on(entered).rows_under("Change these claims").sorted() == [
         "Ask the funder to make the moves together.",
         "M-1 2026-09-01 Bright music 100.00 move from Therapy to Arts",
         "M-2 2026-12-01 Bright music 100.00 move from Core to Arts",
         "O-1 2026-11-01 Bright ot 200.00 claim from Daily",
         "S-1 2026-08-01 Bright speech 100.00 move from Old to Core",
       ]
-      expect you_pay(entered) == "0.00"
+      expect report_on(entered).you_pay() == "0.00"
     }
   })
 }
@@ -886,12 +874,12 @@ test "the first category pays once a claim has gone back and left it room" with 
       (kept, "Social 100.00 100.00 0.00 100.00"),
       (dropped, "Social 100.00 - - -"),
     ] {
-      expect printed_under("Change these claims", entered)
+      expect report_on(entered).rows_under("Change these claims")
         == ["S-1 2026-08-01 Bright speech 100.00 move from Therapy to Core"]
-      expect printed_under("Keep", entered).size == 4
-      expect printed_under("Keep", entered)[3]
+      expect report_on(entered).rows_under("Keep").size == 4
+      expect report_on(entered).rows_under("Keep")[3]
         == "Wed 2027-01-13 Fri 2027-01-15 Bright music 100.00 0.00 Arts 100.00"
-      expect printed_under("Categories", entered)[5] == social
+      expect report_on(entered).rows_under("Categories")[5] == social
     }
   })
 }

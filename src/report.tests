@@ -2,16 +2,13 @@ import ./families { Families }
 import ./model { Service, Step }
 import ./notice { Provider }
 import ./plan { Name }
+import ./printed { Printed }
 import ./reassess { reassess }
 import ./samples { category, date, session, situation_with }
 import ./situation { Session }
 
-// The rows of the table with this title, with one space between words.
-fn rows_under(title: Str, entered: Situation, today: Date) -> List<Text> {
-  printed = text(entered, reassess(entered, today), today)
-  found =
-    printed.split_text("\n\n").first_where(each => each.starts_with("{title}\n")) else return []
-  found.lines()[2..].map(line => line.words().list().join(" "))
+fn report_on(entered: Situation, today: Date) -> Printed {
+  Printed { text: text(entered, reassess(entered, today), today) }
 }
 
 // The later session, which is entered last, needs a month's notice and so has the earlier deadline.
@@ -26,7 +23,7 @@ fn crossed_deadlines(limit: Amount) -> Situation {
 }
 
 test "the most urgent cancellation comes first, even if its session is later" {
-  expect rows_under("Cancel", crossed_deadlines(0), date("2027-06-01")) == [
+  expect report_on(crossed_deadlines(0), date("2027-06-01")).rows_under("Cancel") == [
     "Thu 2027-06-10 Sat 2027-07-10 Camp respite 400.00 0.00 not enough left",
     "Thu 2027-06-24 Thu 2027-07-01 Clinic physio 100.00 0.00 not enough left",
   ]
@@ -35,7 +32,7 @@ test "the most urgent cancellation comes first, even if its session is later" {
 test "sessions that go ahead are listed by their own dates" {
   var entered = crossed_deadlines(500)
   entered.sessions.reverse()
-  expect rows_under("Keep", entered, date("2027-06-01")) == [
+  expect report_on(entered, date("2027-06-01")).rows_under("Keep") == [
     "Thu 2027-06-24 Thu 2027-07-01 Clinic physio 100.00 0.00 Core 100.00",
     "Thu 2027-06-10 Sat 2027-07-10 Camp respite 400.00 0.00 Core 400.00",
   ]
@@ -48,19 +45,10 @@ test "paying exactly the private budget is within it" {
     .contains("100.00 (within your private budget of 100.00)")
 }
 
-// The report's lines between the one that says what the family pays and the first table.
-fn warnings(entered: Situation, today: Date) -> List<Text> {
-  text(entered, reassess(entered, today), today)
-    .lines()[4..]
-    .split_where(line => line.is_empty())
-    .list()[0]
-    .map(line => Text(line))
-}
-
 test "a service's name can't break its line, or send commands to the terminal" {
   var entered = crossed_deadlines(0)
   entered.sessions[0].service = "phy\nsio\u{1b}[2J"
-  expect warnings(entered, date("2027-06-01"))
+  expect report_on(entered, date("2027-06-01")).warnings()
     == ["Check the spelling: neither plan names \"phy\u{fffd}sio\u{fffd}[2J\""]
 }
 
@@ -95,7 +83,7 @@ test "each service that neither plan names is pointed out once, in order of firs
       .filter(name => entered.original_plan.all(each => not each.services.has(name)))
       .filter(name => entered.revised_plan.all(each => not each.services.has(name)))
       .sorted_by(name => mentions.find(name) else panic("not mentioned"))
-    expect warnings(entered, today)
+    expect report_on(entered, today).warnings()
       == unnamed.map(name => "Check the spelling: neither plan names \"{name}\"")
         + past_warning(entered, today)
   }
@@ -116,7 +104,9 @@ test "no session before today is counted without a word" (families: Families, da
   for (before, first_asked) in families.with_repeats() {
     entered = Situation { ..before, invoices: [] }  // One that matched a booking would be refused.
     today = first_asked.plus_days(days_later) else panic("outside the calendar")
-    expect warnings(entered, today).filter(line => not line.starts_with("Check the spelling"))
+    expect report_on(entered, today)
+        .warnings()
+        .filter(line => not line.starts_with("Check the spelling"))
       == past_warning(entered, today)
   }
 }
@@ -149,7 +139,7 @@ test "each booking is printed under its decision, in order, with its deadline an
         .sorted_by(
           each => (if decision == :cancel { each.last_free_day } else { today }, each.session.date)
         )
-      rows = rows_under(title, entered, today)
+      rows = report_on(entered, today).rows_under(title)
       expect rows.size == listed.size
       for at, booking in listed {
         expect "{rows[at]} ".starts_with("{row_start(booking, today)} ")
@@ -160,7 +150,7 @@ test "each booking is printed under its decision, in order, with its deadline an
 
 test "each invoice is printed with who pays how much of it" (families: Families) {
   for (entered, today) in families.list() {
-    rows = rows_under("Paid invoices", entered, today)
+    rows = report_on(entered, today).rows_under("Paid invoices")
     expect rows.size == entered.invoices.size
     for at, each in reassess(entered, today).invoices {
       paid = each.invoice
@@ -192,7 +182,8 @@ const make_together: Str = "Ask the funder to make the moves together."
 data Change { invoice: Int, amount: Money, out_of: Text? = none, into: Text? = none }
 
 fn printed_changes(entered: Situation, today: Date) -> List<Change> {
-  rows = rows_under("Change these claims", entered, today).filter(row => row != make_together)
+  rows =
+    report_on(entered, today).rows_under("Change these claims").filter(row => row != make_together)
   rows.map(row => {
     words = row.words().map(word => Text(word))
     invoice = words[0].to_int() else panic("not an invoice's number")
@@ -247,7 +238,7 @@ test "repayments, moves and new claims are listed in turn, each in the order of 
       expect kind.map(each => each.invoice).is_sorted()
     }
 
-    expect rows_under("Change these claims", entered, today)[changes.size..]
+    expect report_on(entered, today).rows_under("Change these claims")[changes.size..]
       == if moves.size >= 2 { [Text(make_together)] } else { List<Text>() }
   }
 }
