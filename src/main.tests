@@ -1,23 +1,23 @@
 // These tests run the real main on a simulated machine.
 import tasks
 import server/scenarios { CommandResult, run_command, write_file }
+import ./bright { booked, closed_through, family, paid, therapy, weekly }
 import ./notice { Provider }
 import ./plan { Amount, Category, PlanYear }
 import ./printed { Printed }
-import ./repeats { Repeats, Weeks }
 import ./samples { category, date }
 import ./situation { Invoice, Session }
 
-const family: Str = embed "../examples/family.json"
-const advice: Str = embed "../examples/family.txt"
+const example_file: Str = embed "../examples/family.json"
+const example_report: Str = embed "../examples/family.txt"
 
 fn with_tool(scene: fn()) {
-  scenarios.run(main, autostart: false, files: [("in", family)], scene)
+  scenarios.run(main, autostart: false, files: [("in", example_file)], scene)
 }
 
 // Runs the command on the example, with one piece of it replaced.
 fn run_changed(before: Str, after: Str, today: Str = "2027-01-06") -> CommandResult {
-  write_file("changed", family.replace(before, after))
+  write_file("changed", example_file.replace(before, after))
   run_command("changed --today {today}")
 }
 
@@ -27,7 +27,7 @@ fn refusal(message: Str) -> CommandResult {
 
 test "the example gets its advice" with scenarios {
   with_tool(() => {
-    expect run_command("in --today 2027-01-06") == CommandResult { stdout: advice }
+    expect run_command("in --today 2027-01-06") == CommandResult { stdout: example_report }
   })
 }
 
@@ -82,33 +82,6 @@ test "a missing file or a bad date is a usage error" with scenarios {
   })
 }
 
-// Both plans have 200 for speech, and Bright asks for two days' notice or the whole price.
-fn with_bright(invoices: [Invoice], sessions: [Session]) -> Situation {
-  therapy = [category("Therapy", 200, "speech")]
-  Situation {
-    plan_year: PlanYear { starts: date("2026-07-01"), ends: date("2027-06-30") },
-    original_plan: therapy,
-    revised_plan: therapy,
-    providers: [Provider { name: "Bright", notice_days: 2 }],
-    invoices,
-    sessions,
-  }
-}
-
-fn paid(
-  number: Str,
-  on: Str,
-  claimed_from: Str? = none,
-  service: Str = "speech",
-  amount: Amount = 100,
-) -> Invoice {
-  Invoice { ..samples.invoice(number, service, amount, claimed_from, on), provider: "Bright" }
-}
-
-fn booked(on: Str, service: Str = "speech") -> Session {
-  Session { ..samples.session(service, 100, on), provider: "Bright" }
-}
-
 fn run_on(entered: Situation) -> CommandResult {
   write_file("entered", json.encode(entered))
   run_command("entered --today 2027-01-06")
@@ -118,7 +91,11 @@ fn report_on(entered: Situation) -> Printed { Printed { text: run_on(entered).st
 
 // Yesterday's session has been invoiced, and is still among the bookings.
 fn left_in_bookings() -> Situation {
-  with_bright([paid("B-1", "2027-01-05", "Therapy")], [booked("2027-01-05"), booked("2027-01-20")])
+  family(
+    [paid("B-1", "2027-01-05", "Therapy")],
+    [booked("2027-01-05"), booked("2027-01-20")],
+    plan: therapy(200),
+  )
 }
 
 const already_invoiced: Str =
@@ -152,7 +129,8 @@ test "a session at another price still matches, until it's marked separate" with
 
 test "marking a session separate changes nothing where no invoice matches it" with scenarios {
   with_tool(() => {
-    expect run_changed(`"price"`, `"separate": true, "price"`) == CommandResult { stdout: advice }
+    expect run_changed(`"price"`, `"separate": true, "price"`)
+      == CommandResult { stdout: example_report }
   })
 }
 
@@ -174,7 +152,7 @@ fn holidays_refusal(provider: Str) -> CommandResult {
 
 test "holidays are refused unless the provider counts business days" with scenarios {
   with_tool(() => {
-    var entered = with_bright([], [booked("2027-01-11")])
+    var entered = family(sessions: [booked("2027-01-11")], plan: therapy(200))
     entered.providers[0].holidays = [date("2027-01-08")]
     expect run_on(entered) == holidays_refusal("Bright")
 
@@ -190,15 +168,16 @@ test "holidays are refused unless the provider counts business days" with scenar
 test "an empty list of holidays is fine with calendar days" with scenarios {
   with_tool(() => {
     expect run_changed(`"notice_days": 14`, `"notice_days": 14, "holidays": []`)
-      == CommandResult { stdout: advice }
+      == CommandResult { stdout: example_report }
   })
 }
 
 test "a service that neither plan names is pointed out, and the advice stays" with scenarios {
   with_tool(() => {
-    var entered = with_bright(
+    var entered = family(
       [paid("S-1", "2026-08-01", service: "swimming", amount: 40)],
       [booked("2027-01-20", "speach"), booked("2027-01-27", "speach")],
+      plan: therapy(200),
     )
     expect report_on(entered).rows_under("Cancel") == [
       "Mon 2027-01-18 Wed 2027-01-20 Bright speach 100.00 0.00 no category allows it",
@@ -220,12 +199,11 @@ test "a service that neither plan names is pointed out, and the advice stays" wi
 
 test "a repayment is listed before the claim that it makes room for" with scenarios {
   with_tool(() => {
-    entered = Situation {
-      ..with_bright([paid("B-1", "2026-08-01"), paid("M-1", "2026-09-01", "Therapy", "music")], []),
-      original_plan: [category("Therapy", 100, "speech music")],
-      revised_plan: [category("Therapy", 100, "speech")],
-    }
-
+    entered = family(
+      [paid("B-1", "2026-08-01"), paid("M-1", "2026-09-01", "Therapy", "music")],
+      plan: [category("Therapy", 100, "speech music")],
+      revised_plan: therapy(100),
+    )
     expect report_on(entered).rows_under("Change these claims") == [
       "M-1 2026-09-01 Bright music 100.00 repay to Therapy",
       "B-1 2026-08-01 Bright speech 100.00 claim from Therapy",
@@ -240,12 +218,11 @@ test "moves are listed before new claims, and are to be made together" with scen
       paid("B-2", "2026-08-01", "Therapy"),
       paid("O-1", "2026-09-01", "Core", "ot"),
     ]
-    entered = Situation {
-      ..with_bright(invoices, []),
-      original_plan: [category("Therapy", 100, "speech ot"), category("Core", 100, "speech ot")],
+    entered = family(
+      invoices,
+      plan: [category("Therapy", 100, "speech ot"), category("Core", 100, "speech ot")],
       revised_plan: [category("Therapy", 100, "ot"), category("Core", 150, "speech")],
-    }
-
+    )
     expect report_on(entered).rows_under("Change these claims") == [
       "B-2 2026-08-01 Bright speech 100.00 move from Therapy to Core",
       "O-1 2026-09-01 Bright ot 100.00 move from Core to Therapy",
@@ -255,27 +232,13 @@ test "moves are listed before new claims, and are to be made together" with scen
   })
 }
 
-// The revision starts on the first of January.
-fn revised(
-  original_plan: [Category],
-  revised_plan: [Category],
-  invoices: [Invoice],
-  sessions: [Session] = [],
-) -> Situation {
-  Situation {
-    ..with_bright(invoices, sessions),
-    original_plan,
-    revised_plan,
-    revision_starts: date("2027-01-01"),
-  }
-}
-
 fn music_dropped(invoiced_on: Str) -> Situation {
-  revised(
-    [category("Therapy", 400, "speech music")],
-    [category("Therapy", 200, "speech")],
+  family(
     [paid("M-1", invoiced_on, "Therapy", "music")],
     [booked("2027-01-20"), booked("2027-01-27")],
+    plan: [category("Therapy", 400, "speech music")],
+    revised_plan: therapy(200),
+    revision_starts: "2027-01-01",
   )
 }
 
@@ -304,10 +267,11 @@ test "the revised plan applies from its very first day" with scenarios {
 }
 
 fn cut_below_spending() -> Situation {
-  revised(
-    [category("Therapy", 400, "speech music")],
-    [category("Therapy", 150, "speech")],
+  family(
     [paid("M-1", "2026-08-01", "Therapy", "music"), paid("M-2", "2026-09-01", "Therapy", "music")],
+    plan: [category("Therapy", 400, "speech music")],
+    revised_plan: therapy(150),
+    revision_starts: "2027-01-01",
   )
 }
 
@@ -322,13 +286,13 @@ test "earlier spending that's over the revised limit is repaid" with scenarios {
 
 test "a dropped category pays until the revision starts, up to its original limit" with scenarios {
   with_tool(() => {
-    var entered = revised(
-      [category("Therapy", 100, "speech"), category("Arts", 150, "music")],
-      [category("Therapy", 200, "speech ot")],
+    var entered = family(
       [paid("O-1", "2026-10-01", service: "ot")],
       [booked("2027-01-20", "music"), booked("2027-01-27", "music"), booked("2027-02-01", "music")],
+      plan: [category("Therapy", 100, "speech"), category("Arts", 150, "music")],
+      revised_plan: [category("Therapy", 200, "speech ot")],
+      revision_starts: "2027-02-01",
     )
-    entered.revision_starts = date("2027-02-01")
     expect report_on(entered).rows_under("Paid invoices")
       == ["O-1 2026-10-01 Bright ot 100.00 100.00 no category allows it"]
     expect report_on(entered).rows_under("Keep")
@@ -348,10 +312,11 @@ test "a dropped category pays until the revision starts, up to its original limi
 test "the revised plan's categories pay first, and then the dropped ones in their order"
     with scenarios {
   with_tool(() => {
-    entered = revised(
-      ["Old", "B", "Aged", "A"].map(name => category(name, 30, "speech")),
-      ["New", "A", "B"].map(name => category(name, 30, "speech")),
+    entered = family(
       [paid("B-1", "2026-08-01", amount: 40), paid("B-2", "2026-09-01", amount: 60)],
+      plan: ["Old", "B", "Aged", "A"].map(name => category(name, 30, "speech")),
+      revised_plan: ["New", "A", "B"].map(name => category(name, 30, "speech")),
+      revision_starts: "2027-01-01",
     )
     expect report_on(entered).rows_under("Change these claims") == [
       "B-1 2026-08-01 Bright speech 30.00 claim from A",
@@ -380,7 +345,7 @@ test "the revision has to start within the plan year" with scenarios {
 
 test "the example keeps its music claim if the revision starts in January" with scenarios {
   with_tool(() => {
-    example = json.decode_strict<Situation>(family)
+    example = json.decode_strict<Situation>(example_file)
     entered = Situation { ..example, revision_starts: date("2027-01-01") }
     expect report_on(entered).rows_under("Change these claims") == [
       "OT-31 2026-09-03 Hands On OT occupational 540.00 move from Therapy to Core",
@@ -398,15 +363,15 @@ test "the example keeps its music claim if the revision starts in January" with 
   })
 }
 
-fn closed_through(day: Str, entered: Situation) -> Situation {
-  Situation { ..entered, claims_closed_through: date(day) }
-}
-
 test "a closed claim isn't moved, even to make room for a session" with scenarios {
   with_tool(() => {
     both = [category("Therapy", 100, "speech ot"), category("Core", 100, "ot")]
-    entered =
-      revised(both, both, [paid("O-1", "2026-09-30", "Therapy", "ot")], [booked("2027-01-20")])
+    entered = family(
+      [paid("O-1", "2026-09-30", "Therapy", "ot")],
+      [booked("2027-01-20")],
+      plan: both,
+      revision_starts: "2027-01-01",
+    )
 
     open = closed_through("2026-09-29", entered)
     expect report_on(open).rows_under("Change these claims")
@@ -425,10 +390,11 @@ test "a closed claim isn't moved, even to make room for a session" with scenario
 
 test "nothing more is claimed for a day that's closed" with scenarios {
   with_tool(() => {
-    both = [category("Therapy", 500, "speech")]
     invoices = [paid("B-1", "2026-08-01", "Therapy"), paid("B-2", "2026-10-01")]
-    var entered =
-      closed_through("2026-09-30", revised(both, both, invoices, [booked("2026-09-15")]))
+    var entered = closed_through(
+      "2026-09-30",
+      family(invoices, [booked("2026-09-15")], plan: therapy(500), revision_starts: "2027-01-01"),
+    )
     entered.invoices[0].claimed[0].amount = 60
     expect report_on(entered).rows_under("Change these claims")
       == ["B-2 2026-10-01 Bright speech 100.00 claim from Therapy"]
@@ -463,20 +429,7 @@ test "claims can only be closed through a day that has passed" with scenarios {
   })
 }
 
-// Both plans have 300 for speech.
-fn standing(sessions: [Session]) -> Situation {
-  therapy = [category("Therapy", 300, "speech")]
-  Situation { ..with_bright([], sessions), original_plan: therapy, revised_plan: therapy }
-}
-
-fn weekly(from: Str, until: Str, every_weeks: Weeks = 1, except: [Str] = []) -> Session {
-  Session {
-    ..booked(from),
-    repeats: Repeats { until: date(until), every_weeks, except: except.map(day => date(day)) },
-  }
-}
-
-fn five_tuesdays() -> Situation { standing([weekly("2027-01-12", "2027-02-09")]) }
+fn five_tuesdays() -> Situation { family(sessions: [weekly("2027-01-12", "2027-02-09")]) }
 
 test "each day of a booking that repeats gets its own decision and its own row" with scenarios {
   with_tool(() => {
@@ -497,20 +450,20 @@ test "each day of a booking that repeats gets its own decision and its own row" 
 
 test "no session is counted after a booking's last day" with scenarios {
   with_tool(() => {
-    four = standing([weekly("2027-01-12", "2027-02-08")])
+    four = family(sessions: [weekly("2027-01-12", "2027-02-08")])
     expect report_on(four).days_under("Keep").size == 3
       and report_on(four).days_under("Cancel") == ["2027-02-02"]
-    expect run_on(standing([weekly("2027-01-12", "2027-01-12")]))
-      == run_on(standing([booked("2027-01-12")]))
+    expect run_on(family(sessions: [weekly("2027-01-12", "2027-01-12")]))
+      == run_on(family(sessions: [booked("2027-01-12")]))
   })
 }
 
 test "a booking may skip weeks, and have days off" with scenarios {
   with_tool(() => {
-    fortnightly = standing([weekly("2027-01-12", "2027-02-09", every_weeks: 2)])
+    fortnightly = family(sessions: [weekly("2027-01-12", "2027-02-09", every_weeks: 2)])
     expect report_on(fortnightly).days_under("Keep") == ["2027-01-12", "2027-01-26", "2027-02-09"]
     with_breaks =
-      standing([weekly("2027-01-12", "2027-02-09", except: ["2027-01-12", "2027-01-26"])])
+      family(sessions: [weekly("2027-01-12", "2027-02-09", except: ["2027-01-12", "2027-01-26"])])
     expect report_on(with_breaks).days_under("Keep") == ["2027-01-19", "2027-02-02", "2027-02-09"]
     for entered in [fortnightly, with_breaks] {
       expect report_on(entered).rows_under("Cancel").is_empty()
@@ -522,10 +475,10 @@ test "a booking may skip weeks, and have days off" with scenarios {
 test "a booking whose days are all off adds nothing, though its names are checked" with scenarios {
   with_tool(() => {
     var entered =
-      standing([weekly("2027-01-12", "2027-01-19", except: ["2027-01-12", "2027-01-19"])])
+      family(sessions: [weekly("2027-01-12", "2027-01-19", except: ["2027-01-12", "2027-01-19"])])
     entered.sessions[0].service = "swimming"
     entered.priorities = ["swimming"]
-    expect run_on(entered) == run_on(standing([]))
+    expect run_on(entered) == run_on(family())
 
     entered.sessions[0].provider = "Brite"
     expect run_on(entered) == refusal(`a session is with "Brite", who isn't among the providers`)
@@ -544,7 +497,7 @@ test "every session of an essential booking goes ahead" with scenarios {
 
 test "a provider's holiday moves a deadline, and doesn't take a day off" with scenarios {
   with_tool(() => {
-    var entered = standing([weekly("2027-01-20", "2027-02-03")])
+    var entered = family(sessions: [weekly("2027-01-20", "2027-02-03")])
     entered.providers[0].counting = :business_days
     entered.providers[0].holidays = [date("2027-01-26")]
     expect report_on(entered).rows_under("Keep") == [
@@ -560,7 +513,8 @@ test "a provider's holiday moves a deadline, and doesn't take a day off" with sc
 
 test "each day of a booking comes under the plan that's in force on it" with scenarios {
   with_tool(() => {
-    var entered = standing([Session { ..weekly("2027-01-13", "2027-01-27"), service: "music" }])
+    var entered =
+      family(sessions: [Session { ..weekly("2027-01-13", "2027-01-27"), service: "music" }])
     entered.original_plan[0].services.push("music")
     entered.revision_starts = date("2027-01-20")
     expect report_on(entered).days_under("Keep") == ["2027-01-13"]
@@ -573,7 +527,7 @@ test "each day of a booking comes under the plan that's in force on it" with sce
 
 test "in a tie, each day of a booking has its entry's place" with scenarios {
   with_tool(() => {
-    var entered = standing([
+    var entered = family(sessions: [
       weekly("2027-01-12", "2027-01-26"),
       Session { ..booked("2027-01-26"), provider: "Clear" },
     ])
@@ -589,14 +543,14 @@ test "in a tie, each day of a booking has its entry's place" with scenarios {
 
 test "the example gets the same advice with its standing bookings entered once" with scenarios {
   with_tool(() => {
-    once = family.lines()
+    once = example_file.lines()
       .filter(line => not line.contains("2027-02-03") and not line.contains("2027-02-08"))
       .join("\n")
       .replace(`"2027-01-20"`, `"2027-01-20", "repeats": {"until": "2027-02-03", "every_weeks": 2}`)
       .replace(`"2027-01-11"`, `"2027-01-11", "repeats": {"until": "2027-02-08", "every_weeks": 4}`)
     expect json.decode_strict<Situation>(once).sessions.size == 7
     write_file("once", once)
-    expect run_command("once --today 2027-01-06") == CommandResult { stdout: advice }
+    expect run_command("once --today 2027-01-06") == CommandResult { stdout: example_report }
   })
 }
 
@@ -605,7 +559,7 @@ const paid_week: Str = `invoice B-1 matches a standing booking on 2027-01-05; ad
 
 test "any day of a booking that matches an invoice is refused, until it's off" with scenarios {
   with_tool(() => {
-    var entered = standing([weekly("2026-12-29", "2027-01-12")])
+    var entered = family(sessions: [weekly("2026-12-29", "2027-01-12")])
     entered.invoices = [paid("B-1", "2027-01-05", "Therapy")]
     expect run_on(entered) == refusal(paid_week)
 
@@ -619,7 +573,7 @@ test "any day of a booking that matches an invoice is refused, until it's off" w
 test "a paid day of a standing booking is to be taken off, which keeps the weeks to come"
     with scenarios {
   with_tool(() => {
-    var entered = standing([weekly("2027-01-05", "2027-01-19")])
+    var entered = family(sessions: [weekly("2027-01-05", "2027-01-19")])
     entered.invoices = [paid("B-1", "2027-01-05")]
     expect run_on(entered) == refusal(paid_week)
 
@@ -639,7 +593,8 @@ test "a paid day of a standing booking is to be taken off, which keeps the weeks
 
 test "a standing booking can't be marked separate" with scenarios {
   with_tool(() => {
-    var entered = standing([Session { ..weekly("2027-01-12", "2027-01-19"), separate: true }])
+    var entered =
+      family(sessions: [Session { ..weekly("2027-01-12", "2027-01-19"), separate: true }])
     expect run_on(entered) == refusal(
       `the booking with "Bright" from 2027-01-12 repeats, so it can't be marked "separate"; `
         + `put the one day in its "except", and enter it by itself`
@@ -658,13 +613,11 @@ fn check_past(count: Int, first: Str) -> Text {
 test "past sessions that may be on a month's invoice are pointed out, and the advice stays"
     with scenarios {
   with_tool(() => {
-    therapy = [category("Therapy", 600, "speech")]
-    var entered = Situation {
-      ..with_bright([paid("B-1", "2026-12-31", amount: 400)], [weekly("2026-12-08", "2027-01-12")]),
-      original_plan: therapy,
-      revised_plan: therapy,
-    }
-
+    var entered = family(
+      [paid("B-1", "2026-12-31", amount: 400)],
+      [weekly("2026-12-08", "2027-01-12")],
+      plan: therapy(600),
+    )
     expect report_on(entered).you_pay() == "300.00"
       and report_on(entered).days_under("Cancel") == ["2027-01-12"]
     expect report_on(entered).warnings() == [check_past(5, "2026-12-08")]
@@ -683,15 +636,16 @@ test "past sessions that may be on a month's invoice are pointed out, and the ad
 test "the line about past sessions follows those about spelling, and leaves out today's"
     with scenarios {
   with_tool(() => {
-    expect report_on(standing([booked("2027-01-05"), booked("2026-12-30", "music")])).warnings()
+    expect report_on(family(sessions: [booked("2027-01-05"), booked("2026-12-30", "music")]))
+        .warnings()
       == [`Check the spelling: neither plan names "music"`, check_past(2, "2026-12-30")]
-    expect report_on(standing([booked("2027-01-06")])).warnings().is_empty()
+    expect report_on(family(sessions: [booked("2027-01-06")])).warnings().is_empty()
   })
 }
 
 test "a past day that's off isn't pointed out, and a second session on it is" with scenarios {
   with_tool(() => {
-    var entered = standing([weekly("2027-01-05", "2027-01-19", except: ["2027-01-05"])])
+    var entered = family(sessions: [weekly("2027-01-05", "2027-01-19", except: ["2027-01-05"])])
     entered.invoices = [paid("B-1", "2027-01-05")]
     expect report_on(entered).warnings().is_empty()
 
@@ -706,7 +660,7 @@ test "an invoice from outside the plan year is refused, claimed, closed or not" 
       "invoice B-1 is dated 2026-06-20, which is outside the plan year; "
         + "check the date or leave it out"
     )
-    var entered = Situation { ..standing([]), invoices: [paid("B-1", "2026-06-20", "Therapy")] }
+    var entered = family([paid("B-1", "2026-06-20", "Therapy")])
     expect run_on(entered) == outside
     expect run_on(closed_through("2026-09-30", entered)) == outside
     expect run_on(Situation { ..entered, invoices: [paid("B-1", "2026-06-20")] }) == outside
@@ -720,8 +674,8 @@ test "an invoice from outside the plan year is refused, claimed, closed or not" 
 
 test "a session after the plan year is refused, and one on its last day isn't" with scenarios {
   with_tool(() => {
-    expect report_on(standing([booked("2027-06-30")])).days_under("Keep") == ["2027-06-30"]
-    expect run_on(standing([booked("2027-07-01")])) == refusal(
+    expect report_on(family(sessions: [booked("2027-06-30")])).days_under("Keep") == ["2027-06-30"]
+    expect run_on(family(sessions: [booked("2027-07-01")])) == refusal(
       `the session with "Bright" on 2027-07-01 is outside the plan year; `
         + "check the date or leave it out"
     )
@@ -737,17 +691,19 @@ fn runs_outside(day: Str) -> CommandResult {
 
 test "a booking is refused for its first day outside the plan year that isn't off" with scenarios {
   with_tool(() => {
-    expect run_on(standing([weekly("2027-06-22", "2027-07-13")])) == runs_outside("2027-07-06")
-    expect run_on(standing([weekly("2027-06-22", "2027-07-13", except: ["2027-07-06"])]))
+    expect run_on(family(sessions: [weekly("2027-06-22", "2027-07-13")]))
+      == runs_outside("2027-07-06")
+    expect run_on(family(sessions: [weekly("2027-06-22", "2027-07-13", except: ["2027-07-06"])]))
       == runs_outside("2027-07-13")
-    expect run_on(standing([weekly("2026-06-23", "2026-07-14")])) == runs_outside("2026-06-23")
+    expect run_on(family(sessions: [weekly("2026-06-23", "2026-07-14")]))
+      == runs_outside("2026-06-23")
 
     for entry in [
       weekly("2027-06-22", "2027-07-05"),
       weekly("2027-06-22", "2027-07-13", except: ["2027-07-06", "2027-07-13"]),
     ] {
-      expect report_on(standing([entry])).days_under("Keep") == ["2027-06-22", "2027-06-29"]
-      expect report_on(standing([entry])).rows_under("Cancel").is_empty()
+      expect report_on(family(sessions: [entry])).days_under("Keep") == ["2027-06-22", "2027-06-29"]
+      expect report_on(family(sessions: [entry])).rows_under("Cancel").is_empty()
     }
   })
 }
@@ -755,12 +711,12 @@ test "a booking is refused for its first day outside the plan year that isn't of
 test "a booking has to end from 0 to 366 days after it begins" with scenarios {
   with_tool(() => {
     for until in ["2027-01-11", "2028-01-14", "0000-01-01", "9999-12-31"] {
-      expect run_on(standing([weekly("2027-01-12", until)])) == refusal(
+      expect run_on(family(sessions: [weekly("2027-01-12", until)])) == refusal(
         `the booking with "Bright" from 2027-01-12 needs an "until" that's 0 to 366 days after that`
       )
     }
 
-    var longest = standing([weekly("2027-01-12", "2028-01-13")])
+    var longest = family(sessions: [weekly("2027-01-12", "2028-01-13")])
     expect run_on(longest) == runs_outside("2027-07-06")
     longest.plan_year.ends = date("2028-01-11")
     expect report_on(longest).days_under("Keep").size == 3
@@ -778,7 +734,8 @@ test "a day off has to be one that the booking falls on" with scenarios {
       ("2027-01-05", 1),
       ("2027-01-19", 2),
     ] {
-      entered = standing([weekly("2027-01-12", "2027-02-09", every_weeks, ["2027-01-26", day])])
+      entered =
+        family(sessions: [weekly("2027-01-12", "2027-02-09", every_weeks, ["2027-01-26", day])])
       expect run_on(entered) == refusal(
         "the booking with \"Bright\" from 2027-01-12 has {day} in \"except\", "
           + "but doesn't fall on that day"
@@ -796,7 +753,7 @@ test "a booking repeats every 1 to 52 whole weeks, and a mistake in its fields i
     with scenarios {
   with_tool(() => {
     expect run_repeating(`"until": "2027-06-30", "every_weeks": 52`)
-      == CommandResult { stdout: advice }
+      == CommandResult { stdout: example_report }
     for weeks in ["0", "-1", "53"] {
       expect run_repeating(`"until": "2027-06-30", "every_weeks": ` + weeks)
         == refusal(`"sessions[0].repeats.every_weeks": must be 1 to 52`)
@@ -833,7 +790,7 @@ test "a claim that was split in being moved goes back whole, in any order of ent
         paid("S-1", "2026-08-01", "Old"),
         paid("O-1", "2026-11-01", service: "ot", amount: 200),
       ]
-      var entered = Situation { ..with_bright([], []), original_plan, revised_plan }
+      var entered = family(plan: original_plan, revised_plan: revised_plan)
       for orders_of_rest in [24, 6, 2, 1, 1] {
         entered.invoices.push(left.remove(order / orders_of_rest % left.size))
       }
@@ -867,7 +824,7 @@ test "the first category pays once a claim has gone back and left it room" with 
       booked("2027-01-14", "ot"),
       booked("2027-01-15", "music"),
     ]
-    kept = Situation { ..with_bright(invoices, sessions), original_plan: both, revised_plan: both }
+    kept = family(invoices, sessions, plan: both)
     dropped = Situation { ..kept, revised_plan: both[..5], revision_starts: date("2027-02-01") }
 
     for (entered, social) in [
@@ -886,7 +843,7 @@ test "the first category pays once a claim has gone back and left it room" with 
 
 // Changes one byte of the example, and expects advice or a refusal.
 test "damaged input doesn't crash or hang the library" (position: u16, new_byte: u8, today: Date) {
-  var input = copy family.bytes
+  var input = copy example_file.bytes
   input[Int(position) % input.size] = new_byte
   situation = json.decode_strict<Situation>(input) catch _ { return }
   _ = tasks.isolated(limits: tasks.Limits { cpu: :total(5s), memory: 1 << 28 }, () => {

@@ -7,7 +7,7 @@ fn advice(entered: Situation) -> List<(Decision, Amount)> {
 }
 
 // One category allows both services. A session before June 8 costs half its price to cancel.
-fn booked(limit: Amount, sessions: [Session], private_budget: Amount = 0) -> Situation {
+fn with_one_category(limit: Amount, sessions: [Session], private_budget: Amount = 0) -> Situation {
   Situation {
     ..situation_with([category("Core", limit, "device physio")]),
     sessions,
@@ -68,8 +68,8 @@ test "a priority is funded first, and then the earliest sessions" {
     session("physio", 100, "2027-07-01"),
     session("device", 100, "2027-09-01"),
   ]
-  expect advice(booked(200, sessions)) == [(:cancel, 0), (:keep, 0), (:keep, 0)]
-  expect on_june_1(booked(200, sessions)).bookings[0].last_free_day == date("2027-07-25")
+  expect advice(with_one_category(200, sessions)) == [(:cancel, 0), (:keep, 0), (:keep, 0)]
+  expect on_june_1(with_one_category(200, sessions)).bookings[0].last_free_day == date("2027-07-25")
 }
 
 test "an essential session outranks a priority, and goes ahead over the private budget" {
@@ -77,7 +77,7 @@ test "an essential session outranks a priority, and goes ahead over the private 
     session("device", 100, "2027-07-01"),
     session("physio", 150, "2027-08-01", essential: true),
   ]
-  expect advice(booked(100, sessions)) == [(:cancel, 0), (:pay_privately, 50)]
+  expect advice(with_one_category(100, sessions)) == [(:cancel, 0), (:pay_privately, 50)]
 }
 
 test "sessions that must go ahead are funded by priority and then by date" {
@@ -86,17 +86,19 @@ test "sessions that must go ahead are funded by priority and then by date" {
     session("device", 100, "2027-09-01", essential: true),
     session("device", 100, "2027-08-01", essential: true),
   ]
-  expect advice(booked(150, sessions)) == [(:pay_privately, 100), (:pay_privately, 50), (:keep, 0)]
+  expect advice(with_one_category(150, sessions))
+    == [(:pay_privately, 100), (:pay_privately, 50), (:keep, 0)]
 }
 
 test "the private budget tops up a priority, to the cent" {
   sessions = [session("device", 100, "2027-07-01"), session("physio", 50, "2027-07-01")]
-  expect advice(booked(90, sessions, private_budget: 10)) == [(:pay_privately, 10), (:cancel, 0)]
-  expect advice(booked(90, sessions, private_budget: 9.99)) == [(:cancel, 0), (:keep, 0)]
+  expect advice(with_one_category(90, sessions, private_budget: 10))
+    == [(:pay_privately, 10), (:cancel, 0)]
+  expect advice(with_one_category(90, sessions, private_budget: 9.99)) == [(:cancel, 0), (:keep, 0)]
 }
 
 test "unfunded invoices and fees come out of the private budget first" {
-  var entered = booked(
+  var entered = with_one_category(
     0,
     [session("device", 30, "2027-07-01"), session("physio", 100, "2027-06-02")],
     private_budget: 100,
@@ -108,8 +110,8 @@ test "unfunded invoices and fees come out of the private budget first" {
 
 test "a session that's past its free day is kept unless the fee is cheaper" {
   sessions = [session("device", 50, "2027-06-08"), session("physio", 100, "2027-06-07")]
-  expect advice(booked(50, sessions)) == [(:cancel, 0), (:pay_privately, 50)]
-  expect advice(booked(49.99, sessions)) == [(:cancel, 0), (:cancel, 50)]
+  expect advice(with_one_category(50, sessions)) == [(:cancel, 0), (:pay_privately, 50)]
+  expect advice(with_one_category(49.99, sessions)) == [(:cancel, 0), (:cancel, 50)]
 }
 
 test "over the private budget, a session is canceled if its funding saves more on another" {
@@ -130,17 +132,17 @@ test "where canceling either of two sessions would meet the budget, the less imp
     session("device", 100, "2027-06-03"),
     session("physio", 200, "2027-06-04"),
   ]
-  expect advice(booked(300, sessions, private_budget: 50))
+  expect advice(with_one_category(300, sessions, private_budget: 50))
     == [(:cancel, 50), (:keep, 0), (:keep, 0)]
 }
 
 test "a session that has been held, or costs nothing, is never canceled" {
   sessions = [session("physio", 100, "2027-05-31"), session("swimming", 0, "2027-07-01")]
-  expect advice(booked(0, sessions)) == [(:pay_privately, 100), (:keep, 0)]
+  expect advice(with_one_category(0, sessions)) == [(:pay_privately, 100), (:keep, 0)]
 }
 
 test "a session after the plan year is refused" {
-  entered = booked(500, [session("device", 100, "2028-01-01")])
+  entered = with_one_category(500, [session("device", 100, "2028-01-01")])
   expect advice(entered) fails :session_outside_plan_year("Clinic", _)
 }
 
