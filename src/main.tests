@@ -1,27 +1,34 @@
-// These tests run the real main on a simulated machine.
+// These tests run the real main on a simulated machine. So do those in scenes/, which has a file
+// for each topic and uses the helpers here.
 import tasks
 import server/scenarios { CommandResult, run_command, write_file }
 import ./bright { booked, closed_through, family, paid, therapy, weekly }
 import ./notice { Provider }
-import ./plan { Amount, Category, PlanYear }
 import ./printed { Printed }
 import ./samples { category, date }
 import ./situation { Invoice, Session }
 
-const example_file: Str = embed "../examples/family.json"
-const example_report: Str = embed "../examples/family.txt"
+pub const example_file: Str = embed "../examples/family.json"
+pub const example_report: Str = embed "../examples/family.txt"
 
-fn with_tool(scene: fn()) {
+pub fn with_tool(scene: fn()) {
   scenarios.run(main, autostart: false, files: [("in", example_file)], scene)
 }
 
 // Runs the command on the example, with one piece of it replaced.
-fn run_changed(before: Str, after: Str, today: Str = "2027-01-06") -> CommandResult {
+pub fn run_changed(before: Str, after: Str, today: Str = "2027-01-06") -> CommandResult {
   write_file("changed", example_file.replace(before, after))
   run_command("changed --today {today}")
 }
 
-fn refusal(message: Str) -> CommandResult {
+pub fn run_on(entered: Situation) -> CommandResult {
+  write_file("entered", json.encode(entered))
+  run_command("entered --today 2027-01-06")
+}
+
+pub fn report_on(entered: Situation) -> Printed { Printed { text: run_on(entered).stdout } }
+
+pub fn refusal(message: Str) -> CommandResult {
   CommandResult { exit_code: 1, stderr: "reassess: {message}\n" }
 }
 
@@ -81,13 +88,6 @@ test "a missing file or a bad date is a usage error" with scenarios {
     expect run_command("in --today tomorrow").exit_code == 2
   })
 }
-
-fn run_on(entered: Situation) -> CommandResult {
-  write_file("entered", json.encode(entered))
-  run_command("entered --today 2027-01-06")
-}
-
-fn report_on(entered: Situation) -> Printed { Printed { text: run_on(entered).stdout } }
 
 // Yesterday's session has been invoiced, and is still among the bookings.
 fn left_in_bookings() -> Situation {
@@ -194,238 +194,6 @@ test "a service that neither plan names is pointed out, and the advice stays" wi
     entered.original_plan[0].services.push("swimming")
     expect report_on(entered).summary()[1..]
       == [you_pay, `Check the spelling: neither plan names "speach"`]
-  })
-}
-
-test "a repayment is listed before the claim that it makes room for" with scenarios {
-  with_tool(() => {
-    entered = family(
-      [paid("B-1", "2026-08-01"), paid("M-1", "2026-09-01", "Therapy", "music")],
-      plan: [category("Therapy", 100, "speech music")],
-      revised_plan: therapy(100),
-    )
-    expect report_on(entered).rows_under("Change these claims") == [
-      "M-1 2026-09-01 Bright music 100.00 repay to Therapy",
-      "B-1 2026-08-01 Bright speech 100.00 claim from Therapy",
-    ]
-  })
-}
-
-test "moves are listed before new claims, and are to be made together" with scenarios {
-  with_tool(() => {
-    invoices = [
-      paid("B-1", "2026-07-10", amount: 50),
-      paid("B-2", "2026-08-01", "Therapy"),
-      paid("O-1", "2026-09-01", "Core", "ot"),
-    ]
-    entered = family(
-      invoices,
-      plan: [category("Therapy", 100, "speech ot"), category("Core", 100, "speech ot")],
-      revised_plan: [category("Therapy", 100, "ot"), category("Core", 150, "speech")],
-    )
-    expect report_on(entered).rows_under("Change these claims") == [
-      "B-2 2026-08-01 Bright speech 100.00 move from Therapy to Core",
-      "O-1 2026-09-01 Bright ot 100.00 move from Core to Therapy",
-      "B-1 2026-07-10 Bright speech 50.00 claim from Core",
-      "Ask the funder to make the moves together.",
-    ]
-  })
-}
-
-fn music_dropped(invoiced_on: Str) -> Situation {
-  family(
-    [paid("M-1", invoiced_on, "Therapy", "music")],
-    [booked("2027-01-20"), booked("2027-01-27")],
-    plan: [category("Therapy", 400, "speech music")],
-    revised_plan: therapy(200),
-    revision_starts: "2027-01-01",
-  )
-}
-
-test "a claim from before the revision stays, and counts against the revised limit" with scenarios {
-  with_tool(() => {
-    entered = music_dropped("2026-12-31")
-    expect report_on(entered).rows_under("Change these claims").is_empty()
-    expect report_on(entered).rows_under("Keep")
-      == ["Mon 2027-01-18 Wed 2027-01-20 Bright speech 100.00 0.00 Therapy 100.00"]
-    expect report_on(entered).rows_under("Cancel")
-      == ["Mon 2027-01-25 Wed 2027-01-27 Bright speech 100.00 0.00 not enough left"]
-    expect report_on(entered).you_pay() == "0.00"
-  })
-}
-
-test "the revised plan applies from its very first day" with scenarios {
-  with_tool(() => {
-    entered = music_dropped("2027-01-01")
-    expect report_on(entered).rows_under("Change these claims")
-      == ["M-1 2027-01-01 Bright music 100.00 repay to Therapy"]
-    expect report_on(entered).rows_under("Paid invoices")
-      == ["M-1 2027-01-01 Bright music 100.00 100.00 no category allows it"]
-    expect report_on(entered).rows_under("Keep").size == 2
-      and report_on(entered).you_pay() == "100.00"
-  })
-}
-
-fn cut_below_spending() -> Situation {
-  family(
-    [paid("M-1", "2026-08-01", "Therapy", "music"), paid("M-2", "2026-09-01", "Therapy", "music")],
-    plan: [category("Therapy", 400, "speech music")],
-    revised_plan: therapy(150),
-    revision_starts: "2027-01-01",
-  )
-}
-
-test "earlier spending that's over the revised limit is repaid" with scenarios {
-  with_tool(() => {
-    expect report_on(cut_below_spending()).rows_under("Change these claims")
-      == ["M-2 2026-09-01 Bright music 50.00 repay to Therapy"]
-    expect report_on(cut_below_spending()).rows_under("Paid invoices")[1]
-      == "M-2 2026-09-01 Bright music 100.00 50.00 Therapy 50.00; not enough left"
-  })
-}
-
-test "a dropped category pays until the revision starts, up to its original limit" with scenarios {
-  with_tool(() => {
-    var entered = family(
-      [paid("O-1", "2026-10-01", service: "ot")],
-      [booked("2027-01-20", "music"), booked("2027-01-27", "music"), booked("2027-02-01", "music")],
-      plan: [category("Therapy", 100, "speech"), category("Arts", 150, "music")],
-      revised_plan: [category("Therapy", 200, "speech ot")],
-      revision_starts: "2027-02-01",
-    )
-    expect report_on(entered).rows_under("Paid invoices")
-      == ["O-1 2026-10-01 Bright ot 100.00 100.00 no category allows it"]
-    expect report_on(entered).rows_under("Keep")
-      == ["Mon 2027-01-18 Wed 2027-01-20 Bright music 100.00 0.00 Arts 100.00"]
-    expect report_on(entered).rows_under("Cancel") == [
-      "Mon 2027-01-25 Wed 2027-01-27 Bright music 100.00 0.00 not enough left",
-      "Sat 2027-01-30 Mon 2027-02-01 Bright music 100.00 0.00 no category allows it",
-    ]
-    expect report_on(entered).rows_under("Categories")
-      == ["Therapy 100.00 200.00 0.00 200.00", "Arts 150.00 - 100.00 -"]
-
-    entered.sessions.clear()
-    expect report_on(entered).rows_under("Categories")[1] == "Arts 150.00 - - -"
-  })
-}
-
-test "the revised plan's categories pay first, and then the dropped ones in their order"
-    with scenarios {
-  with_tool(() => {
-    entered = family(
-      [paid("B-1", "2026-08-01", amount: 40), paid("B-2", "2026-09-01", amount: 60)],
-      plan: ["Old", "B", "Aged", "A"].map(name => category(name, 30, "speech")),
-      revised_plan: ["New", "A", "B"].map(name => category(name, 30, "speech")),
-      revision_starts: "2027-01-01",
-    )
-    expect report_on(entered).rows_under("Change these claims") == [
-      "B-1 2026-08-01 Bright speech 30.00 claim from A",
-      "B-1 2026-08-01 Bright speech 10.00 claim from B",
-      "B-2 2026-09-01 Bright speech 20.00 claim from B",
-      "B-2 2026-09-01 Bright speech 30.00 claim from Old",
-      "B-2 2026-09-01 Bright speech 10.00 claim from Aged",
-    ]
-  })
-}
-
-test "the revision has to start within the plan year" with scenarios {
-  with_tool(() => {
-    var entered = music_dropped("2026-12-31")
-    for outside in ["2026-06-30", "2027-07-01"] {
-      entered.revision_starts = date(outside)
-      expect run_on(entered) == refusal(`"revision_starts" is outside the plan year`)
-    }
-
-    entered.revision_starts = date("2027-06-30")
-    expect run_on(entered).exit_code == 0
-    entered.revision_starts = date("2026-07-01")
-    expect run_on(entered) == run_on(Situation { ..entered, revision_starts: none })
-  })
-}
-
-test "the example keeps its music claim if the revision starts in January" with scenarios {
-  with_tool(() => {
-    example = json.decode_strict<Situation>(example_file)
-    entered = Situation { ..example, revision_starts: date("2027-01-01") }
-    expect report_on(entered).rows_under("Change these claims") == [
-      "OT-31 2026-09-03 Hands On OT occupational 540.00 move from Therapy to Core",
-      "HR-55 2026-11-21 Harbor Respite respite 420.00 claim from Core",
-    ]
-    expect report_on(entered).rows_under("Paid invoices")[2]
-      == "LN-7 2026-10-17 Little Notes music 180.00 0.00 Core 180.00"
-    expect report_on(entered).rows_under("Cancel") == report_on(example).rows_under("Cancel")
-    expect report_on(entered).rows_under("Pay privately") == [
-      "Tue 2027-01-05 (passed) Fri 2027-01-08 Little Notes music 90.00 90.00 no category allows it",
-      "Mon 2027-01-18 Wed 2027-01-20 Bright Speech speech 193.99 97.93 Therapy 96.06; not enough left",
-      "Mon 2027-02-01 Wed 2027-02-03 Bright Speech speech 193.99 193.99 not enough left",
-    ]
-    expect report_on(entered).you_pay() == "381.92"
-  })
-}
-
-test "a closed claim isn't moved, even to make room for a session" with scenarios {
-  with_tool(() => {
-    both = [category("Therapy", 100, "speech ot"), category("Core", 100, "ot")]
-    entered = family(
-      [paid("O-1", "2026-09-30", "Therapy", "ot")],
-      [booked("2027-01-20")],
-      plan: both,
-      revision_starts: "2027-01-01",
-    )
-
-    open = closed_through("2026-09-29", entered)
-    expect report_on(open).rows_under("Change these claims")
-      == ["O-1 2026-09-30 Bright ot 100.00 move from Therapy to Core"]
-    expect report_on(open).rows_under("Keep")
-      == ["Mon 2027-01-18 Wed 2027-01-20 Bright speech 100.00 0.00 Therapy 100.00"]
-
-    closed = closed_through("2026-09-30", entered)
-    expect report_on(closed).rows_under("Change these claims").is_empty()
-    expect report_on(closed).rows_under("Cancel")
-      == ["Mon 2027-01-18 Wed 2027-01-20 Bright speech 100.00 0.00 not enough left"]
-    expect report_on(closed).summary()[0]
-      == "Unfunded if every session went ahead: 100.00 (under the original plan: 0.00)"
-  })
-}
-
-test "nothing more is claimed for a day that's closed" with scenarios {
-  with_tool(() => {
-    invoices = [paid("B-1", "2026-08-01", "Therapy"), paid("B-2", "2026-10-01")]
-    var entered = closed_through(
-      "2026-09-30",
-      family(invoices, [booked("2026-09-15")], plan: therapy(500), revision_starts: "2027-01-01"),
-    )
-    entered.invoices[0].claimed[0].amount = 60
-    expect report_on(entered).rows_under("Change these claims")
-      == ["B-2 2026-10-01 Bright speech 100.00 claim from Therapy"]
-    expect report_on(entered).rows_under("Paid invoices")[0]
-      == "B-1 2026-08-01 Bright speech 100.00 40.00 Therapy 60.00; claims are closed"
-    expect report_on(entered).rows_under("Pay privately")
-      == ["Sun 2026-09-13 (passed) Tue 2026-09-15 Bright speech 100.00 100.00 claims are closed"]
-    expect report_on(entered).you_pay() == "140.00"
-  })
-}
-
-test "closed claims that break the plan's rules are refused" with scenarios {
-  with_tool(() => {
-    entered = closed_through("2026-08-31", cut_below_spending())
-    expect run_on(entered) == run_on(cut_below_spending())
-    expect run_on(closed_through("2026-09-30", entered)) == refusal(
-      `the closed claims on "Therapy" come to 200.00, which is over its limit of 150.00; `
-        + "a limit includes what's been spent"
-    )
-    expect run_on(Situation { ..entered, revision_starts: none }) == refusal(
-      `invoice M-1 has a closed claim on "Therapy", which may not pay for that service on that day`
-    )
-  })
-}
-
-test "claims can only be closed through a day that has passed" with scenarios {
-  with_tool(() => {
-    entered = music_dropped("2026-12-31")
-    expect run_on(closed_through("2027-01-06", entered))
-      == refusal(`"claims_closed_through" has to be before today`)
-    expect run_on(closed_through("2027-01-05", entered)) == run_on(entered)
   })
 }
 
@@ -767,77 +535,6 @@ test "a booking repeats every 1 to 52 whole weeks, and a mistake in its fields i
     expect run_repeating(`"every_weeks": 2`) == refusal(`"sessions[0].repeats.until": is needed`)
     expect run_repeating(`"until": "2027-06-30", "exept": []`)
       == refusal(`"sessions[0].repeats": line 28: exept isn't allowed here. Did you mean except?`)
-  })
-}
-
-test "a claim that was split in being moved goes back whole, in any order of entry" with scenarios {
-  with_tool(() => {
-    revised_plan: List<Category> = [
-      category("Core", 100, "speech music"),
-      category("Therapy", 200, "speech ot music"),
-      category("Daily", 200, "speech ot"),
-      category("Arts", 200, "music"),
-    ]
-    var original_plan = revised_plan + [category("Old", 100, "speech")]
-    original_plan[1].limit = 300
-
-    // Five invoices have 120 orders, and the first is the one shown.
-    for order in 0..120 {
-      var left: List<Invoice> = [
-        paid("M-2", "2026-12-01", "Core", "music"),
-        paid("S-2", "2026-10-01", "Therapy", amount: 200),
-        paid("M-1", "2026-09-01", "Therapy", "music"),
-        paid("S-1", "2026-08-01", "Old"),
-        paid("O-1", "2026-11-01", service: "ot", amount: 200),
-      ]
-      var entered = family(plan: original_plan, revised_plan: revised_plan)
-      for orders_of_rest in [24, 6, 2, 1, 1] {
-        entered.invoices.push(left.remove(order / orders_of_rest % left.size))
-      }
-
-      expect report_on(entered).rows_under("Change these claims").sorted() == [
-        "Ask the funder to make the moves together.",
-        "M-1 2026-09-01 Bright music 100.00 move from Therapy to Arts",
-        "M-2 2026-12-01 Bright music 100.00 move from Core to Arts",
-        "O-1 2026-11-01 Bright ot 200.00 claim from Daily",
-        "S-1 2026-08-01 Bright speech 100.00 move from Old to Core",
-      ]
-      expect report_on(entered).you_pay() == "0.00"
-    }
-  })
-}
-
-test "the first category pays once a claim has gone back and left it room" with scenarios {
-  with_tool(() => {
-    both: List<Category> = [
-      category("Arts", 100, "music"),
-      category("Therapy", 100, "speech ot"),
-      category("Core", 200, "speech respite music"),
-      category("Daily", 100, "ot"),
-      category("Breaks", 100, "respite"),
-      category("Social", 100, "music"),
-    ]
-    invoices = [paid("S-1", "2026-08-01", "Therapy"), paid("M-1", "2026-09-01", "Core", "music")]
-    sessions = [
-      booked("2027-01-12", "respite"),
-      booked("2027-01-13", "ot"),
-      booked("2027-01-14", "ot"),
-      booked("2027-01-15", "music"),
-    ]
-    kept = family(invoices, sessions, plan: both)
-    dropped = Situation { ..kept, revised_plan: both[..5], revision_starts: date("2027-02-01") }
-
-    for (entered, social) in [
-      (kept, "Social 100.00 100.00 0.00 100.00"),
-      (dropped, "Social 100.00 - - -"),
-    ] {
-      expect report_on(entered).rows_under("Change these claims")
-        == ["S-1 2026-08-01 Bright speech 100.00 move from Therapy to Core"]
-      expect report_on(entered).rows_under("Keep").size == 4
-      expect report_on(entered).rows_under("Keep")[3]
-        == "Wed 2027-01-13 Fri 2027-01-15 Bright music 100.00 0.00 Arts 100.00"
-      expect report_on(entered).rows_under("Categories")[5] == social
-    }
   })
 }
 
