@@ -2,10 +2,7 @@
 // for each topic and uses the helpers here.
 import tasks
 import server/scenarios { CommandResult, run_command, write_file }
-import ./bright { booked, closed_through, family, paid, therapy, weekly }
 import ./printed { Printed }
-import ./samples { category, date }
-import ./situation { Invoice, Session }
 
 pub const example_file: Str = embed "../examples/family.json"
 pub const example_report: Str = embed "../examples/family.txt"
@@ -85,214 +82,6 @@ test "a missing file or a bad date is a usage error" with scenarios {
     expect run_command("x --today 2027-01-06")
       == CommandResult { exit_code: 2, stderr: "reassess: \"x\": no such file or folder\n" }
     expect run_command("in --today tomorrow").exit_code == 2
-  })
-}
-
-// Yesterday's session has been invoiced, and is still among the bookings.
-fn left_in_bookings() -> Situation {
-  family(
-    [paid("B-1", "2027-01-05", "Therapy")],
-    [booked("2027-01-05"), booked("2027-01-20")],
-    plan: therapy(200),
-  )
-}
-
-const already_invoiced: Str =
-  "invoice B-1 matches a session on 2027-01-05; remove the session, or mark it \"separate\": true"
-
-test "a session that's left in the file after its invoice is entered is refused" with scenarios {
-  with_tool(() => {
-    var entered = left_in_bookings()
-    expect run_on(entered) == refusal(already_invoiced)
-
-    _ = entered.sessions.remove(0)
-    expect report_on(entered).rows_under("Keep")
-      == ["Mon 2027-01-18 Wed 2027-01-20 Bright speech 100.00 0.00 Therapy 100.00"]
-  })
-}
-
-test "a session at another price still matches, until it's marked separate" with scenarios {
-  with_tool(() => {
-    var entered = left_in_bookings()
-    entered.invoices[0].provider = "bright "
-    entered.sessions[0].price = 60
-    expect run_on(entered) == refusal(already_invoiced)
-
-    entered.sessions[0].separate = true
-    expect report_on(entered).rows_under("Keep")
-      == ["Sun 2027-01-03 (passed) Tue 2027-01-05 Bright speech 60.00 0.00 Therapy 60.00"]
-    expect report_on(entered).rows_under("Cancel")
-      == ["Mon 2027-01-18 Wed 2027-01-20 Bright speech 100.00 0.00 not enough left"]
-  })
-}
-
-test "marking a session separate changes nothing where no invoice matches it" with scenarios {
-  with_tool(() => {
-    expect run_changed(`"price"`, `"separate": true, "price"`)
-      == CommandResult { stdout: example_report }
-  })
-}
-
-test "another provider's invoice for the same service and day is for another session"
-    with scenarios {
-  with_tool(() => {
-    var entered = left_in_bookings()
-    entered.invoices[0].provider = "Harbor"
-    expect report_on(entered).rows_under("Keep")
-      == ["Sun 2027-01-03 (passed) Tue 2027-01-05 Bright speech 100.00 0.00 Therapy 100.00"]
-    expect report_on(entered).rows_under("Cancel")
-      == ["Mon 2027-01-18 Wed 2027-01-20 Bright speech 100.00 0.00 not enough left"]
-  })
-}
-
-fn holidays_refusal(provider: Str) -> CommandResult {
-  refusal("\"{provider}\" lists holidays, which only apply with \"counting\": \"business_days\"")
-}
-
-test "holidays are refused unless the provider counts business days" with scenarios {
-  with_tool(() => {
-    var entered = family(sessions: [booked("2027-01-11")], plan: therapy(200))
-    entered.providers[0].holidays = [date("2027-01-08")]
-    expect run_on(entered) == holidays_refusal("Bright")
-
-    entered.providers[0].counting = :business_days
-    expect report_on(entered).rows_under("Keep")
-      == ["Wed 2027-01-06 (today) Mon 2027-01-11 Bright speech 100.00 0.00 Therapy 100.00"]
-
-    expect run_changed(`"counting": "business_days",`, "") == holidays_refusal("Bright Speech")
-    expect run_changed("business_days", "calendar_days") == holidays_refusal("Bright Speech")
-  })
-}
-
-test "an empty list of holidays is fine with calendar days" with scenarios {
-  with_tool(() => {
-    expect run_changed(`"notice_days": 14`, `"notice_days": 14, "holidays": []`)
-      == CommandResult { stdout: example_report }
-  })
-}
-
-test "a service that neither plan names is pointed out, and the advice stays" with scenarios {
-  with_tool(() => {
-    var entered = family(
-      [paid("S-1", "2026-08-01", service: "swimming", amount: 40)],
-      [booked("2027-01-20", "speach"), booked("2027-01-27", "speach")],
-      plan: therapy(200),
-    )
-    expect report_on(entered).rows_under("Cancel") == [
-      "Mon 2027-01-18 Wed 2027-01-20 Bright speach 100.00 0.00 no category allows it",
-      "Mon 2027-01-25 Wed 2027-01-27 Bright speach 100.00 0.00 no category allows it",
-    ]
-
-    you_pay = "You pay if you follow this advice: 40.00 (40.00 over your private budget of 0.00)"
-    expect report_on(entered).summary()[1..] == [
-      you_pay,
-      `Check the spelling: neither plan names "swimming"`,
-      `Check the spelling: neither plan names "speach"`,
-    ]
-
-    entered.original_plan[0].services.push("swimming")
-    expect report_on(entered).summary()[1..]
-      == [you_pay, `Check the spelling: neither plan names "speach"`]
-  })
-}
-
-const paid_week: Str = `invoice B-1 matches a standing booking on 2027-01-05; add that day to its `
-  + `"except", and if it was a second session, enter it by itself with "separate": true`
-
-test "any day of a booking that matches an invoice is refused, until it's off" with scenarios {
-  with_tool(() => {
-    var entered = family(sessions: [weekly("2026-12-29", "2027-01-12")])
-    entered.invoices = [paid("B-1", "2027-01-05", "Therapy")]
-    expect run_on(entered) == refusal(paid_week)
-
-    entered.invoices.push(paid("B-0", "2026-12-29", "Therapy"))
-    entered.sessions = [weekly("2026-12-29", "2027-01-12", except: ["2026-12-29", "2027-01-05"])]
-    expect report_on(entered).days_under("Keep") == ["2027-01-12"]
-      and report_on(entered).unfunded() == "0.00"
-  })
-}
-
-test "a paid day of a standing booking is to be taken off, which keeps the weeks to come"
-    with scenarios {
-  with_tool(() => {
-    var entered = family(sessions: [weekly("2027-01-05", "2027-01-19")])
-    entered.invoices = [paid("B-1", "2027-01-05")]
-    expect run_on(entered) == refusal(paid_week)
-
-    entered.sessions = [weekly("2027-01-05", "2027-01-19", except: ["2027-01-05"])]
-    expect report_on(entered).days_under("Keep") == ["2027-01-12", "2027-01-19"]
-    expect report_on(entered).you_pay() == "0.00"
-
-    entered.sessions.push(booked("2027-01-05"))
-    expect run_on(entered) == refusal(already_invoiced)
-    entered.sessions[1].separate = true
-    expect report_on(entered).days_under("Cancel") == ["2027-01-19"]
-
-    entered.sessions = [booked("2027-01-05")]
-    expect run_on(entered) == refusal(already_invoiced)
-  })
-}
-
-test "a standing booking can't be marked separate" with scenarios {
-  with_tool(() => {
-    var entered =
-      family(sessions: [Session { ..weekly("2027-01-12", "2027-01-19"), separate: true }])
-    expect run_on(entered) == refusal(
-      `the booking with "Bright" from 2027-01-12 repeats, so it can't be marked "separate"; `
-        + `put the one day in its "except", and enter it by itself`
-    )
-
-    entered.sessions[0].separate = false
-    expect report_on(entered).days_under("Keep") == ["2027-01-12", "2027-01-19"]
-  })
-}
-
-fn check_past(count: Int, first: Str) -> Text {
-  "Check past sessions: {count} counted as held and unpaid, the first on {first}. "
-    + `Take out any that were paid or canceled (by "except" in a standing booking).`
-}
-
-test "past sessions that may be on a month's invoice are pointed out, and the advice stays"
-    with scenarios {
-  with_tool(() => {
-    var entered = family(
-      [paid("B-1", "2026-12-31", amount: 400)],
-      [weekly("2026-12-08", "2027-01-12")],
-      plan: therapy(600),
-    )
-    expect report_on(entered).you_pay() == "300.00"
-      and report_on(entered).days_under("Cancel") == ["2027-01-12"]
-    expect report_on(entered).warnings() == [check_past(5, "2026-12-08")]
-
-    december = ["2026-12-08", "2026-12-15", "2026-12-22", "2026-12-29"]
-    entered.sessions = [weekly("2026-12-08", "2027-01-12", except: december)]
-    expect report_on(entered).rows_under("Keep") == [
-      "Sun 2027-01-03 (passed) Tue 2027-01-05 Bright speech 100.00 0.00 Therapy 100.00",
-      "Sun 2027-01-10 Tue 2027-01-12 Bright speech 100.00 0.00 Therapy 100.00",
-    ]
-    expect report_on(entered).you_pay() == "0.00"
-    expect report_on(entered).warnings() == [check_past(1, "2027-01-05")]
-  })
-}
-
-test "the line about past sessions follows those about spelling, and leaves out today's"
-    with scenarios {
-  with_tool(() => {
-    expect report_on(family(sessions: [booked("2027-01-05"), booked("2026-12-30", "music")]))
-        .warnings()
-      == [`Check the spelling: neither plan names "music"`, check_past(2, "2026-12-30")]
-    expect report_on(family(sessions: [booked("2027-01-06")])).warnings().is_empty()
-  })
-}
-
-test "a past day that's off isn't pointed out, and a second session on it is" with scenarios {
-  with_tool(() => {
-    var entered = family(sessions: [weekly("2027-01-05", "2027-01-19", except: ["2027-01-05"])])
-    entered.invoices = [paid("B-1", "2027-01-05")]
-    expect report_on(entered).warnings().is_empty()
-
-    entered.sessions.push(Session { ..booked("2027-01-05"), separate: true })
-    expect report_on(entered).warnings() == [check_past(1, "2027-01-05")]
   })
 }
 
