@@ -2,7 +2,10 @@
 // for each topic and uses the helpers here.
 import tasks
 import server/scenarios { CommandResult, run_command, write_file }
+import ./bright { booked, family, paid }
 import ./printed { Printed }
+import ./samples { date }
+import ./situation { Session }
 
 pub const example_file: Str = embed "../examples/family.json"
 pub const example_report: Str = embed "../examples/family.txt"
@@ -56,6 +59,29 @@ test "the report shows a category that was dropped and one that's new" with scen
   })
 }
 
+test "a file with only the required fields gets just the table of categories" with scenarios {
+  with_tool(() => {
+    plan = `[{"name": "Therapy", "limit": 300, "services": ["speech"]}]`
+    write_file(
+      "least",
+      `{"plan_year": {"starts": "2026-07-01", "ends": "2027-06-30"}, `
+        + "\"original_plan\": {plan}, \"revised_plan\": {plan}}",
+    )
+    stdout = """
+      Support budget reassessed on Wed 2027-01-06
+
+      Unfunded if every session went ahead: 0.00 (under the original plan: 0.00)
+      You pay if you follow this advice: 0.00 (within your private budget of 0.00)
+
+      Categories
+      Category  Original  Revised  Used    Left
+      Therapy     300.00   300.00  0.00  300.00
+
+      """
+    expect run_command("least --today 2027-01-06") == CommandResult { stdout }
+  })
+}
+
 test "a mistake in the file is named, and no advice is given" with scenarios {
   with_tool(() => {
     expect run_changed(`"essential"`, `"esential"`)
@@ -74,6 +100,43 @@ test "a mistake in the file is named, and no advice is given" with scenarios {
       == refusal(`must be JSON, but has a syntax error at line 29, column 5`)
     expect run_changed(`"name": "Little Notes"`, `"name": "Big Notes"`)
       == refusal("a session is with \"Little Notes\", who isn't among the providers")
+  })
+}
+
+test "mending each refusal brings the next, until there's advice" with scenarios {
+  with_tool(() => {
+    var entered = family(
+      [paid("B-1", "2026-06-20", "Gone"), paid("B-2", "2027-01-05")],
+      [booked("2027-01-05"), Session { ..booked("2027-01-12"), provider: "Brite" }],
+    )
+    entered.priorities = ["art"]
+    entered.providers[0].holidays = [date("2027-01-26")]
+
+    expect run_on(entered)
+      == refusal(`the priority "art" isn't a service in any plan, invoice or session`)
+    entered.priorities.clear()
+    expect run_on(entered)
+      == refusal(`invoice B-1 was claimed from "Gone", which is in neither plan`)
+    entered.invoices[0].claimed.clear()
+    expect run_on(entered) == refusal(`a session is with "Brite", who isn't among the providers`)
+    entered.sessions[1].provider = "Bright"
+    expect run_on(entered) == refusal(
+      `invoice B-2 matches a session on 2027-01-05; remove the session, or mark it "separate": true`
+    )
+    _ = entered.sessions.remove(0)
+    expect run_on(entered)
+      == refusal(`"Bright" lists holidays, which only apply with "counting": "business_days"`)
+    entered.providers[0].holidays.clear()
+    expect run_on(entered) == refusal(
+      "invoice B-1 is dated 2026-06-20, which is outside the plan year; "
+        + "check the date or leave it out"
+    )
+    _ = entered.invoices.remove(0)
+
+    printed = report_on(entered)
+    expect printed.days_under("Keep") == ["2027-01-12"] and printed.you_pay() == "0.00"
+    expect printed.rows_under("Change these claims")
+      == ["B-2 2027-01-05 Bright speech 100.00 claim from Therapy"]
   })
 }
 

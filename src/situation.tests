@@ -194,6 +194,68 @@ test "an invoice's claims can't come to more than it does" {
   expect entered.validate() fails :overclaimed("1")
 }
 
+test "names are checked first, then each invoice and session in turn, and then the total" {
+  twice = [category("Core", 1, "Speech"), category("Core", 1, "")]
+  clinic = sound().providers[0]
+  slow = Provider { name: "Camp", notice_days: 1_000_000 }
+  var entered = Situation {
+    ..sound(),
+    original_plan: [category("core", 1, ""), category("core", 1, "")],
+    revised_plan: twice,
+    providers: [slow, Provider { ..clinic, name: "clinic" }, clinic, clinic],
+    invoices: [
+      Invoice { ..invoice("1", "speech", 50, claimed_from: "Core"), amount: 49 },
+      invoice("2", "speech", Money.units(Int.max_value()), claimed_from: "Gone"),
+      invoice("2", "speech", 50),
+    ],
+    sessions: [
+      Session {
+        ..session("speech", 30, "2027-03-01"),
+        provider: "Camping",
+        separate: true,
+        repeats: Repeats { until: date("2027-02-01"), except: [date("2027-03-02")] },
+      },
+      Session { ..session("speech", 30, "2027-03-01"), provider: "Nobody" },
+    ],
+  }
+
+  expect entered.validate() fails :repeated_category("core")
+  _ = entered.original_plan.pop()
+  expect entered.validate() fails :repeated_category("Core")
+  _ = entered.revised_plan.pop()
+  expect entered.validate() fails :repeated_provider("Clinic")
+  _ = entered.providers.pop()
+  expect entered.validate() fails :spelled_two_ways("clinic", "Clinic")
+  entered.providers = [slow, clinic]
+  expect entered.validate() fails :repeated_invoice("2")
+  _ = entered.invoices.pop()
+  expect entered.validate() fails :spelled_two_ways("core", "Core")
+  entered.original_plan.clear()
+  expect entered.validate() fails :spelled_two_ways("Speech", "speech")
+  entered.revised_plan[0].services.clear()
+  expect entered.validate() fails :unknown_priority("swimming")
+  entered.priorities.clear()
+  expect entered.validate() fails :overclaimed("1")
+  entered.invoices[0].amount = 50
+  expect entered.validate() fails :unknown_category("2", "Gone")
+  entered.invoices[1].claimed.clear()
+  expect entered.validate() fails :unknown_provider("Camping")
+  entered.sessions[0].provider = "Camp"
+  expect entered.validate() fails :until_out_of_range("Camp", _)
+  entered.sessions[0].repeats = Repeats { until: date("2027-03-08"), except: [date("2027-03-02")] }
+  expect entered.validate() fails :day_off_not_booked("Camp", _, _)
+  entered.sessions[0].repeats = Repeats { until: date("2027-03-08") }
+  expect entered.validate() fails :separate_repeats("Camp", _)
+  entered.sessions[0].separate = false
+  expect entered.validate() fails :notice_too_long("Camp")
+  entered.sessions[0].provider = "Clinic"
+  expect entered.validate() fails :unknown_provider("Nobody")
+  _ = entered.sessions.pop()
+  expect entered.validate() fails :total_too_large
+  _ = entered.invoices.pop()
+  expect entered.validate() fails :booked_day_invoiced("1", _)
+}
+
 test "the plan year is checked last, then the two dates, and then the closed claims" {
   today = date("2027-06-01")
   var entered = Situation {
