@@ -8,12 +8,12 @@ pub data Calendar { year: PlanYear, revision_starts: Date, closed_through: Date?
 
 // A category as it stands over the whole year, with the services that it allows before the revision
 // starts and from then on.
-pub data Budget { name: Name, limit: Amount, earlier: List<Name>, later: List<Name> }
+pub data LedgerCategory { name: Name, limit: Amount, earlier: List<Name>, later: List<Name> }
 
 // Expenses and categories are identified by their positions in these lists.
 pub type Ledger {
   pub readonly calendar: Calendar,
-  pub readonly categories: List<Budget>,
+  pub readonly categories: List<LedgerCategory>,
   pub readonly expenses: List<Expense>,
   pub readonly shares: List<List<Amount>>,  // By expense, and then by category.
   pub readonly spent: List<Amount>,         // By category.
@@ -36,7 +36,7 @@ pub type Ledger {
   // No expense is paid more than once over.
   claim every e in 0..@expenses.size { @shares[e].sum() <= @expenses[e].amount }
 
-spec fn covers(calendar: Calendar, category: Budget, expense: Expense) -> Bool {
+spec fn covers(calendar: Calendar, category: LedgerCategory, expense: Expense) -> Bool {
   calendar.year.starts <= expense.date <= calendar.year.ends
     and not (calendar.closed_through is some(last) and expense.date <= last)
     and if expense.date < calendar.revision_starts {
@@ -55,8 +55,8 @@ pub spec fn Ledger.share(self, expense: Int, category: Int) -> Money {
 // What had been claimed from the category for the expense, before any change.
 pub spec fn Ledger.claimed(self, expense: Int, category: Int) -> Money {
   entry = @expenses.get(expense) else return 0
-  budget = @categories.get(category) else return 0
-  plan.claimed_from(entry.claimed, budget.name)
+  named = @categories.get(category) else return 0
+  plan.claimed_from(entry.claimed, named.name)
 }
 
 // How much of that claim stays where it was made.
@@ -124,7 +124,7 @@ pub spec fn Ledger.pays_in_order_before(self, count: Int) -> Bool {
 // Returns a ledger in which nothing is funded yet.
 pub fn Ledger.new(
   calendar: Calendar,
-  take categories: List<Budget>,
+  take categories: List<LedgerCategory>,
   take expenses: List<Expense>,
 ) -> Ledger {
   zeros = List<Amount>.filled(categories.size, 0)
@@ -137,14 +137,14 @@ pub fn Ledger.for_one_plan(
   categories: [Category],
   take expenses: List<Expense>,
 ) -> Ledger {
-  budgets = categories.map(each => Budget {
+  all_year = categories.map(each => LedgerCategory {
     name: each.name,
     limit: each.limit,
     earlier: [],
     later: each.services,
   })
 
-  Ledger.new(Calendar { year, revision_starts: year.starts }, budgets, expenses)
+  Ledger.new(Calendar { year, revision_starts: year.starts }, all_year, expenses)
 }
 
 pub fn Ledger.may_pay(self, expense: Size, category: Size) -> Bool {
@@ -154,11 +154,10 @@ pub fn Ledger.may_pay(self, expense: Size, category: Size) -> Bool {
   if not @calendar.year.has(entry.date) { return false }
   if @calendar.closed_through is some(last) and entry.date <= last { return false }
 
-  budget = @categories[category]
   if entry.date < @calendar.revision_starts {
-    budget.earlier.has(entry.service)
+    @categories[category].earlier.has(entry.service)
   } else {
-    budget.later.has(entry.service)
+    @categories[category].later.has(entry.service)
   }
 }
 

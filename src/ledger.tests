@@ -36,7 +36,7 @@ test "what's withdrawn can be spent again" {
 test "what a category allows changes on the day that the revision starts" {
   var ledger = Ledger.new(
     Calendar { year: year_2027(), revision_starts: date("2027-03-01") },
-    [Budget { name: "Therapy", limit: 100, earlier: ["music"], later: ["speech"] }],
+    [LedgerCategory { name: "Therapy", limit: 100, earlier: ["music"], later: ["speech"] }],
     [
       expense("music", 10, on: "2027-02-28"),
       expense("music", 10, on: "2027-03-01"),

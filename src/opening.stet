@@ -1,6 +1,6 @@
 // Sets up the ledger for a family's year, in which the revised plan takes over from the original.
 import time { Date }
-import ./ledger { Budget, Calendar, Ledger }
+import ./ledger { LedgerCategory, Calendar, Ledger }
 import ./plan { Category, Expense, Money, Name, named }
 import ./situation { Session, Situation }
 
@@ -91,7 +91,7 @@ pub fn ledger_for(situation: Situation) -> Ledger {
     closed_through: situation.claims_closed_through,
   }
 
-  budgets = situation.categories().map(each => Budget {
+  categories = situation.categories().map(each => LedgerCategory {
     name: each.name,
     limit: each.limit - situation.closed_total(each.name),
     earlier: services_in(situation.original_plan, each.name),
@@ -100,7 +100,7 @@ pub fn ledger_for(situation: Situation) -> Ledger {
 
   expenses = situation.expenses()
     .map(each => if situation.is_closed(each.date) { unclaimed_part(each) } else { each })
-  Ledger.new(calendar, budgets, expenses)
+  Ledger.new(calendar, categories, expenses)
 }
 
 fn unclaimed_part(expense: Expense) -> Expense {

@@ -52,6 +52,9 @@ pub fn PlanYear.has(self, date: Date) -> Bool { @starts <= date <= @ends }
 
 pub fn Category.allows(self, service: Str) -> Bool { @services.any(allowed => allowed == service) }
 
-pub fn Expense.claimed_from(self, category: Str) -> Amount {
-  @claimed.sum(share => if share.category == category { share.amount } else { 0 })
+pub fn Expense.claimed_from(self, category: Str) -> Amount { total_on(@claimed, category) }
+
+// What the shares that are on this category come to.
+internal fn total_on(shares: [Share], category: Str) -> Amount {
+  shares.sum(share => if share.category == category { share.amount } else { 0 })
 }

@@ -12,18 +12,18 @@ pub type Movable = unclaimed_money | any_money
 // Up to `most` of an expense can go from one category to another, which leaves room in the first.
 type Shift { expense: Size, from: Size, to: Size, most: Amount }
 
-// A way to make room in `payer`. The first shift goes to `spare`, which has room, and each later
-// one goes into the room that the one before it left. With no shifts, `spare` is `payer`.
-type Route { payer: Size, spare: Size, shifts: List<Shift> }
+// A way to make room in `target`. The first shift goes to `spare`, which has room, and each later
+// one goes into the room that the one before it left. With no shifts, `spare` is `target`.
+type Route { target: Size, spare: Size, shifts: List<Shift> }
 
 // Where the room is, after that many of the route's shifts.
 spec fn Route.room_after(self, shifts: Int) -> Int {
   if 1 <= shifts <= @shifts.size { @shifts[shifts - 1].from } else { @spare }
 }
 
-// Whether the shifts join up from `spare` to `payer`, and each goes to a category that may pay.
+// Whether the shifts join up from `spare` to `target`, and each goes to a category that may pay.
 spec fn Route.is_sound(self, ledger: Ledger) -> Bool {
-  @payer == @room_after(@shifts.size) and every at, shift in @shifts {
+  @target == @room_after(@shifts.size) and every at, shift in @shifts {
     shift.to == @room_after(at) and ledger.is_allowed(shift.expense, shift.to)
   }
 }
@@ -63,13 +63,13 @@ pub fn fund(edit ledger: Ledger, expense: Size, leaving: Amount = 0) {
   claim ledger.only_adds_to(old ledger, expense)
   claim if leaving == 0 { is_at_best(ledger, expense) }
 
-  payers = List.filled_by(ledger.categories.size, category => ledger.may_pay(expense, category))
+  targets = List.filled_by(ledger.categories.size, category => ledger.may_pay(expense, category))
 
   // One kind of route is used up before the next. If they took turns, each could undo a shift that
   // the other had made, and a large sum would move a cent at a time.
   for movable in [Movable.unclaimed_money, :any_money] {
     while ledger.unfunded(expense) > leaving {
-      route = shortest_route(ledger, payers, movable) else break
+      route = shortest_route(ledger, targets, movable) else break
       pay_by(edit ledger, route, expense, ledger.unfunded(expense) - leaving)
     }
   }
@@ -142,7 +142,7 @@ fn move_back(edit ledger: Ledger, expense: Size, from: Size, to: Size) -> Bool {
   // Withdrawing it first lets other spending take its place.
   leaving = ledger.unfunded(expense)
   ledger.withdraw(expense, from, amount)
-  payers = List.filled_by(ledger.categories.size, category => category == to)
+  targets = List.filled_by(ledger.categories.size, category => category == to)
   while ledger.unfunded(expense) > leaving {
     invariant ledger.has_inputs_of(old ledger) and ledger.keeps_claims_of(old ledger)
     invariant every e in 0..ledger.expenses.size {
@@ -153,7 +153,7 @@ fn move_back(edit ledger: Ledger, expense: Size, from: Size, to: Size) -> Bool {
       <= ledger.gap(expense) - leaving
       <= ledger.categories[from].limit - ledger.spent[from]
 
-    route = shortest_route(ledger, payers, :unclaimed_money) else {
+    route = shortest_route(ledger, targets, :unclaimed_money) else {
       ledger.pay(expense, from, ledger.unfunded(expense) - leaving)
       return false
     }
@@ -213,7 +213,7 @@ spec fn passes_over_no_more(ledger: Ledger, before: Ledger, last: Int) -> Bool {
 // Makes room along the route, and pays as much of `wanted` as then fits.
 fn pay_by(edit ledger: Ledger, route: Route, expense: Size, wanted: Amount) {
   proved require route.is_sound(ledger) and wanted <= ledger.gap(expense)
-  proved require ledger.is_allowed(expense, route.payer)
+  proved require ledger.is_allowed(expense, route.target)
   claim ledger.only_adds_to(old ledger, expense)
   claim if route.only_moves(old ledger, :unclaimed_money) { ledger.keeps_claims_of(old ledger) }
   claim (old ledger).gap(expense) - ledger.gap(expense) <= wanted
@@ -240,7 +240,7 @@ fn pay_by(edit ledger: Ledger, route: Route, expense: Size, wanted: Amount) {
     ledger.pay(shift.expense, shift.to, amount)
   }
 
-  ledger.pay(expense, route.payer, amount)
+  ledger.pay(expense, route.target, amount)
 }
 
 fn claimed(ledger: Ledger, expense: Size, category: Size) -> Amount {
@@ -282,16 +282,16 @@ fn capacity(ledger: Ledger, route: Route) -> Amount {
   amount
 }
 
-// Whether following `reached_by` back from any category that's been reached is a way to a payer.
+// Whether following `reached_by` back from any category that's been reached is a way to a target.
 spec fn is_trail(
   ledger: Ledger,
-  payers: [Bool],
+  targets: [Bool],
   movable: Movable,
   is_reached: [Bool],
   reached_by: [Shift?],
 ) -> Bool {
-  is_reached.size == payers.size
-    and reached_by.size == payers.size
+  is_reached.size == targets.size
+    and reached_by.size == targets.size
     and every c, step in reached_by {
       match step {
         some(shift) => shift.to == c
@@ -299,29 +299,29 @@ spec fn is_trail(
           and shift.only_moves(ledger, movable)
           and shift.from < is_reached.size
           and is_reached[shift.from]
-        none => payers[c] or not is_reached[c]
+        none => targets[c] or not is_reached[c]
       }
     }
 }
 
-// Whether the payers have been reached, and all that's been reached is full. The search has also
+// Whether the targets have been reached, and all that's been reached is full. The search has also
 // followed every way out of each such category, unless it's `pending`.
 spec fn is_searched(
   ledger: Ledger,
-  payers: [Bool],
+  targets: [Bool],
   movable: Movable,
   is_reached: [Bool],
   pending: [Size],
 ) -> Bool {
   is_reached.size == ledger.categories.size
-    and payers.size == is_reached.size
+    and targets.size == is_reached.size
     and (every c in pending { c < is_reached.size and is_reached[c] })
     and every c, is_in in is_reached {
       if is_in {
         ledger.spent[c] == ledger.categories[c].limit
           and (pending.has(c) or is_enclosed(ledger, c, is_reached, movable))
       } else {
-        not payers[c]
+        not targets[c]
       }
     }
 }
@@ -332,11 +332,12 @@ spec fn has_room_for(ledger: Ledger, expense: Int) -> Bool {
   }
 }
 
-// Searches breadth first, from the categories that are marked in `payers` to one that has room.
-fn shortest_route(ledger: Ledger, payers: [Bool], movable: Movable) -> Route? {
-  proved require payers.size == ledger.categories.size
+// Searches breadth first, from the categories that are marked in `targets` to one that has room. A
+// target is a category in which the caller wants room.
+fn shortest_route(ledger: Ledger, targets: [Bool], movable: Movable) -> Route? {
+  proved require targets.size == ledger.categories.size
   claim if result is some(route) {
-    route.is_sound(ledger) and route.payer < payers.size and payers[route.payer]
+    route.is_sound(ledger) and route.target < targets.size and targets[route.target]
   }
 
   claim if result is some(route) { route.only_moves(ledger, movable) }
@@ -344,26 +345,26 @@ fn shortest_route(ledger: Ledger, payers: [Bool], movable: Movable) -> Route? {
   // If there's no route, no other way of moving money would help either.
   claim if result is none and movable == :any_money {
     every e in 0..ledger.expenses.size {
-      if is_behind(ledger, e, payers) { is_at_best(ledger, e) }
+      if is_behind(ledger, e, targets) { is_at_best(ledger, e) }
     }
   }
 
-  // Nor could a payer take back more of a claim, if the expense may go where there's room.
+  // Nor could a target take back more of a claim, if the expense may go where there's room.
   claim if result is none and movable == :unclaimed_money {
     every e in 0..ledger.expenses.size {
-      every c, is_payer in payers {
-        if is_payer and has_room_for(ledger, e) { keeps_most(ledger, e, c) }
+      every c, is_target in targets {
+        if is_target and has_room_for(ledger, e) { keeps_most(ledger, e, c) }
       }
     }
   }
 
   count = ledger.categories.size
-  var is_reached = copy payers
+  var is_reached = copy targets
   var reached_by = List<Shift?>.filled(count, none), waiting = Deque<Size>()
   for category in 0..count {
     invariant every c in waiting.items() { c < count and is_reached[c] }
     invariant every c in 0..category {
-      if payers[c] {
+      if targets[c] {
         waiting.items().has(c) and ledger.spent[c] == ledger.categories[c].limit
       }
     }
@@ -374,18 +375,18 @@ fn shortest_route(ledger: Ledger, payers: [Bool], movable: Movable) -> Route? {
   }
 
   while waiting.pop_front() is some(from) {
-    invariant is_trail(ledger, payers, movable, is_reached, reached_by)
-    invariant is_searched(ledger, payers, movable, is_reached, waiting.items())
+    invariant is_trail(ledger, targets, movable, is_reached, reached_by)
+    invariant is_searched(ledger, targets, movable, is_reached, waiting.items())
 
     for other in 0..ledger.expenses.size {
-      invariant is_trail(ledger, payers, movable, is_reached, reached_by)
-      invariant is_searched(ledger, payers, movable, is_reached, [from] + waiting.items())
+      invariant is_trail(ledger, targets, movable, is_reached, reached_by)
+      invariant is_searched(ledger, targets, movable, is_reached, [from] + waiting.items())
       invariant every e in 0..other { is_trapped(ledger, e, from, is_reached, movable) }
 
       most = movable_amount(ledger, other, from, movable)
       if most == 0 { continue }
       for to in 0..count {
-        invariant is_searched(ledger, payers, movable, is_reached, [from] + waiting.items())
+        invariant is_searched(ledger, targets, movable, is_reached, [from] + waiting.items())
         invariant every c in 0..to { is_reached[c] or not ledger.is_allowed(other, c) }
 
         if is_reached[to] or not ledger.may_pay(other, to) { continue }
@@ -398,14 +399,14 @@ fn shortest_route(ledger: Ledger, payers: [Bool], movable: Movable) -> Route? {
   }
 
   prove every e in 0..ledger.expenses.size {
-    if movable == :any_money and is_behind(ledger, e, payers) { is_at_best(ledger, e) }
+    if movable == :any_money and is_behind(ledger, e, targets) { is_at_best(ledger, e) }
   } by {
     bottleneck.blocks(ledger, is_reached, e)
   }
 
   prove every e in 0..ledger.expenses.size {
-    every c, is_payer in payers {
-      if movable == :unclaimed_money and is_payer and has_room_for(ledger, e) {
+    every c, is_target in targets {
+      if movable == :unclaimed_money and is_target and has_room_for(ledger, e) {
         keeps_most(ledger, e, c)
       }
     }
@@ -417,18 +418,18 @@ fn shortest_route(ledger: Ledger, payers: [Bool], movable: Movable) -> Route? {
 }
 
 fn route_to(spare: Size, reached_by: [Shift?]) -> Route {
-  claim result.spare == spare and result.payer == result.room_after(result.shifts.size)
-  claim result.follows(reached_by) and reached_by.get(result.payer) == some(none)
+  claim result.spare == spare and result.target == result.room_after(result.shifts.size)
+  claim result.follows(reached_by) and reached_by.get(result.target) == some(none)
   claim every i, one in result.shifts {
     every j, other in result.shifts { i == j or one.from != other.from }
   }
 
-  var route = Route { payer: spare, spare, shifts: [] }
-  while reached_by[route.payer] is some(shift) {
-    invariant route.spare == spare and route.payer == route.room_after(route.shifts.size)
+  var route = Route { target: spare, spare, shifts: [] }
+  while reached_by[route.target] is some(shift) {
+    invariant route.spare == spare and route.target == route.room_after(route.shifts.size)
 
     route.shifts.push(shift)
-    route.payer = shift.from
+    route.target = shift.from
   }
 
   prove every i in 0..=route.shifts.size {

@@ -402,9 +402,7 @@ pub fn Situation.rank(self, service: Str) -> Size {
   @priorities.find_where(each => each == service) else @priorities.size
 }
 
-pub fn Invoice.claimed_from(self, category: Name) -> Amount {
-  @claimed.sum(share => if share.category == category { share.amount } else { 0 })
-}
+pub fn Invoice.claimed_from(self, category: Name) -> Amount { plan.total_on(@claimed, category) }
 
 fn Invoice.check_claims(self, category_names: [Name]) fails Problem {
   var unclaimed = @amount
