@@ -24,6 +24,14 @@ test "the sessions that go ahead are the model's, at the least cost to the famil
   }
 }
 
+test "the revised plan and the answer's dropped categories are the situation's categories" (
+  families: Families,
+) {
+  for (entered, today) in families.list() {
+    expect entered.revised_plan + reassess(entered, today).dropped == entered.categories()
+  }
+}
+
 test "each invoice and each session costs the family what the model says" (families: Families) {
   for (entered, today) in families.list() {
     answer = reassess(entered, today)
@@ -294,7 +302,7 @@ test "the changes take no more out of a category than the claim that doesn't sta
     answer = reassess(entered, today)
     changes = explain.claim_changes(answer, entered.revised_plan)
     for each in answer.invoices {
-      for c, category in entered.revised_plan + answer.dropped {
+      for c, category in entered.categories() {
         taken = changes
           .filter(one => one.invoice == each.invoice and one.move.from == :category(category.name))
           .sum(one => one.move.amount)

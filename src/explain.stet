@@ -79,7 +79,8 @@ pub fn claim_changes(answer: Reassessment, revised_plan: [Category]) -> List<Cla
     }
   }
 
-  payers = revised_plan + answer.dropped
+  // This is `Situation.categories`, for a caller who passes just the revised plan.
+  paying = revised_plan + answer.dropped
   var changes = List<ClaimChange>()
   for at, funding in answer.invoices {
     invariant if answer.invoices.all(each => adds_up(each, categories)) {
@@ -90,7 +91,7 @@ pub fn claim_changes(answer: Reassessment, revised_plan: [Category]) -> List<Cla
     }
 
     spec before = changes
-    found = moves(funding, payers)
+    found = moves(funding, paying)
     for done, move in found {
       invariant every category in categories {
         changes.sum(each => each.move.added_to(:category(category.name)))
@@ -119,7 +120,7 @@ pub proof fn no_new_claim_overdraws(
   require 0 <= at < changes.size
     and changes[at].move.from == :family
     and changes[at].move.to != :family
-  claim every category in situation.revised_plan + answer.dropped {
+  claim every category in situation.categories() {
     drawn_from(category.name, answer.invoices, changes[..at + 1]) <= category.limit
   }
 

@@ -16,12 +16,11 @@ pub data Reassessment {
   invoices: List<InvoiceFunding>,
   bookings: List<Booking>,
 
-  // The categories that only the original plan has, if the revision starts after the year does.
+  // Those of `Situation.categories` that come after the revised plan's.
   dropped: List<Category> = [],
 }
 
-// `funded` has an amount for each category of the revised plan, in that plan's order, and then one
-// for each that's `dropped`.
+// `funded` has an amount for each of `Situation.categories`.
 pub data InvoiceFunding { invoice: Invoice, funded: List<Amount>, family_paid: Amount }
 
 pub type Decision =
@@ -71,7 +70,7 @@ spec fn asks_in_order(
   answer: Reassessment,
   situation: Situation,
 ) -> Bool {
-  categories = situation.revised_plan + answer.dropped
+  categories = situation.categories()
   every c, payer in categories {
     if share_at(funded, c) > plan.claimed_from(claims, payer.name) {
       every earlier, other in categories {
@@ -166,6 +165,8 @@ spec fn saves_no_change(rival: Ledger, answer: Reassessment, situation: Situatio
 }
 
 pub fn reassess(situation: Situation, today: Date) -> Reassessment fails Problem {
+  spec categories = situation.categories()
+
   // Every invoice is in the answer, and its funded and family-paid parts add up to it.
   claim if succeeds {
     result.invoices.size == situation.invoices.size and every at, each in result.invoices {
@@ -210,33 +211,24 @@ pub fn reassess(situation: Situation, today: Date) -> Reassessment fails Problem
   claim if succeeds {
     result.invoices.all(
       each => only_allowed(
-        each.funded,
-        situation.revised_plan + result.dropped,
-        situation,
-        each.invoice.service,
-        each.invoice.date,
+        each.funded, categories, situation, each.invoice.service, each.invoice.date,
       )
     )
       and result.bookings.all(
         each => only_allowed(
-          each.funded,
-          situation.revised_plan + result.dropped,
-          situation,
-          each.session.service,
-          each.session.date,
+          each.funded, categories, situation, each.session.service, each.session.date,
         )
       )
   }
 
+  // A caller who has just the revised plan can tell the categories from the answer.
+  claim if succeeds { situation.revised_plan + result.dropped == categories }
+
   // A category can be told by its name, as the changes to claims need.
-  claim if succeeds {
-    plan.has_distinct_names(situation.revised_plan + result.dropped)
-  }
+  claim if succeeds { plan.has_distinct_names(categories) }
 
   // Each category that could pay for some day is there to be asked.
-  claim if succeeds {
-    situation.is_covered_by(situation.revised_plan + result.dropped)
-  }
+  claim if succeeds { situation.is_covered_by(categories) }
 
   // No category pays more than its revised limit, or than its original one if it was dropped.
   claim if succeeds {
@@ -244,7 +236,7 @@ pub fn reassess(situation: Situation, today: Date) -> Reassessment fails Problem
   }
 
   claim if succeeds {
-    every c, category in situation.revised_plan + result.dropped {
+    every c, category in categories {
       result.invoices.sum(each => share_at(each.funded, c))
           + result.bookings.sum(each => share_at(each.funded, c))
         <= category.limit
@@ -254,9 +246,7 @@ pub fn reassess(situation: Situation, today: Date) -> Reassessment fails Problem
   // A closed invoice keeps exactly its claims, and a closed session gets no funding.
   claim if succeeds {
     every each in result.invoices {
-      if situation.has_closed(each.invoice.date) {
-        keeps_claims(each, situation.revised_plan + result.dropped)
-      }
+      if situation.has_closed(each.invoice.date) { keeps_claims(each, categories) }
     }
   }
 
@@ -330,7 +320,7 @@ pub fn reassess(situation: Situation, today: Date) -> Reassessment fails Problem
   situation.validate(today)
   sessions = situation.single_sessions()
   candidates = candidates_of(situation, sessions, today)
-  categories = situation.categories()
+  listed = situation.categories()
   var ledger = opening.ledger_for(situation)
   goes_ahead = fund_year(edit ledger, situation, candidates)
   prove opening.is_ledger_for(ledger, situation, sessions, categories)
@@ -338,7 +328,7 @@ pub fn reassess(situation: Situation, today: Date) -> Reassessment fails Problem
   answer = Reassessment {
     invoices: List.filled_by(
       situation.invoices.size,
-      at => funding_of(ledger, situation, categories, at),
+      at => funding_of(ledger, situation, listed, at),
     ),
     bookings: List.filled_by(
       candidates.size,
@@ -361,7 +351,6 @@ pub fn reassess(situation: Situation, today: Date) -> Reassessment fails Problem
     leaves_claims(ledger, rival, situation, answer)
   }
 
-  prove categories == situation.revised_plan + answer.dropped
   prove every at, each in answer.bookings {
     each.funded == ledger.shares[situation.invoices.size + at]
   }
@@ -413,7 +402,7 @@ proof fn follows_order(
   sessions: [Session],
   answer: Reassessment,
 ) {
-  spec categories = situation.revised_plan + answer.dropped
+  spec categories = situation.categories()
 
   require opening.is_ledger_for(ledger, situation, sessions, categories)
   require opening.has_open_claims(ledger, situation)

@@ -10,16 +10,15 @@ import ./plan { Amount, Category, Money, named }
 import ./reassess { Booking, Decision, Reassessment }
 import ./situation { Situation }
 
-// `payers` are the categories that the answer's `funded` amounts are for.
 type Report {
   situation: read Situation,
   answer: read Reassessment,
-  payers: List<Category>,
+  categories: List<Category>,  // `situation.categories()`, which the `funded` amounts are for.
   today: Date,
 }
 
 pub fn text(situation: Situation, answer: Reassessment, today: Date) -> Text {
-  report = Report { situation, answer, payers: situation.categories(), today }
+  report = Report { situation, answer, categories: situation.categories(), today }
   sections = [
     report.summary() + report.spelling_checks() + report.past_check(),
     report.cancellations(),
@@ -27,7 +26,7 @@ pub fn text(situation: Situation, answer: Reassessment, today: Date) -> Text {
     report.going_ahead("Keep", :keep),
     report.moves(),
     report.invoices(),
-    report.categories(),
+    report.limits(),
   ]
   sections.filter(each => not each.is_empty()).join("\n")
 }
@@ -120,7 +119,7 @@ fn Report.invoices(self) -> Text {
   section("Paid invoices", "Invoice|Date|Provider|Service|>Amount|>You pay|Funding", rows)
 }
 
-fn Report.categories(self) -> Text {
+fn Report.limits(self) -> Text {
   var rows = List<List<Text>>()
   for at, category in @situation.revised_plan {
     spent = @answer.spent(at)
@@ -139,9 +138,9 @@ fn Report.categories(self) -> Text {
     ])
   }
 
-  for category in @situation.original_plan {
-    if named(@situation.revised_plan, category.name) is not none { continue }
-    used = if @payers.find(category) is some(at) and @answer.spent(at) > 0 {
+  // These are shown even if the revision starts with the year, when they can't pay for anything.
+  for category in @situation.only_in_original() {
+    used = if @categories.find(category) is some(at) and @answer.spent(at) > 0 {
       money(@answer.spent(at))
     } else {
       "-"
@@ -180,7 +179,7 @@ fn Report.funding_cells(
   date: Date,
 ) -> List<Text> {
   var parts = List<Text>()
-  for at, category in @payers {
+  for at, category in @categories {
     if funded[at] > 0 { parts.push("{category.name} {money(funded[at])}") }
   }
 

@@ -219,7 +219,7 @@ test "made in the order listed, no new claim takes a category over its limit" (f
     }
 
     answer = reassess(entered, today)
-    for c, category in entered.revised_plan + answer.dropped {
+    for c, category in entered.categories() {
       expect (drawn.get(category.name) else 0) == answer.invoices.sum(each => each.funded[c])
     }
   }

@@ -327,18 +327,23 @@ pub fn Situation.plan_on(self, date: Date) -> [Category] {
   if date < @first_revised_day() { @original_plan } else { @revised_plan }
 }
 
-// The categories that the revised plan drops, if the year has any earlier days for them to pay for.
+// The original plan's categories that the revised plan doesn't have.
+internal fn Situation.only_in_original(self) -> List<Category> {
+  @original_plan.filter(each => named(@revised_plan, each.name) is none)
+}
+
+// Those categories, if the year has any days before the revision for them to pay for.
 pub fn Situation.dropped_categories(self) -> List<Category> {
   claim every each in result { @original_plan.has(each) }
   claim if @has_distinct_categories() { plan.has_distinct_names(@revised_plan + result) }
   claim @is_covered_by(@revised_plan + result)
 
   if @first_revised_day() <= @plan_year.starts { return [] }
-  @original_plan.filter(each => named(@revised_plan, each.name) is none)
+  @only_in_original()
 }
 
 // The categories that may pay, in the order that they're asked to, each with the limit that binds
-// it.
+// it. An answer's `funded` lists have an amount for each of these.
 pub fn Situation.categories(self) -> List<Category> { @revised_plan + @dropped_categories() }
 
 // Whether the funder takes no more changes for a service on this day.
