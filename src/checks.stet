@@ -19,71 +19,82 @@ pub fn Situation.validate(self, today: Date? = none) fails Problem {
     every each in @providers { each.holidays.is_empty() or each.counting == :business_days }
   }
 
-  for categories in [@original_plan, @revised_plan] {
-    if first_repeat(categories.map(each => each.name)) is some(name) {
-      fail :repeated_category(name)
-    }
+  // A family is only told of one mistake at a time, so it sees this order.
+  check_category_names(@original_plan)
+  check_category_names(@revised_plan)
+  @check_provider_names()
+  @check_entered_once()
+  check_spelling(@category_names())
+  @check_services()
+  @check_claims()
+  @check_sessions()
+  @check_total()
+  @check_not_invoiced()
+  @check_holidays()
+  @check_within_year()
+  @check_revision_day()
+  @check_closing_day(today)
+  @check_closed_claims()
+}
+
+fn check_category_names(categories: [Category]) fails Problem {
+  claim if succeeds { plan.has_distinct_names(categories) }
+
+  if first_repeat(categories.map(each => each.name)) is some(name) { fail :repeated_category(name) }
+}
+
+fn Situation.check_provider_names(self) fails Problem {
+  claim if succeeds { @has_distinct_providers() }
+
+  names = @providers.map(each => each.name)
+  if first_repeat(names) is some(name) { fail :repeated_provider(name) }
+  check_spelling(names)
+}
+
+// An invoice that's entered twice would be claimed twice, however its number and provider are
+// typed.
+fn Situation.check_entered_once(self) fails Problem {
+  var seen = Set<(Text, Text, Text, Date)>()
+  for each in @invoices {
+    key = (unicode.name_key(each.number), unicode.name_key(each.provider), each.service, each.date)
+    if not seen.add(key) { fail :repeated_invoice(each.number) }
   }
+}
 
-  provider_names = @providers.map(each => each.name)
-  if first_repeat(provider_names) is some(name) { fail :repeated_provider(name) }
-  check_spelling(provider_names)
-  check_entered_once(@invoices)
-
-  categories = @original_plan + @revised_plan
-  category_names = categories.map(each => each.name)
-  services = categories.flat_map(each => each.services)
+// Each service has to be spelled one way, and each priority has to be one of them.
+fn Situation.check_services(self) fails Problem {
+  services = (@original_plan + @revised_plan).flat_map(each => each.services)
     + @invoices.map(each => each.service)
     + @sessions.map(each => each.service)
-  check_spelling(category_names)
   check_spelling(services + @priorities)
   for service in @priorities {
     if not services.has(service) { fail :unknown_priority(service) }
   }
+}
 
-  for invoice in @invoices { invoice.check_claims(category_names) }
+fn Situation.check_claims(self) fails Problem {
+  names = @category_names()
+  for invoice in @invoices {
+    var unclaimed = invoice.amount
+    for share in invoice.claimed {
+      if not names.has(share.category) { fail :unknown_category(invoice.number, share.category) }
+      if share.amount > unclaimed { fail :overclaimed(invoice.number) }
+      unclaimed -= share.amount
+    }
+  }
+}
+
+fn Situation.check_sessions(self) fails Problem {
+  claim if succeeds {
+    @sessions.all(each => each.repeats is none or not each.separate)
+  }
+
   for done, entry in @sessions {
     invariant @sessions[..done].all(each => each.repeats is none or not each.separate)
 
     _ = @provider_of(entry)  // It has to be listed, even if every day is off.
     entry.check_repeats()
     for session in entry.single_sessions() { _ = @last_free_day(session) }
-  }
-
-  var total: Money = 0
-  for each in @expenses() {
-    total = total.checked_add(each.amount) else fail :total_too_large
-  }
-
-  @check_not_invoiced()
-  for each in @providers {
-    if each.counting != :business_days and not each.holidays.is_empty() {
-      fail :holidays_need_business_days(each.name)
-    }
-  }
-
-  @check_within_year()
-  if not @plan_year.has(@first_revised_day()) { fail :revision_outside_plan_year }
-  if today is some(day) and @is_closed(day) { fail :closing_not_before_today }
-  @check_closed_claims()
-}
-
-// An invoice that's entered twice would be claimed twice, however its number and provider are
-// typed.
-fn check_entered_once(invoices: [Invoice]) fails Problem {
-  var seen = Set<(Text, Text, Text, Date)>()
-  for each in invoices {
-    key = (unicode.name_key(each.number), unicode.name_key(each.provider), each.service, each.date)
-    if not seen.add(key) { fail :repeated_invoice(each.number) }
-  }
-}
-
-fn Invoice.check_claims(self, category_names: [Name]) fails Problem {
-  var unclaimed = @amount
-  for share in @claimed {
-    if not category_names.has(share.category) { fail :unknown_category(@number, share.category) }
-    if share.amount > unclaimed { fail :overclaimed(@number) }
-    unclaimed -= share.amount
   }
 }
 
@@ -104,6 +115,13 @@ fn Session.check_repeats(self) fails Problem {
   if @separate { fail :separate_repeats(@provider, @date) }
 }
 
+fn Situation.check_total(self) fails Problem {
+  var total: Money = 0
+  for each in @expenses() {
+    total = total.checked_add(each.amount) else fail :total_too_large
+  }
+}
+
 // A session that's left in the file after its invoice is entered would be paid for twice.
 fn Situation.check_not_invoiced(self) fails Problem {
   claim succeeds == @counts_once(@single_sessions())
@@ -118,14 +136,25 @@ fn Situation.check_not_invoiced(self) fails Problem {
     for each in entry.single_sessions() {
       if each.separate { continue }
       at = invoiced.find((each.date, each.service, unicode.name_key(each.provider))) else continue
-      if entry.repeats is none { fail :already_invoiced(@invoices[at].number, each.date) }
-      fail :booked_day_invoiced(@invoices[at].number, each.date)
+      fail entry.problem_on(each.date, :invoiced(@invoices[at].number))
     }
   }
 
   prove every entry in @sessions {
     every paid in @invoices {
       if entry.books(entry.on(paid.date)) { entry.single_sessions().has(entry.on(paid.date)) }
+    }
+  }
+}
+
+fn Situation.check_holidays(self) fails Problem {
+  claim if succeeds {
+    every each in @providers { each.holidays.is_empty() or each.counting == :business_days }
+  }
+
+  for each in @providers {
+    if each.counting != :business_days and not each.holidays.is_empty() {
+      fail :holidays_need_business_days(each.name)
     }
   }
 }
@@ -144,11 +173,17 @@ fn Situation.check_within_year(self) fails Problem {
     }
 
     for each in entry.single_sessions() {
-      if @plan_year.has(each.date) { continue }
-      if entry.repeats is none { fail :session_outside_plan_year(each.provider, each.date) }
-      fail :booked_day_outside_plan_year(each.provider, each.date)
+      if not @plan_year.has(each.date) { fail entry.problem_on(each.date, :outside_plan_year) }
     }
   }
+}
+
+fn Situation.check_revision_day(self) fails Problem {
+  if not @plan_year.has(@first_revised_day()) { fail :revision_outside_plan_year }
+}
+
+fn Situation.check_closing_day(self, today: Date?) fails Problem {
+  if today is some(day) and @is_closed(day) { fail :closing_not_before_today }
 }
 
 // A closed claim can't be moved or repaid, so no advice could mend one that breaks a plan's rules.
@@ -184,6 +219,10 @@ fn check_spelling(names: [Name]) fails Problem {
   }
 }
 
+fn Situation.category_names(self) -> List<Name> {
+  (@original_plan + @revised_plan).map(each => each.name)
+}
+
 fn first_repeat<T: Key + Copy + Owned>(items: [T]) -> T? {
   claim if result is none {
     every i, one in items {
@@ -214,16 +253,19 @@ pub spec fn Situation.has_paid_days_off(self) -> Bool {
 }
 
 // Whether the invoice seems to be for this very session.
-pub spec fn Session.would_repeat(self, invoice: Invoice) -> Bool {
+pub spec fn Session.duplicates(self, invoice: Invoice) -> Bool {
   not @separate
     and @service == invoice.service
     and @date == invoice.date
     and unicode.name_key(@provider) == unicode.name_key(invoice.provider)
 }
 
+// The earlier name for `duplicates`, which is only here because a caller's claims may use it.
+pub spec fn Session.would_repeat(self, invoice: Invoice) -> Bool { @duplicates(invoice) }
+
 spec fn Situation.counts_once(self, sessions: [Session]) -> Bool {
   every session in sessions {
-    every invoice in @invoices { not session.would_repeat(invoice) }
+    every invoice in @invoices { not session.duplicates(invoice) }
   }
 }
 

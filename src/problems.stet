@@ -77,3 +77,16 @@ Problem is Shown {
     }
   }
 }
+
+// What can be wrong with one day of an entry in `sessions`.
+type DayMistake = invoiced(invoice: Text) | outside_plan_year
+
+// A standing booking has refusals of its own, since taking it out would lose its other days too.
+fn Session.problem_on(self, day: Date, mistake: DayMistake) -> Problem {
+  match (mistake, @repeats) {
+    (:invoiced(invoice), none) => :already_invoiced(invoice, day)
+    (:invoiced(invoice), some(_)) => :booked_day_invoiced(invoice, day)
+    (:outside_plan_year, none) => :session_outside_plan_year(@provider, day)
+    (:outside_plan_year, some(_)) => :booked_day_outside_plan_year(@provider, day)
+  }
+}

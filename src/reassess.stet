@@ -187,7 +187,7 @@ pub fn reassess(situation: Situation, today: Date) -> Reassessment fails Problem
   // No session is counted again beside its invoice.
   claim if succeeds {
     every each in result.bookings {
-      every paid in result.invoices { not each.session.would_repeat(paid.invoice) }
+      every paid in result.invoices { not each.session.duplicates(paid.invoice) }
     }
   }
 
