@@ -1,5 +1,9 @@
 // The library's entry point, which fits a family's invoices and sessions into its revised plan.
+// answer.stet has the types that it returns, promises.stet spells out its claims, and lemmas.stet
+// helps to prove them.
 pub module
+
+part answer, lemmas, promises
 
 import time { Date }
 import ./bookings { Candidate }
@@ -9,160 +13,6 @@ import ./opening
 import ./plan { Amount, Category, Money, Name, Share }
 import ./refit
 import ./situation { Invoice, Problem, Session, Situation }
-
-// The lists are in the order that the family entered them. An entry that repeats has a booking for
-// each of its sessions, earliest first.
-pub data Reassessment {
-  invoices: List<InvoiceFunding>,
-  bookings: List<Booking>,
-
-  // Those of `Situation.categories` that come after the revised plan's.
-  dropped: List<Category> = [],
-}
-
-// `funded` has an amount for each of `Situation.categories`.
-pub data InvoiceFunding { invoice: Invoice, funded: List<Amount>, family_paid: Amount }
-
-pub type Decision =
-  | keep           // The plan pays all of it.
-  | pay_privately  // It goes ahead, and the family pays some or all of it.
-  | cancel
-
-// `session` is for one day, and never repeats. If it's canceled, `family_paid` is the fee for doing
-// that today.
-pub data Booking {
-  session: Session,
-  decision: Decision,
-  funded: List<Amount>,
-  family_paid: Amount,
-  last_free_day: Date,
-}
-
-// What a category pays in all, given its position in `funded`.
-pub fn Reassessment.spent(self, category: Size) -> Money {
-  @invoices.sum(each => each.funded[category]) + @bookings.sum(each => each.funded[category])
-}
-
-// What the family pays over the year, if it follows the advice.
-pub fn Reassessment.family_paid(self) -> Money {
-  claim result == @total_cost()
-
-  @invoices.sum(each => each.family_paid) + @bookings.sum(each => each.family_paid)
-}
-
-pub spec fn Reassessment.total_cost(self) -> Money {
-  @invoices.sum(each => each.family_paid) + @bookings.sum(each => each.family_paid)
-}
-
-// What `spent` gives, for any position.
-spec fn Reassessment.paid_by(self, category: Int) -> Money {
-  @invoices.sum(each => share_at(each.funded, category))
-    + @bookings.sum(each => share_at(each.funded, category))
-}
-
-// Whether a category only pays more than was claimed from it when each earlier one that may pay has
-// nothing left.
-spec fn asks_in_order(
-  funded: [Amount],
-  claims: [Share],
-  service: Name,
-  date: Date,
-  answer: Reassessment,
-  situation: Situation,
-) -> Bool {
-  categories = situation.categories()
-  every c, payer in categories {
-    if share_at(funded, c) > plan.claimed_from(claims, payer.name) {
-      every earlier, other in categories {
-        if earlier < c and situation.lets_pay(other.name, service, date) {
-          answer.paid_by(earlier) == other.limit
-        }
-      }
-    }
-  }
-}
-
-spec fn Reassessment.pays_in_order(self, situation: Situation) -> Bool {
-  (every each in @invoices {
-    paid = each.invoice
-    asks_in_order(each.funded, paid.claimed, paid.service, paid.date, self, situation)
-  })
-    and every each in @bookings {
-      asks_in_order(each.funded, [], each.session.service, each.session.date, self, situation)
-    }
-}
-
-spec fn only_allowed(
-  funded: [Amount],
-  categories: [Category],
-  situation: Situation,
-  service: Name,
-  date: Date,
-) -> Bool {
-  funded.size == categories.size and every c in 0..funded.size {
-    if funded[c] > 0 { situation.lets_pay(categories[c].name, service, date) }
-  }
-}
-
-// Whether each category pays just what was claimed from it, and the family pays the rest.
-pub spec fn keeps_claims(funding: InvoiceFunding, categories: [Category]) -> Bool {
-  claims = funding.invoice.claimed
-  funding.family_paid == funding.invoice.amount - claims.sum(each => each.amount)
-    and every c, each in categories {
-      share_at(funding.funded, c) == plan.claimed_from(claims, each.name)
-    }
-}
-
-// Whether `rival` leaves the family no more to pay than the answer does, on each invoice and on
-// each session that goes ahead. A Ledger is any allocation that keeps to its plan's rules.
-spec fn is_as_good(rival: Ledger, answer: Reassessment) -> Bool {
-  (every at, each in answer.invoices { rival.gap(at) <= each.family_paid })
-    and every at, each in answer.bookings {
-      each.decision == :cancel or rival.gap(answer.invoices.size + at) <= each.family_paid
-    }
-}
-
-// Whether `rival` saves the family nothing on those, and pays too little of each canceled session
-// for the family to make up the rest from the fee that it would save and its `spare` budget.
-spec fn is_no_better(rival: Ledger, answer: Reassessment, spare: Money) -> Bool {
-  (every at, each in answer.invoices { rival.gap(at) >= each.family_paid })
-    and every at, each in answer.bookings {
-      gap = rival.gap(answer.invoices.size + at)
-      if each.decision == :cancel {
-        gap > each.family_paid + max(spare, 0)
-      } else {
-        gap >= each.family_paid
-      }
-    }
-}
-
-// How much more of the invoice's claim on the category stays there in `rival` than in the answer. A
-// ledger leaves out closed claims, which stay in both.
-spec fn more_kept(
-  rival: Ledger,
-  answer: Reassessment,
-  situation: Situation,
-  at: Int,
-  c: Int,
-) -> Money {
-  each = answer.invoices.get(at) else return 0
-  category = rival.categories.get(c) else return 0
-  if situation.has_closed(each.invoice.date) { return 0 }
-
-  claimed = plan.claimed_from(each.invoice.claimed, category.name)
-  min(rival.share(at, c), claimed) - min(share_at(each.funded, c), claimed)
-}
-
-// Whether `rival` moves or repays some claim that the answer leaves, or else leaves no more of any.
-spec fn saves_no_change(rival: Ledger, answer: Reassessment, situation: Situation) -> Bool {
-  moves_no_other = every at in 0..answer.invoices.size {
-    every c in 0..rival.categories.size { more_kept(rival, answer, situation, at, c) >= 0 }
-  }
-
-  not moves_no_other or every at in 0..answer.invoices.size {
-    every c in 0..rival.categories.size { more_kept(rival, answer, situation, at, c) == 0 }
-  }
-}
 
 pub fn reassess(situation: Situation, today: Date) -> Reassessment fails Problem {
   spec categories = situation.categories()
@@ -366,95 +216,6 @@ pub fn reassess(situation: Situation, today: Date) -> Reassessment fails Problem
   answer
 }
 
-// A category pays its closed claims and what the ledger has it pay, so it has the ledger's room
-// left.
-proof fn leaves_same_room(
-  ledger: Ledger,
-  situation: Situation,
-  answer: Reassessment,
-  c: Int,
-  category: Category,
-) {
-  require 0 <= c < ledger.categories.size and answer.invoices.size == situation.invoices.size
-  require ledger.shares.size == answer.invoices.size + answer.bookings.size
-  require ledger.categories[c].limit
-    == category.limit - situation.invoices.sum(each => situation.closed_part(each, category.name))
-  require every at, each in answer.invoices {
-    share_at(each.funded, c)
-      == share_at(ledger.shares[at], c)
-        + situation.closed_part(situation.invoices[at], category.name)
-  }
-
-  require every at, each in answer.bookings {
-    each.funded == ledger.shares[answer.invoices.size + at]
-  }
-
-  claim category.limit - answer.paid_by(c) == ledger.categories[c].limit - ledger.spent[c]
-
-  count = answer.invoices.size
-  prove ledger.shares == ledger.shares[..count] + answer.bookings.map(each => each.funded)
-}
-
-// The answer passes over no category, since the ledger doesn't and closed claims stay as they were.
-proof fn follows_order(
-  ledger: Ledger,
-  situation: Situation,
-  sessions: [Session],
-  answer: Reassessment,
-) {
-  spec categories = situation.categories()
-
-  require opening.is_ledger_for(ledger, situation, sessions, categories)
-  require opening.has_open_claims(ledger, situation)
-  require ledger.pays_in_order_before(ledger.categories.size)
-  require answer.invoices.size == situation.invoices.size and answer.bookings.size == sessions.size
-  require every c, category in categories {
-    category.limit - answer.paid_by(c) == ledger.categories[c].limit - ledger.spent[c]
-  }
-
-  require every at, each in answer.invoices {
-    each.invoice == situation.invoices[at]
-      and if situation.has_closed(each.invoice.date) {
-        keeps_claims(each, categories)
-      } else {
-        each.funded == ledger.shares[at]
-      }
-  }
-
-  require every at, each in answer.bookings {
-    each.session == sessions[at] and each.funded == ledger.shares[answer.invoices.size + at]
-  }
-
-  claim answer.pays_in_order(situation)
-}
-
-// The answer's open claims are the ledger's, so no rival keeps more of them.
-proof fn leaves_claims(ledger: Ledger, rival: Ledger, situation: Situation, answer: Reassessment) {
-  require rival.funds_as_much_as(ledger) and opening.has_open_claims(ledger, situation)
-  require answer.invoices.size == situation.invoices.size <= ledger.expenses.size
-  require every at, each in answer.invoices {
-    each.invoice == situation.invoices[at]
-      and (situation.has_closed(each.invoice.date) or each.funded == ledger.shares[at])
-  }
-
-  require every e in 0..situation.invoices.size {
-    every c in 0..ledger.categories.size { keeps_most(ledger, e, c) }
-  }
-
-  claim saves_no_change(rival, answer, situation)
-
-  prove every e in 0..ledger.expenses.size {
-    every c in 0..ledger.categories.size {
-      more_kept(rival, answer, situation, e, c) == rival.kept(e, c) - ledger.kept(e, c)
-    }
-  }
-}
-
-// What's left of the private budget, once the family has paid its part of the invoices.
-spec fn allowance_in(ledger: Ledger, situation: Situation) -> Money {
-  situation.private_budget - range_list(0, situation.invoices.size).sum(e => ledger.gap(e))
-}
-
 // Funds the invoices and then the sessions, and returns whether each session goes ahead.
 fn fund_year(edit ledger: Ledger, situation: Situation, candidates: [Candidate]) -> List<Bool> {
   proved require ledger.expenses.size == situation.invoices.size + candidates.size
@@ -509,6 +270,24 @@ fn fund_year(edit ledger: Ledger, situation: Situation, candidates: [Candidate])
   goes_ahead
 }
 
+// What's left of the private budget, once the family has paid its part of the invoices.
+spec fn allowance_in(ledger: Ledger, situation: Situation) -> Money {
+  situation.private_budget - range_list(0, situation.invoices.size).sum(e => ledger.gap(e))
+}
+
+// Claims come first, so that the family doesn't repay one invoice only to claim another.
+fn fund_invoices(edit ledger: Ledger, oldest_first: [Size]) {
+  claim ledger.has_inputs_of(old ledger)
+  claim every e in 0..ledger.expenses.size {
+    oldest_first.has(e) or ledger.gap(e) == (old ledger).gap(e)
+  }
+
+  claim every e in oldest_first { is_at_best(ledger, e) }
+
+  refit.fund_claims(edit ledger, oldest_first)
+  for at in oldest_first { refit.fund(edit ledger, at) }
+}
+
 fn candidates_of(situation: Situation, sessions: [Session], today: Date) -> List<Candidate>
     fails Problem {
   proved require situation.has_distinct_providers()
@@ -542,19 +321,6 @@ fn candidates_of(situation: Situation, sessions: [Session], today: Date) -> List
   }
 
   candidates
-}
-
-// Claims come first, so that the family doesn't repay one invoice only to claim another.
-fn fund_invoices(edit ledger: Ledger, oldest_first: [Size]) {
-  claim ledger.has_inputs_of(old ledger)
-  claim every e in 0..ledger.expenses.size {
-    oldest_first.has(e) or ledger.gap(e) == (old ledger).gap(e)
-  }
-
-  claim every e in oldest_first { is_at_best(ledger, e) }
-
-  refit.fund_claims(edit ledger, oldest_first)
-  for at in oldest_first { refit.fund(edit ledger, at) }
 }
 
 // The ledger leaves out closed claims, which stay just as they were entered.
