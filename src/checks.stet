@@ -15,9 +15,7 @@ pub fn Situation.validate(self, today: Date? = none) fails Problem {
     every each in @invoices { @allows_closed_claims(each) }
   }
 
-  claim if succeeds {
-    every each in @providers { each.holidays.is_empty() or each.counting == :business_days }
-  }
+  claim if succeeds { @counts_no_holiday() }
 
   // A family is only told of one mistake at a time, so it sees this order.
   check_category_names(@original_plan)
@@ -148,9 +146,7 @@ fn Situation.check_not_invoiced(self) fails Problem {
 }
 
 fn Situation.check_holidays(self) fails Problem {
-  claim if succeeds {
-    every each in @providers { each.holidays.is_empty() or each.counting == :business_days }
-  }
+  claim if succeeds { @counts_no_holiday() }
 
   for each in @providers {
     if each.counting != :business_days and not each.holidays.is_empty() {
@@ -267,6 +263,11 @@ spec fn Situation.counts_once(self, sessions: [Session]) -> Bool {
   every session in sessions {
     every invoice in @invoices { not session.duplicates(invoice) }
   }
+}
+
+// Whether no provider has terms under which its holidays would be counted as days of notice.
+internal spec fn Situation.counts_no_holiday(self) -> Bool {
+  every each in @providers { each.holidays.is_empty() or each.counting == :business_days }
 }
 
 // Whether every invoice and every session is dated within the plan year.

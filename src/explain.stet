@@ -124,6 +124,17 @@ pub proof fn no_new_claim_overdraws(
     drawn_from(category.name, answer.invoices, changes[..at + 1]) <= category.limit
   }
 
+  categories = situation.categories()
+  prove categories == situation.revised_plan + answer.dropped
+  prove answer.invoices.all(each => adds_up(each, categories))
+  prove every c, category in categories {
+    answer.invoices.sum(each => share_at(each.funded, c)) <= category.limit
+  }
+
+  prove every category in categories {
+    drawn_from(category.name, answer.invoices, changes) <= category.limit
+  }
+
   // Only new claims are left, and those only add to what a category has paid in the end.
   prove every each in changes[at + 1..] { each.move.from == :family }
 }

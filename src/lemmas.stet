@@ -30,15 +30,34 @@ proof fn leaves_same_room(
   prove ledger.shares == ledger.shares[..count] + answer.bookings.map(each => each.funded)
 }
 
+// No category may pay for a session on a closed day, so the ledger gives it nothing.
+proof fn funds_no_closed_session(
+  ledger: Ledger,
+  situation: Situation,
+  sessions: [Session],
+  categories: [Category],
+  at: Int,
+) {
+  spec expense = situation.invoices.size + at
+
+  require opening.is_ledger_for(ledger, situation, sessions, categories)
+  require 0 <= at < sessions.size and situation.has_closed(sessions[at].date)
+
+  claim ledger.shares[expense].sum() == 0
+
+  prove every c in 0..categories.size {
+    not ledger.is_allowed(expense, c) and ledger.shares[expense][c] == 0
+  }
+}
+
 // The answer passes over no category, since the ledger doesn't and closed claims stay as they were.
 proof fn follows_order(
   ledger: Ledger,
   situation: Situation,
   sessions: [Session],
+  categories: [Category],
   answer: Reassessment,
 ) {
-  spec categories = situation.categories()
-
   require opening.is_ledger_for(ledger, situation, sessions, categories)
   require opening.has_open_claims(ledger, situation)
   require ledger.pays_in_order_before(ledger.categories.size)
@@ -60,7 +79,7 @@ proof fn follows_order(
     each.session == sessions[at] and each.funded == ledger.shares[answer.invoices.size + at]
   }
 
-  claim answer.pays_in_order(situation)
+  claim answer.pays_in_order(situation, categories)
 }
 
 // The answer's open claims are the ledger's, so no rival keeps more of them.

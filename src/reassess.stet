@@ -10,167 +10,59 @@ import ./bookings { Candidate }
 import ./bottleneck { is_at_best, keeps_most }
 import ./ledger { Ledger, share_at }
 import ./opening
-import ./plan { Amount, Category, Money, Name, Share }
+import ./plan { Amount, Category, Money, Name, PlanYear, Share }
 import ./refit
 import ./situation { Invoice, Problem, Session, Situation }
 
+// Says who pays for each invoice and which sessions go ahead, or fails with the first mistake in
+// the situation.
 pub fn reassess(situation: Situation, today: Date) -> Reassessment fails Problem {
-  spec categories = situation.categories()
-
-  // Every invoice is in the answer, and its funded and family-paid parts add up to it.
+  // The three rules in SPEC.md.
   claim if succeeds {
-    result.invoices.size == situation.invoices.size and every at, each in result.invoices {
-      each.invoice == situation.invoices[at]
-        and each.funded.sum() + each.family_paid == each.invoice.amount
-    }
+    result.keeps_to_limits(situation.categories())
+      and result.pays_only_what_is_allowed(situation, situation.categories())
   }
 
-  // Every session is in the answer, and an essential one is never canceled. `single_sessions`
-  // claims which those are.
+  claim if succeeds { result.cancels_nothing_essential() }
+  claim if succeeds { result.invoices_add_up() }
+
+  // What's counted.
   claim if succeeds {
-    result.bookings.size == situation.single_sessions().size and every at, each in result.bookings {
-      each.session == situation.single_sessions()[at]
-        and not (each.session.essential and each.decision == :cancel)
-    }
+    result.lists_every_entry(situation, situation.single_sessions())
   }
 
-  // No session is counted again beside its invoice.
+  claim if succeeds { result.lists_categories(situation, situation.categories()) }
   claim if succeeds {
-    every each in result.bookings {
-      every paid in result.invoices { not each.session.duplicates(paid.invoice) }
-    }
+    result.counts_no_paid_session() and situation.has_paid_days_off()
   }
 
-  // However a standing booking is marked, it has no session on a day that's been invoiced.
-  claim if succeeds { situation.has_paid_days_off() }
+  claim if succeeds { result.is_within(situation.plan_year) }
 
-  // A session that's kept costs the family nothing, and one to pay for privately costs something.
-  // One that's canceled gets no funding, and costs less than its price.
+  // What the sessions cost.
+  claim if succeeds { result.bookings_add_up() }
+  claim if succeeds { result.follows_notice_terms(situation, today) }
+  claim if succeeds { situation.counts_no_holiday() }
+  claim if succeeds { result.respects_private_budget(situation, today) }
+
+  // Where the plan's money goes. `ledger_for` claims which other ways of spending it there are.
   claim if succeeds {
-    every each in result.bookings {
-      match each.decision {
-        :keep => each.funded.sum() == each.session.price and each.family_paid == 0
-        :pay_privately =>
-          each.funded.sum() + each.family_paid == each.session.price and each.family_paid > 0
-        :cancel => each.funded.sum() == 0 and each.family_paid < each.session.price
-      }
-    }
-  }
-
-  // No category pays for a service that it didn't allow on the day of that service.
-  claim if succeeds {
-    result.invoices.all(
-      each => only_allowed(
-        each.funded, categories, situation, each.invoice.service, each.invoice.date,
-      )
-    )
-      and result.bookings.all(
-        each => only_allowed(
-          each.funded, categories, situation, each.session.service, each.session.date,
-        )
-      )
-  }
-
-  // A caller who has just the revised plan can tell the categories from the answer.
-  claim if succeeds { situation.revised_plan + result.dropped == categories }
-
-  // A category can be told by its name, as the changes to claims need.
-  claim if succeeds { plan.has_distinct_names(categories) }
-
-  // Each category that could pay for some day is there to be asked.
-  claim if succeeds { situation.is_covered_by(categories) }
-
-  // No category pays more than its revised limit, or than its original one if it was dropped.
-  claim if succeeds {
-    every each in result.dropped { situation.original_plan.has(each) }
+    result.leaves_closed_days_alone(situation, situation.categories())
   }
 
   claim if succeeds {
-    every c, category in categories {
-      result.invoices.sum(each => share_at(each.funded, c))
-          + result.bookings.sum(each => share_at(each.funded, c))
-        <= category.limit
-    }
-  }
-
-  // A closed invoice keeps exactly its claims, and a closed session gets no funding.
-  claim if succeeds {
-    every each in result.invoices {
-      if situation.has_closed(each.invoice.date) { keeps_claims(each, categories) }
-    }
+    result.funds_all_it_can(situation, opening.ledger_for(situation))
   }
 
   claim if succeeds {
-    every each in result.bookings {
-      if situation.has_closed(each.session.date) { each.funded.sum() == 0 }
-    }
+    result.moves_no_claim_needlessly(situation, opening.ledger_for(situation))
   }
 
-  // Nothing that's dated outside the plan year is counted.
-  claim if succeeds {
-    year = situation.plan_year
-    result.invoices.all(each => year.starts <= each.invoice.date <= year.ends)
-      and result.bookings.all(each => year.starts <= each.session.date <= year.ends)
-  }
-
-  // By the terms of the session's provider, canceling is free up to the day that's given and no
-  // later. A canceled session costs what those terms charge today.
-  claim if succeeds {
-    every each in result.bookings {
-      situation.terms(each.session) is some(terms)
-        and terms.is_free_until(each.last_free_day, each.session.date)
-        and if each.decision == :cancel {
-          each.family_paid.units == terms.cents_due(each.session.price, each.session.date, today)
-        }
-    }
-  }
-
-  // No advice is given on terms whose holidays would be counted as days of notice.
-  claim if succeeds {
-    every each in situation.providers {
-      each.holidays.is_empty() or each.counting == :business_days
-    }
-  }
-
-  // If the family pays more than its private budget, its part of each session is no more than that
-  // session's cancellation fee, unless it's essential.
-  claim if succeeds and result.total_cost() > situation.private_budget {
-    every each in result.bookings {
-      each.session.essential
-        or situation.terms(each.session) is some(terms)
-          and each.family_paid.units
-            <= terms.cents_due(each.session.price, each.session.date, today)
-    }
-  }
-
-  // No way of moving open spending would help the family with one thing, without costing it on
-  // another. `ledger_for` claims which ways those are.
-  claim if succeeds {
-    every rival: Ledger {
-      if rival.has_inputs_of(opening.ledger_for(situation)) and is_as_good(rival, result) {
-        is_no_better(rival, result, situation.private_budget - result.total_cost())
-      }
-    }
-  }
-
-  // No claim is moved or repaid if a cent more could have stayed, with nothing funded less and no
-  // other claim moved.
-  claim if succeeds {
-    every rival: Ledger {
-      if rival.has_inputs_of(opening.ledger_for(situation)) and is_as_good(rival, result) {
-        saves_no_change(rival, result, situation)
-      }
-    }
-  }
-
-  // No category pays more of anything than was claimed from it, while one that's asked earlier may
-  // pay and has money left.
-  claim if succeeds { result.pays_in_order(situation) }
+  claim if succeeds { result.pays_in_order(situation, situation.categories()) }
 
   situation.validate(today)
   sessions = situation.single_sessions()
   candidates = candidates_of(situation, sessions, today)
-  listed = situation.categories()
+  categories = situation.categories()
   var ledger = opening.ledger_for(situation)
   goes_ahead = fund_year(edit ledger, situation, candidates)
   prove opening.is_ledger_for(ledger, situation, sessions, categories)
@@ -178,7 +70,7 @@ pub fn reassess(situation: Situation, today: Date) -> Reassessment fails Problem
   answer = Reassessment {
     invoices: List.filled_by(
       situation.invoices.size,
-      at => funding_of(ledger, situation, listed, at),
+      at => funding_of(ledger, situation, categories, at),
     ),
     bookings: List.filled_by(
       candidates.size,
@@ -187,6 +79,7 @@ pub fn reassess(situation: Situation, today: Date) -> Reassessment fails Problem
     dropped: situation.dropped_categories(),
   }
 
+  // The rest only proves the claims.
   prove answer.invoices.sum(each => each.family_paid)
     == range_list(0, situation.invoices.size).sum(e => ledger.gap(e))
   prove answer.bookings.sum(each => each.family_paid)
@@ -205,13 +98,19 @@ pub fn reassess(situation: Situation, today: Date) -> Reassessment fails Problem
     each.funded == ledger.shares[situation.invoices.size + at]
   }
 
+  prove every at, each in answer.bookings {
+    if situation.has_closed(each.session.date) { each.funded.sum() == 0 }
+  } by {
+    funds_no_closed_session(ledger, situation, sessions, categories, at)
+  }
+
   prove every c, category in categories {
     category.limit - answer.paid_by(c) == ledger.categories[c].limit - ledger.spent[c]
   } by {
     leaves_same_room(ledger, situation, answer, c, category)
   }
 
-  proof follows_order(ledger, situation, sessions, answer)
+  proof follows_order(ledger, situation, sessions, categories, answer)
 
   answer
 }
