@@ -20,9 +20,9 @@ pub spec fn is_at_best(ledger: Ledger, expense: Int) -> Bool {
 
 // Whether no more of the expense's claim on the category can stay there, unless something is funded
 // less or another claim is moved.
-pub spec fn keeps_most(ledger: Ledger, expense: Int, category: Int) -> Bool {
+pub spec fn no_more_can_stay(ledger: Ledger, expense: Int, category: Int) -> Bool {
   every rival: Ledger {
-    if rival.funds_as_much_as(ledger) and rival.keeps_claims_of(ledger) {
+    if rival.funds_as_much_as(ledger) and rival.moves_no_claim_of(ledger) {
       rival.kept(expense, category) <= ledger.kept(expense, category)
     }
   }
@@ -64,7 +64,7 @@ pub spec fn is_bottleneck(ledger: Ledger, set: [Bool], movable: Movable) -> Bool
 
 // Whether `rival` funds nothing less than `ledger` does, and only moves money that may be moved.
 spec fn is_reachable(rival: Ledger, ledger: Ledger, movable: Movable) -> Bool {
-  rival.funds_as_much_as(ledger) and (movable == :any_money or rival.keeps_claims_of(ledger))
+  rival.funds_as_much_as(ledger) and (movable == :any_money or rival.moves_no_claim_of(ledger))
 }
 
 pub proof fn blocks(ledger: Ledger, set: [Bool], expense: Int) {
@@ -85,10 +85,10 @@ pub proof fn blocks(ledger: Ledger, set: [Bool], expense: Int) {
 pub proof fn blocks_claim(ledger: Ledger, set: [Bool], expense: Int, category: Int) {
   require is_bottleneck(ledger, set, :unclaimed_money) and set.get(category) == true
   require 0 <= expense < ledger.expenses.size and not is_behind(ledger, expense, set)
-  claim keeps_most(ledger, expense, category)
+  claim no_more_can_stay(ledger, expense, category)
 
   prove every rival: Ledger {
-    if rival.funds_as_much_as(ledger) and rival.keeps_claims_of(ledger) {
+    if rival.funds_as_much_as(ledger) and rival.moves_no_claim_of(ledger) {
       rival.kept(expense, category) <= ledger.kept(expense, category)
     }
   } by {
@@ -103,14 +103,14 @@ pub proof fn blocks_claim(ledger: Ledger, set: [Bool], expense: Int, category: I
 
 // If all that's funded of an expense is claimed, more of a claim could only stay if more were
 // funded.
-pub proof fn keeps_all_it_can(ledger: Ledger, expense: Int, category: Int) {
+pub proof fn nothing_left_to_put_back(ledger: Ledger, expense: Int, category: Int) {
   require 0 <= expense < ledger.expenses.size and 0 <= category < ledger.categories.size
   require is_at_best(ledger, expense)
   require every c in 0..ledger.categories.size {
     ledger.share(expense, c) == ledger.kept(expense, c)
   }
 
-  claim keeps_most(ledger, expense, category)
+  claim no_more_can_stay(ledger, expense, category)
 }
 
 // The cents that a category pays for an expense, if the category is in the set.

@@ -5,7 +5,7 @@ import time { Date }
 import ./ledger { Ledger, share_at }
 import ./opening
 import ./plan { Amount, Category, Money, Name, claimed_from, has_distinct_names }
-import ./reassess { InvoiceFunding, Reassessment, keeps_claims, reassess }
+import ./reassess { InvoiceFunding, Reassessment, is_funded_as_claimed, reassess }
 import ./refit
 import ./situation { Invoice, Situation }
 
@@ -68,7 +68,7 @@ pub fn claim_changes(answer: Reassessment, revised_plan: [Category]) -> List<Cla
   claim if has_distinct_names(categories) {
     every change in result {
       any each in answer.invoices {
-        each.invoice == change.invoice and not keeps_claims(each, categories)
+        each.invoice == change.invoice and not is_funded_as_claimed(each, categories)
       }
     }
   }
@@ -159,7 +159,7 @@ pub fn moves(funding: InvoiceFunding, categories: [Category]) -> List<Move> {
     }
   }
 
-  claim if has_distinct_names(categories) and keeps_claims(funding, categories) {
+  claim if has_distinct_names(categories) and is_funded_as_claimed(funding, categories) {
     result.is_empty()
   }
 
@@ -190,7 +190,7 @@ pub fn moves(funding: InvoiceFunding, categories: [Category]) -> List<Move> {
       }
     }
 
-    invariant if has_distinct_names(categories) and keeps_claims(funding, categories) {
+    invariant if has_distinct_names(categories) and is_funded_as_claimed(funding, categories) {
       every payer: Payer { (changes.get(payer) else 0) <= 0 }
     }
 

@@ -92,7 +92,7 @@ pub spec fn Ledger.funds_as_much_as(self, other: Ledger) -> Bool {
 }
 
 // Whether this one leaves in place every claim that the other does.
-pub spec fn Ledger.keeps_claims_of(self, other: Ledger) -> Bool {
+pub spec fn Ledger.moves_no_claim_of(self, other: Ledger) -> Bool {
   every e in 0..other.expenses.size {
     every c in 0..other.categories.size { @share(e, c) >= other.kept(e, c) }
   }

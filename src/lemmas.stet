@@ -69,7 +69,7 @@ proof fn follows_order(
   require every at, each in answer.invoices {
     each.invoice == situation.invoices[at]
       and if situation.has_closed(each.invoice.date) {
-        keeps_claims(each, categories)
+        is_funded_as_claimed(each, categories)
       } else {
         each.funded == ledger.shares[at]
       }
@@ -83,7 +83,12 @@ proof fn follows_order(
 }
 
 // The answer's open claims are the ledger's, so no rival keeps more of them.
-proof fn leaves_claims(ledger: Ledger, rival: Ledger, situation: Situation, answer: Reassessment) {
+proof fn no_rival_saves_a_change(
+  ledger: Ledger,
+  rival: Ledger,
+  situation: Situation,
+  answer: Reassessment,
+) {
   require rival.funds_as_much_as(ledger) and opening.has_open_claims(ledger, situation)
   require answer.invoices.size == situation.invoices.size <= ledger.expenses.size
   require every at, each in answer.invoices {
@@ -92,7 +97,7 @@ proof fn leaves_claims(ledger: Ledger, rival: Ledger, situation: Situation, answ
   }
 
   require every e in 0..situation.invoices.size {
-    every c in 0..ledger.categories.size { keeps_most(ledger, e, c) }
+    every c in 0..ledger.categories.size { no_more_can_stay(ledger, e, c) }
   }
 
   claim saves_no_change(rival, answer, situation)

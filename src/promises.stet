@@ -124,7 +124,7 @@ spec fn Reassessment.leaves_closed_days_alone(
   categories: [Category],
 ) -> Bool {
   (every each in @invoices {
-    if situation.has_closed(each.invoice.date) { keeps_claims(each, categories) }
+    if situation.has_closed(each.invoice.date) { is_funded_as_claimed(each, categories) }
   })
     and every each in @bookings {
       if situation.has_closed(each.session.date) { each.funded.sum() == 0 }
@@ -132,12 +132,18 @@ spec fn Reassessment.leaves_closed_days_alone(
 }
 
 // Whether each category pays just what was claimed from it, and the family pays the rest.
-pub spec fn keeps_claims(funding: InvoiceFunding, categories: [Category]) -> Bool {
+pub spec fn is_funded_as_claimed(funding: InvoiceFunding, categories: [Category]) -> Bool {
   claims = funding.invoice.claimed
   funding.family_paid == funding.invoice.amount - claims.sum(each => each.amount)
     and every c, each in categories {
       share_at(funding.funded, c) == plan.claimed_from(claims, each.name)
     }
+}
+
+// The earlier name for `is_funded_as_claimed`, which is only here because a caller's claims may use
+// it.
+pub spec fn keeps_claims(funding: InvoiceFunding, categories: [Category]) -> Bool {
+  is_funded_as_claimed(funding, categories)
 }
 
 // No other way of filling in the `blank` ledger would help the family with one thing, without

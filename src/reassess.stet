@@ -7,7 +7,7 @@ part answer, lemmas, promises
 
 import time { Date }
 import ./bookings { Candidate }
-import ./bottleneck { is_at_best, keeps_most }
+import ./bottleneck { is_at_best, no_more_can_stay }
 import ./ledger { Ledger, share_at }
 import ./opening
 import ./plan { Amount, Category, Money, Name, PlanYear, Share }
@@ -91,7 +91,7 @@ pub fn reassess(situation: Situation, today: Date) -> Reassessment fails Problem
     }
   } by {
     prove rival.funds_as_much_as(ledger)
-    leaves_claims(ledger, rival, situation, answer)
+    no_rival_saves_a_change(ledger, rival, situation, answer)
   }
 
   prove every at, each in answer.bookings {
@@ -131,7 +131,7 @@ fn fund_year(edit ledger: Ledger, situation: Situation, candidates: [Candidate])
 
   claim every e in 0..situation.invoices.size { is_at_best(ledger, e) }
   claim every e in 0..situation.invoices.size {
-    every c in 0..ledger.categories.size { keeps_most(ledger, e, c) }
+    every c in 0..ledger.categories.size { no_more_can_stay(ledger, e, c) }
   }
 
   claim ledger.pays_in_order_before(ledger.categories.size)
@@ -239,7 +239,7 @@ fn funding_of(
   claim only_allowed(
     result.funded, categories, situation, result.invoice.service, result.invoice.date,
   )
-  claim if situation.has_closed(result.invoice.date) { keeps_claims(result, categories) }
+  claim if situation.has_closed(result.invoice.date) { is_funded_as_claimed(result, categories) }
   claim situation.has_closed(result.invoice.date) or result.funded == ledger.shares[at]
   claim every c, each in categories {
     share_at(result.funded, c)

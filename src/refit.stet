@@ -2,7 +2,7 @@
 //
 // This is a maximum flow, found one augmenting path at a time. lib/graph's would start afresh for
 // each expense, and wouldn't keep what earlier, more important expenses have been given.
-import ./bottleneck { is_at_best, is_behind, is_enclosed, is_trapped, keeps_most, pinned }
+import ./bottleneck { is_at_best, is_behind, is_enclosed, is_trapped, no_more_can_stay, pinned }
 import ./ledger { Ledger }
 import ./plan { Amount }
 
@@ -81,21 +81,21 @@ pub fn restore_claims(edit ledger: Ledger, order: [Size]) {
   proved require every e in order { is_at_best(ledger, e) }
   claim ledger.funds_same_as(old ledger)
   claim every e in order {
-    every c in 0..ledger.categories.size { keeps_most(ledger, e, c) }
+    every c in 0..ledger.categories.size { no_more_can_stay(ledger, e, c) }
   }
 
   for turn, expense in order {
     invariant ledger.funds_same_as(old ledger)
     invariant every e in order[..turn] {
-      every c in 0..ledger.categories.size { keeps_most(ledger, e, c) }
+      every c in 0..ledger.categories.size { no_more_can_stay(ledger, e, c) }
     }
 
     for to in 0..ledger.categories.size {
       invariant every e in order[..turn] {
-        every c in 0..ledger.categories.size { keeps_most(ledger, e, c) }
+        every c in 0..ledger.categories.size { no_more_can_stay(ledger, e, c) }
       }
 
-      invariant every c in 0..to { keeps_most(ledger, expense, c) }
+      invariant every c in 0..to { no_more_can_stay(ledger, expense, c) }
 
       if ledger.may_pay(expense, to) { restore_claim(edit ledger, expense, to) }
     }
@@ -105,14 +105,14 @@ pub fn restore_claims(edit ledger: Ledger, order: [Size]) {
 // Moves as much of the expense as it can back to a category that it was claimed from.
 fn restore_claim(edit ledger: Ledger, expense: Size, to: Size) {
   proved require ledger.is_allowed(expense, to) and is_at_best(ledger, expense)
-  claim ledger.funds_same_as(old ledger) and ledger.keeps_claims_of(old ledger)
-  claim keeps_most(ledger, expense, to)
+  claim ledger.funds_same_as(old ledger) and ledger.moves_no_claim_of(old ledger)
+  claim no_more_can_stay(ledger, expense, to)
 
   // A route may shift some of this very expense to a category that's had its turn, so one round
   // isn't enough. Each round puts back at least half of what's left to move.
   while ledger.shares[expense][to] < claimed(ledger, expense, to)
       and has_unclaimed_money(ledger, expense) {
-    invariant ledger.funds_same_as(old ledger) and ledger.keeps_claims_of(old ledger)
+    invariant ledger.funds_same_as(old ledger) and ledger.moves_no_claim_of(old ledger)
 
     for from in 0..ledger.categories.size {
       if not move_back(edit ledger, expense, from, to) { return }
@@ -120,9 +120,9 @@ fn restore_claim(edit ledger: Ledger, expense: Size, to: Size) {
   }
 
   prove if ledger.share(expense, to) < ledger.claimed(expense, to) {
-    keeps_most(ledger, expense, to)
+    no_more_can_stay(ledger, expense, to)
   } by {
-    bottleneck.keeps_all_it_can(ledger, expense, to)
+    bottleneck.nothing_left_to_put_back(ledger, expense, to)
   }
 }
 
@@ -130,8 +130,8 @@ fn restore_claim(edit ledger: Ledger, expense: Size, to: Size) {
 // Returns false if no more room can be made there.
 fn move_back(edit ledger: Ledger, expense: Size, from: Size, to: Size) -> Bool {
   proved require ledger.is_allowed(expense, to)
-  claim ledger.funds_same_as(old ledger) and ledger.keeps_claims_of(old ledger)
-  claim result or keeps_most(ledger, expense, to)
+  claim ledger.funds_same_as(old ledger) and ledger.moves_no_claim_of(old ledger)
+  claim result or no_more_can_stay(ledger, expense, to)
 
   amount = min(
     claimed(ledger, expense, to) - ledger.shares[expense][to],
@@ -144,7 +144,7 @@ fn move_back(edit ledger: Ledger, expense: Size, from: Size, to: Size) -> Bool {
   ledger.withdraw(expense, from, amount)
   targets = List.filled_by(ledger.categories.size, category => category == to)
   while ledger.unfunded(expense) > leaving {
-    invariant ledger.has_inputs_of(old ledger) and ledger.keeps_claims_of(old ledger)
+    invariant ledger.has_inputs_of(old ledger) and ledger.moves_no_claim_of(old ledger)
     invariant every e in 0..ledger.expenses.size {
       e == expense or ledger.gap(e) == (old ledger).gap(e)
     }
@@ -167,7 +167,7 @@ fn move_back(edit ledger: Ledger, expense: Size, from: Size, to: Size) -> Bool {
 // Moves unclaimed money to the earliest category that may pay it and has room. Putting a claim back
 // can free a category that was full when a later one was asked.
 pub fn prefer_earlier(edit ledger: Ledger) {
-  claim ledger.funds_same_as(old ledger) and ledger.keeps_claims_of(old ledger)
+  claim ledger.funds_same_as(old ledger) and ledger.moves_no_claim_of(old ledger)
   claim ledger.pays_in_order_before(ledger.categories.size)
 
   for to in 0..ledger.categories.size {
@@ -175,7 +175,7 @@ pub fn prefer_earlier(edit ledger: Ledger) {
     invariant ledger.pays_in_order_before(to)
 
     for expense in 0..ledger.expenses.size {
-      invariant ledger.funds_same_as(old ledger) and ledger.keeps_claims_of(old ledger)
+      invariant ledger.funds_same_as(old ledger) and ledger.moves_no_claim_of(old ledger)
       invariant ledger.pays_in_order_before(to)
       invariant every e in 0..expense { not ledger.passes_over(e, to) }
 
@@ -187,11 +187,11 @@ pub fn prefer_earlier(edit ledger: Ledger) {
 // Moves what fits of the expense's unclaimed money to a category, from those after it, last first.
 fn move_up(edit ledger: Ledger, expense: Size, to: Size) {
   proved require ledger.is_allowed(expense, to)
-  claim ledger.funds_same_as(old ledger) and ledger.keeps_claims_of(old ledger)
+  claim ledger.funds_same_as(old ledger) and ledger.moves_no_claim_of(old ledger)
   claim not ledger.passes_over(expense, to) and passes_over_no_more(ledger, old ledger, to)
 
   for from in reverse to + 1..ledger.categories.size {
-    invariant ledger.funds_same_as(old ledger) and ledger.keeps_claims_of(old ledger)
+    invariant ledger.funds_same_as(old ledger) and ledger.moves_no_claim_of(old ledger)
     invariant ledger.spent[to] == ledger.categories[to].limit
       or every c in from..ledger.categories.size {
         ledger.share(expense, c) <= ledger.claimed(expense, c)
@@ -215,7 +215,7 @@ fn pay_by(edit ledger: Ledger, route: Route, expense: Size, wanted: Amount) {
   proved require route.is_sound(ledger) and wanted <= ledger.gap(expense)
   proved require ledger.is_allowed(expense, route.target)
   claim ledger.only_adds_to(old ledger, expense)
-  claim if route.only_moves(old ledger, :unclaimed_money) { ledger.keeps_claims_of(old ledger) }
+  claim if route.only_moves(old ledger, :unclaimed_money) { ledger.moves_no_claim_of(old ledger) }
   claim (old ledger).gap(expense) - ledger.gap(expense) <= wanted
   claim every c in 0..ledger.spent.size {
     ledger.spent[c] - (old ledger).spent[c] <= (old ledger).gap(expense) - ledger.gap(expense)
@@ -230,7 +230,7 @@ fn pay_by(edit ledger: Ledger, route: Route, expense: Size, wanted: Amount) {
     }
 
     invariant if route.only_moves(old ledger, :unclaimed_money) {
-      ledger.keeps_claims_of(old ledger) and every j in at..route.shifts.size {
+      ledger.moves_no_claim_of(old ledger) and every j in at..route.shifts.size {
         later = route.shifts[j]
         ledger.share(later.expense, later.from) >= (old ledger).share(later.expense, later.from)
       }
@@ -353,7 +353,7 @@ fn shortest_route(ledger: Ledger, targets: [Bool], movable: Movable) -> Route? {
   claim if result is none and movable == :unclaimed_money {
     every e in 0..ledger.expenses.size {
       every c, is_target in targets {
-        if is_target and has_room_for(ledger, e) { keeps_most(ledger, e, c) }
+        if is_target and has_room_for(ledger, e) { no_more_can_stay(ledger, e, c) }
       }
     }
   }
@@ -407,7 +407,7 @@ fn shortest_route(ledger: Ledger, targets: [Bool], movable: Movable) -> Route? {
   prove every e in 0..ledger.expenses.size {
     every c, is_target in targets {
       if movable == :unclaimed_money and is_target and has_room_for(ledger, e) {
-        keeps_most(ledger, e, c)
+        no_more_can_stay(ledger, e, c)
       }
     }
   } by {
