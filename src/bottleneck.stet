@@ -1,9 +1,8 @@
 // Proves that a set of full categories, which no spending can leave, can't pay more of anything. So
 // an expense that's behind the set can't be funded any further, and a claim can't be put back in
 // it. Nothing here runs.
-import ./ledger { Ledger, share_at }
+import ./ledger { Ledger, Movable, share_at }
 import ./plan { Amount, Money }
-import ./refit { Movable }
 
 // Whether no way of funding the expenses, within the plan's rules, leaves less than `least` of this
 // one unfunded, unless it funds some expense less than `ledger` does.
@@ -33,11 +32,6 @@ pub spec fn is_behind(ledger: Ledger, expense: Int, set: [Bool]) -> Bool {
   every c, is_in in set { is_in or not ledger.is_allowed(expense, c) }
 }
 
-// How much of what the category pays for the expense has to stay in it.
-pub spec fn pinned(ledger: Ledger, expense: Int, category: Int, movable: Movable) -> Money {
-  if movable == :any_money { 0 } else { ledger.kept(expense, category) }
-}
-
 // Whether nothing that the category pays for the expense can be moved out of the set.
 pub spec fn is_trapped(
   ledger: Ledger,
@@ -46,7 +40,7 @@ pub spec fn is_trapped(
   set: [Bool],
   movable: Movable,
 ) -> Bool {
-  ledger.share(expense, category) == pinned(ledger, expense, category, movable)
+  ledger.share(expense, category) == ledger.pinned(expense, category, movable)
     or is_behind(ledger, expense, set)
 }
 

@@ -10,6 +10,9 @@ pub data Calendar { year: PlanYear, revision_starts: Date, closed_through: Date?
 // starts and from then on.
 pub data LedgerCategory { name: Name, limit: Amount, earlier: List<Name>, later: List<Name> }
 
+// Moving money that has been claimed means paperwork for the family, so it's the last resort.
+pub type Movable = unclaimed_money | any_money
+
 // Expenses and categories are identified by their positions in these lists.
 pub type Ledger {
   pub readonly calendar: Calendar,
@@ -62,6 +65,11 @@ pub spec fn Ledger.claimed(self, expense: Int, category: Int) -> Money {
 // How much of that claim stays where it was made.
 pub spec fn Ledger.kept(self, expense: Int, category: Int) -> Money {
   min(@share(expense, category), @claimed(expense, category))
+}
+
+// How much of what the category pays for the expense has to stay in it.
+pub spec fn Ledger.pinned(self, expense: Int, category: Int, movable: Movable) -> Money {
+  if movable == :any_money { 0 } else { @kept(expense, category) }
 }
 
 // Whether both ledgers are for the same plan and the same expenses.
@@ -171,6 +179,24 @@ pub fn Ledger.unfunded(self, expense: Size) -> Amount {
   claim result == @gap(expense)
 
   @expenses[expense].amount - @shares[expense].sum()
+}
+
+// What had been claimed from the category for the expense, before any change.
+pub fn Ledger.claimed_amount(self, expense: Size, category: Size) -> Amount {
+  claim result == @claimed(expense, category)
+
+  @expenses[expense].claimed_from(@categories[category].name)
+}
+
+// How much of what the category pays for the expense may be moved out of it.
+pub fn Ledger.movable_amount(self, expense: Size, category: Size, movable: Movable) -> Amount {
+  claim result == @share(expense, category) - @pinned(expense, category, movable)
+
+  share = @shares[expense][category]
+  match movable {
+    :any_money => share
+    :unclaimed_money => share - min(share, @claimed_amount(expense, category))
+  }
 }
 
 // Has the category pay as much of `wanted` as the plan's rules let it.

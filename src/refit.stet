@@ -2,12 +2,9 @@
 //
 // This is a maximum flow, found one augmenting path at a time. lib/graph's would start afresh for
 // each expense, and wouldn't keep what earlier, more important expenses have been given.
-import ./bottleneck { is_at_best, is_behind, is_enclosed, is_trapped, no_more_can_stay, pinned }
-import ./ledger { Ledger }
+import ./bottleneck { is_at_best, is_behind, is_enclosed, is_trapped, no_more_can_stay }
+import ./ledger { Ledger, Movable }
 import ./plan { Amount }
-
-// Moving money that has been claimed means paperwork for the family, so it's the last resort.
-pub type Movable = unclaimed_money | any_money
 
 // Up to `most` of an expense can go from one category to another, which leaves room in the first.
 type Shift { expense: Size, from: Size, to: Size, most: Amount }
@@ -36,7 +33,7 @@ spec fn Route.only_moves(self, ledger: Ledger, movable: Movable) -> Bool {
 }
 
 spec fn Shift.only_moves(self, ledger: Ledger, movable: Movable) -> Bool {
-  @most <= ledger.share(@expense, @from) - pinned(ledger, @expense, @from, movable)
+  @most <= ledger.share(@expense, @from) - ledger.pinned(@expense, @from, movable)
 }
 
 // Funds what has been claimed already: where it was claimed if it still fits, or else elsewhere.
@@ -47,7 +44,7 @@ pub fn fund_claims(edit ledger: Ledger, order: [Size]) {
 
   for expense in order {
     for category in 0..ledger.categories.size {
-      ledger.pay(expense, category, claimed(ledger, expense, category))
+      ledger.pay(expense, category, ledger.claimed_amount(expense, category))
     }
   }
 
@@ -110,7 +107,7 @@ fn restore_claim(edit ledger: Ledger, expense: Size, to: Size) {
 
   // A route may shift some of this very expense to a category that's had its turn, so one round
   // isn't enough. Each round puts back at least half of what's left to move.
-  while ledger.shares[expense][to] < claimed(ledger, expense, to)
+  while ledger.shares[expense][to] < ledger.claimed_amount(expense, to)
       and has_unclaimed_money(ledger, expense) {
     invariant ledger.funds_same_as(old ledger) and ledger.moves_no_claim_of(old ledger)
 
@@ -134,8 +131,8 @@ fn move_back(edit ledger: Ledger, expense: Size, from: Size, to: Size) -> Bool {
   claim result or no_more_can_stay(ledger, expense, to)
 
   amount = min(
-    claimed(ledger, expense, to) - ledger.shares[expense][to],
-    movable_amount(ledger, expense, from, :unclaimed_money),
+    ledger.claimed_amount(expense, to) - ledger.shares[expense][to],
+    ledger.movable_amount(expense, from, :unclaimed_money),
   )
   if amount <= 0 { return true }
 
@@ -197,7 +194,7 @@ fn move_up(edit ledger: Ledger, expense: Size, to: Size) {
         ledger.share(expense, c) <= ledger.claimed(expense, c)
       }
 
-    amount = min(ledger.room(to), movable_amount(ledger, expense, from, :unclaimed_money))
+    amount = min(ledger.room(to), ledger.movable_amount(expense, from, :unclaimed_money))
     ledger.withdraw(expense, from, amount)
     ledger.pay(expense, to, amount)
   }
@@ -243,29 +240,12 @@ fn pay_by(edit ledger: Ledger, route: Route, expense: Size, wanted: Amount) {
   ledger.pay(expense, route.target, amount)
 }
 
-fn claimed(ledger: Ledger, expense: Size, category: Size) -> Amount {
-  claim result == ledger.claimed(expense, category)
-
-  ledger.expenses[expense].claimed_from(ledger.categories[category].name)
-}
-
-// How much of what the category pays for the expense may be moved out of it.
-fn movable_amount(ledger: Ledger, expense: Size, category: Size, movable: Movable) -> Amount {
-  claim result == ledger.share(expense, category) - pinned(ledger, expense, category, movable)
-
-  share = ledger.shares[expense][category]
-  match movable {
-    :any_money => share
-    :unclaimed_money => share - min(share, claimed(ledger, expense, category))
-  }
-}
-
 fn has_unclaimed_money(ledger: Ledger, expense: Size) -> Bool {
   claim result
     or every c in 0..ledger.categories.size { ledger.share(expense, c) == ledger.kept(expense, c) }
 
   for category in 0..ledger.categories.size {
-    if movable_amount(ledger, expense, category, :unclaimed_money) > 0 { return true }
+    if ledger.movable_amount(expense, category, :unclaimed_money) > 0 { return true }
   }
 
   false
@@ -383,7 +363,7 @@ fn shortest_route(ledger: Ledger, targets: [Bool], movable: Movable) -> Route? {
       invariant is_searched(ledger, targets, movable, is_reached, [from] + waiting.items())
       invariant every e in 0..other { is_trapped(ledger, e, from, is_reached, movable) }
 
-      most = movable_amount(ledger, other, from, movable)
+      most = ledger.movable_amount(other, from, movable)
       if most == 0 { continue }
       for to in 0..count {
         invariant is_searched(ledger, targets, movable, is_reached, [from] + waiting.items())
