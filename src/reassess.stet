@@ -12,6 +12,7 @@ import ./ledger { Ledger, share_at }
 import ./opening
 import ./plan { Amount, Category, Money, Name, PlanYear, Share }
 import ./refit
+import ./settle { settle }
 import ./situation { Invoice, Problem, Session, Situation }
 
 // Says who pays for each invoice and which sessions go ahead, or fails with the first mistake in
@@ -161,8 +162,7 @@ fn fund_year(edit ledger: Ledger, situation: Situation, candidates: [Candidate])
 
   goes_ahead = bookings.choose(edit ledger, candidates, allowance)
   spec chosen = ledger
-  refit.restore_claims(edit ledger, oldest_first)
-  refit.prefer_earlier(edit ledger)
+  settle(edit ledger, oldest_first)
   prove allowance == allowance_in(ledger, situation)
   prove bookings.total_cost(ledger, candidates, goes_ahead, candidates.size)
     == bookings.total_cost(chosen, candidates, goes_ahead, candidates.size)

@@ -3,6 +3,7 @@ import tasks
 import ./model { Service, SmallCategory, Step, amount_of, categories_of, most_fundable }
 import ./plan { Category, Expense, Money, Share }
 import ./samples { category, expense, situation_with, year_2027 }
+import ./settle { settle }
 
 fn funded_in_order(categories: [Category], expenses: [Expense]) -> Ledger {
   var ledger = Ledger.for_one_plan(year_2027(), categories, expenses)
@@ -88,14 +89,14 @@ test "money that hasn't been claimed is moved before money that has" {
   expect ledger.shares == [[30, 20], [0, 50], [50, 0], [20, 0]]
 }
 
-// Funds the claims and then the rest, and puts claims back. Fails if that takes far too long.
+// Funds the claims and then the rest, and settles who pays. Fails if that takes far too long.
 fn unfunded_promptly(categories: [Category], expenses: [Expense]) -> Money {
   tasks.isolated(limits: tasks.Limits { cpu: :total(2s) }, () => {
     var ledger = Ledger.for_one_plan(year_2027(), categories, expenses)
     order = List<Size>.filled_by(expenses.size, at => at)
     fund_claims(edit ledger, order)
     for at in order { fund(edit ledger, at) }
-    restore_claims(edit ledger, order)
+    settle(edit ledger, order)
     order.sum(at => ledger.unfunded(at))
   })
 }
