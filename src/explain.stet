@@ -163,86 +163,126 @@ pub fn moves(funding: InvoiceFunding, categories: [Category]) -> List<Move> {
     result.is_empty()
   }
 
-  // How much more each payer pays now. These add up to nothing.
-  var changes = Map<Payer, Money>()
+  pair_off(balances_for(funding, categories))
+}
+
+// How much more of an invoice each payer should pay than it has. One that's paid too much has a
+// negative balance.
+type Balances = Map<Payer, Money>
+
+spec fn balance_of(balances: Balances, payer: Payer) -> Money { balances.get(payer) else 0 }
+
+spec fn nobody_owes(balances: Balances) -> Bool {
+  every payer: Payer { balance_of(balances, payer) <= 0 }
+}
+
+// The categories that were claimed from come first, then the other categories, and then the family.
+fn balances_for(funding: InvoiceFunding, categories: [Category]) -> Balances {
+  proved require funding.funded.size == categories.size
+  claim if adds_up(funding, categories) {
+    result.values().sum() == 0 and every c, category in categories {
+      balance_of(result, :category(category.name))
+        == funding.funded[c] - claimed_from(funding.invoice.claimed, category.name)
+    }
+  }
+
+  claim if has_distinct_names(categories) and is_funded_as_claimed(funding, categories) {
+    nobody_owes(result)
+  }
+
+  var balances = Map<Payer, Money>()
   for at, share in funding.invoice.claimed {
-    invariant not changes.has(:family)
-    invariant changes.values().sum() == -funding.invoice.claimed[..at].sum(each => each.amount)
+    invariant not balances.has(:family)
+    invariant balances.values().sum() == -funding.invoice.claimed[..at].sum(each => each.amount)
     invariant every category in categories {
-      (changes.get(:category(category.name)) else 0)
+      balance_of(balances, :category(category.name))
         == -claimed_from(funding.invoice.claimed[..at], category.name)
     }
 
-    invariant every payer: Payer { (changes.get(payer) else 0) <= 0 }
+    invariant nobody_owes(balances)
 
-    changes.get_or_insert(:category(share.category), 0) -= share.amount
+    balances.get_or_insert(:category(share.category), 0) -= share.amount
   }
 
   for at, category in categories {
-    invariant not changes.has(:family) and at <= funding.funded.size
-    invariant changes.values().sum()
+    invariant not balances.has(:family) and at <= funding.funded.size
+    invariant balances.values().sum()
       == funding.funded[..at].sum() - funding.invoice.claimed.sum(each => each.amount)
     invariant if has_distinct_names(categories) {
       every c, each in categories {
-        (changes.get(:category(each.name)) else 0)
+        balance_of(balances, :category(each.name))
           == (if c < at { share_at(funding.funded, c) } else { 0 })
             - claimed_from(funding.invoice.claimed, each.name)
       }
     }
 
     invariant if has_distinct_names(categories) and is_funded_as_claimed(funding, categories) {
-      every payer: Payer { (changes.get(payer) else 0) <= 0 }
+      nobody_owes(balances)
     }
 
-    changes.get_or_insert(:category(category.name), 0) += funding.funded[at]
+    balances.get_or_insert(:category(category.name), 0) += funding.funded[at]
   }
 
-  changes[:family] = funding.family_paid
+  balances[:family] = funding.family_paid
     - (funding.invoice.amount - funding.invoice.claimed.sum(share => share.amount))
+  balances
+}
+
+// Has each payer that's paid too much pass the excess to those that owe, both in the order listed.
+fn pair_off(take balances: Balances) -> List<Move> {
+  claim if (old balances).values().sum() == 0 {
+    every payer: Payer {
+      result.sum(each => each.added_to(payer)) == balance_of(old balances, payer)
+    }
+  }
+
+  claim if nobody_owes(old balances) { result.is_empty() }
 
   var found = List<Move>()
-  payers = changes.keys()
-  spec due = changes
-  spec is_settled = every payer: Payer { (due.get(payer) else 0) <= 0 }
+  payers = balances.keys()
   for i, from in payers {
-    invariant if is_settled { found.is_empty() }
-    invariant changes.keys() == payers and changes.values().sum() == due.values().sum()
-    invariant every payer: Payer {
-      (changes.get(payer) else 0) + found.sum(each => each.added_to(payer))
-        == (due.get(payer) else 0)
-    }
-
-    invariant every one in payers[..i] {
-      every other in payers { changes[one] >= 0 or changes[other] <= 0 }
-    }
+    invariant balances.keys() == payers and is_left_of(balances, old balances, found)
+    invariant are_paired(balances, payers[..i], payers)
 
     for j, to in payers {
-      invariant if is_settled { found.is_empty() }
-      invariant changes.keys() == payers and changes.values().sum() == due.values().sum()
-      invariant every payer: Payer {
-        (changes.get(payer) else 0) + found.sum(each => each.added_to(payer))
-          == (due.get(payer) else 0)
-      }
+      invariant balances.keys() == payers and is_left_of(balances, old balances, found)
+      invariant are_paired(balances, payers[..i], payers)
+        and are_paired(balances, [from], payers[..j])
 
-      invariant every one in payers[..i] {
-        every other in payers { changes[one] >= 0 or changes[other] <= 0 }
-      }
-
-      invariant every other in payers[..j] { changes[from] >= 0 or changes[other] <= 0 }
-
-      amount = min(-changes[from], changes[to])
+      amount = min(-balances[from], balances[to])
       if amount <= 0 { continue }
       found.push(Move { from, to, amount })
-      changes[from] += amount
-      changes[to] -= amount
+      balances[from] += amount
+      balances[to] -= amount
     }
   }
 
-  prove if adds_up(funding, categories) {
-    every each in changes.values() { each == 0 }
-  }
-
+  // Nobody is left with an excess while another owes, so balances that add up to 0 are all 0.
+  proof all_zero_if_balanced(balances.values())
   found
+}
+
+// Whether `left` is what remains of the balances that were `due`, once these moves are made.
+spec fn is_left_of(left: Balances, due: Balances, made: [Move]) -> Bool {
+  left.values().sum() == due.values().sum()
+    and (not nobody_owes(due) or made.is_empty())
+    and every payer: Payer {
+      balance_of(left, payer) + made.sum(each => each.added_to(payer)) == balance_of(due, payer)
+    }
+}
+
+// Whether none of `sources` has an excess while one of `targets` owes.
+spec fn are_paired(balances: Balances, sources: [Payer], targets: [Payer]) -> Bool {
+  every from in sources {
+    every to in targets {
+      balance_of(balances, from) >= 0 or balance_of(balances, to) <= 0
+    }
+  }
+}
+
+proof fn all_zero_if_balanced(amounts: [Money]) {
+  require amounts.all(each => each >= 0) or amounts.all(each => each <= 0)
+  claim if amounts.sum() == 0 { amounts.all(each => each == 0) }
 }
 
 // Says why an invoice or a session that isn't fully funded wasn't.
