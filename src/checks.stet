@@ -87,9 +87,7 @@ fn Situation.check_sessions(self) fails Problem {
     @sessions.all(each => each.repeats is none or not each.separate)
   }
 
-  for done, entry in @sessions {
-    invariant @sessions[..done].all(each => each.repeats is none or not each.separate)
-
+  for entry in @sessions {
     _ = @provider_of(entry)  // It has to be listed, even if every day is off.
     entry.check_repeats()
     for session in entry.single_sessions() { _ = @last_free_day(session) }

@@ -44,10 +44,6 @@ proof fn funds_no_closed_session(
   require 0 <= at < sessions.size and situation.has_closed(sessions[at].date)
 
   claim ledger.shares[expense].sum() == 0
-
-  prove every c in 0..categories.size {
-    not ledger.is_allowed(expense, c) and ledger.shares[expense][c] == 0
-  }
 }
 
 // The answer passes over no category, since the ledger doesn't and closed claims stay as they were.
