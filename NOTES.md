@@ -21,8 +21,8 @@ None.
 9. Nothing dated outside the plan year is counted, and nor is a day of a standing booking that's in
    its `except` or after its `until`.
 10. A closed claim is never moved, repaid or added to.
-11. No claim is moved or repaid if a cent more could have stayed, with nothing funded less and no other
-    claim moved.
+11. No claim is moved or repaid if a cent more could have stayed, with nothing funded less and no
+    other claim moved.
 12. No category pays more of anything than was claimed from it, while one that's asked earlier may pay
     and has money left.
 
@@ -64,10 +64,6 @@ Refusals:
 - These are refused after every other mistake, in this order: an invoice outside the plan year, a
   session outside it, a `revision_starts` outside it, a `claims_closed_through` that isn't before
   today, a closed claim on a category that may not pay for that service on that day, and closed claims
-  over a category's limit. The refusal names the first such invoice or session as entered, or the first
-  such category in the order that they pay. For a standing booking, it names the first day outside the
-  year that isn't off.
-
-Between runs:
-- Nothing is remembered. Once a session is canceled and taken out of the file, the family lowers its
-  private budget by any fee that it paid.
+  over a category's limit. The refusal names the first such invoice or session as entered, or the
+  first such category in the order that they pay. For a standing booking, it names the first day
+  outside the year that isn't off.

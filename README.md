@@ -1,16 +1,77 @@
 # Support Budget Reassessed
 
-A library, with a small command, for a family whose child's funding plan has been revised partway
-through the year. It moves spending among the categories that may pay for it, finds what's left
-unfunded, and lists the bookings to keep, pay for privately or cancel, each with its last free
-cancellation day.
+This is a library, with a small command, for a family whose child's funding plan has been revised
+partway through the year. You enter both plans, the invoices that you've paid and the sessions that
+you've booked. It moves spending among the categories that may pay for it, and finds what's left
+unfunded. Then it tells you which bookings to keep, pay for privately or cancel, and the last day on
+which each can be canceled for free.
 
-    stet release -o out/reassess
-    out/reassess --today 2027-01-06 examples/family.json
+## An example
+In [examples/short.json](examples/short.json), Therapy has been cut from 600 to 250. The family has
+paid one invoice, has booked three weekly sessions, and can spare 50 of its own.
 
-That prints [examples/family.txt](examples/family.txt). Without `--today`, it uses the local date.
-It exits with 1 for a mistake in the file, 2 for a bad command line or a file that it can't read,
-and 3 if the output was lost.
+```json
+{
+  "plan_year": {"starts": "2026-07-01", "ends": "2027-06-30"},
+  "original_plan": [{"name": "Therapy", "limit": 600, "services": ["speech"]}],
+  "revised_plan": [{"name": "Therapy", "limit": 250, "services": ["speech"]}],
+  "providers": [{"name": "Bright", "notice_days": 2}],
+  "invoices": [
+    {"number": "B-1", "provider": "Bright", "service": "speech", "date": "2026-12-01", "amount": 100}
+  ],
+  "sessions": [
+    {"provider": "Bright", "service": "speech", "date": "2027-01-12", "price": 100,
+     "repeats": {"until": "2027-01-26"}}
+  ],
+  "private_budget": 50
+}
+```
+
+To get its advice, run this from the project's folder:
+
+```sh
+stet run src/main.stet -- --today 2027-01-06 examples/short.json
+```
+
+It prints:
+
+```text
+Support budget reassessed on Wed 2027-01-06
+
+Unfunded if every session went ahead: 150.00 (under the original plan: 0.00)
+You pay if you follow this advice: 50.00 (within your private budget of 50.00)
+
+Cancel
+Last free day   Session         Provider  Service   Price  Fee today  Why
+Sun 2027-01-24  Tue 2027-01-26  Bright    speech   100.00       0.00  not enough left
+
+Pay privately
+Last free day   Session         Provider  Service   Price  You pay  Funding
+Sun 2027-01-17  Tue 2027-01-19  Bright    speech   100.00    50.00  Therapy 50.00; not enough left
+
+Keep
+Last free day   Session         Provider  Service   Price  You pay  Funding
+Sun 2027-01-10  Tue 2027-01-12  Bright    speech   100.00     0.00  Therapy 100.00
+
+Change these claims
+Invoice  Date        Provider  Service  Amount  To do
+B-1      2026-12-01  Bright    speech   100.00  claim from Therapy
+
+Paid invoices
+Invoice  Date        Provider  Service  Amount  You pay  Funding
+B-1      2026-12-01  Bright    speech   100.00     0.00  Therapy 100.00
+
+Categories
+Category  Original  Revised    Used  Left
+Therapy     600.00   250.00  250.00  0.00
+```
+
+[examples/family.json](examples/family.json) is a fuller example, and its report is in
+[examples/family.txt](examples/family.txt). To build a command that you can keep, run
+`stet release -o out/reassess`, and then give `out/reassess` the same arguments.
+
+Without `--today`, the command uses the local date. It exits with 1 for a mistake in the file, 2 for
+a bad command line or a file that it can't read, and 3 if the output was lost.
 
 ## What you enter
 Start from a copy of [examples/family.json](examples/family.json). Amounts have at most two decimal
@@ -33,24 +94,14 @@ since another year's plan may pay for it. Check the date, or leave it out.
 
 When you enter a session's invoice, take the session out. One with the same provider, service and
 day as an invoice is refused. If it really is a second session that day, mark it `"separate": true`.
-A marked session is never compared with invoices, so remember to take it out once it's paid too.
 A standing booking has its own steps, below.
 
 A session before today is counted as held and unpaid, since the file can't tell whether it was
 canceled, or paid on an invoice with another date. If there are any, the report says how many and
 gives the earliest. Take out those that were paid or canceled, and ask again.
 
-Two slips aren't caught. Two bookings that are alike count as two sessions, so don't enter one twice.
-And an invoice's provider needn't be among the `providers`, so an invoice from "Brite" doesn't match
-a session with "Bright", and both count.
-
 If neither plan names the service of an invoice or a session, the report says to check its spelling.
-The advice stays, since you may really buy it privately. A slip in a plan's own list may not be
-caught: there's no warning if the other plan spells it right, or if you made the same slip in both
-places.
-
-Notice is in whole days. If a provider asks for 48 hours, enter 2, and on the last free day cancel
-before the session's time of day.
+The advice stays, since you may really buy it privately.
 
 ### Standing bookings
 Enter a booking that repeats just once. This is speech every second Tuesday, apart from April 6:
@@ -83,10 +134,6 @@ pay. From that day on, the revised plan does.
 - A category that the revised plan drops may pay for earlier days, up to its original limit. It's
   asked after the revised plan's categories, and the Categories table shows what it pays under Used.
 
-Categories are matched by name. **If one was only renamed, give it its new name throughout the
-file,** in the original plan and in your claims too. Otherwise it's taken for one that was dropped
-and one that's new, and you'd be advised as if you had both limits to spend.
-
 ### Closed claims
 An invoice dated on or before `claims_closed_through` keeps exactly the claims that you entered, and
 you pay the rest of it. A session on or before that day gets no funding. This works with or without
@@ -100,7 +147,8 @@ or if a category's closed claims are over its limit. If the original plan allowe
 ignores them.
 
 ## How it decides
-Closed claims count against their categories' limits first. The rest of the plan's money goes to these in turn, and nothing loses its funding to a later group:
+Closed claims count against their categories' limits first. The rest of the plan's money goes to
+these groups in turn, and nothing loses its funding to a later group:
 1. Paid invoices: claims that still fit, then other claims, then what you paid yourselves, each
    oldest first. A claim that fits stays in its category, unless moving it lets more be funded, or
    funds something that's ahead in this order. So a move may leave your total the same.
@@ -110,18 +158,47 @@ Closed claims count against their categories' limits first. The rest of the plan
 4. The rest, if the plan pays in full or what's left of your private budget covers the difference.
 
 Within 2 to 4, sessions go by priority and then by date. Any that's left is proposed for
-cancellation. It doesn't look for the mix with the most sessions, or the cheapest one.
+cancellation.
 
 That order has one exception. While you'd be over your private budget, a session in group 3 is
 canceled if that lowers what you pay in all, the least important first. Its funding is offered to
 the sessions that still go ahead, and then to those that were left out.
 
-Categories are asked in the revised plan's order. Apart from the claims that stay, a later one only
-pays when each earlier one that may pay is used up.
+Categories are asked in the revised plan's order, and then any dropped ones in their original order.
+Apart from the claims that stay, a later one only pays when each earlier one that may pay is used up.
 
 The changes to claims are listed in the order to make them: repayments, then moves between
 categories, then new claims, each in the order that you entered the invoices. Moves can depend on
 each other, so if there are two or more, the report says to ask the funder to make them together.
+
+## Limits that you should know
+Some slips in the file aren't caught:
+- **A category that was only renamed counts as two,** since categories are matched by name. You'd be
+  advised as if you had both limits to spend. Give it its new name throughout the file, in the
+  original plan and in your claims too.
+- **One invoice can be claimed twice,** if it's entered under providers' names that differ by a curly
+  apostrophe or an inner space, such as "St Mary's" and "St Mary’s". Those are different providers.
+- **A paid session can be counted twice.** An invoice's provider needn't be among the `providers`, so
+  an invoice from "Brite" doesn't match a session with "Bright". And a session that's marked
+  `separate` is never compared with invoices, so remember to take it out once it's paid.
+- **Two bookings that are alike count as two sessions,** so don't enter one twice.
+- **A misspelled service in a plan's own list may get no warning.** There's none if the other plan
+  spells it right, or if you made the same slip in the invoice or the session.
+
+Some of the advice may not be what you'd choose:
+- **A prepaid invoice is claimed before its day, and ahead of any session.** Your funder may not take
+  that claim yet, and you may be told to cancel an earlier session because of it.
+- **Avoiding any late fee, however small, can outrank a priority.** If a session has to go ahead,
+  mark it `essential`.
+- **It doesn't look for the cheapest mix of sessions,** or the one with the most. Say that the plan
+  can pay for one of two sessions of 100, whose late fees are 10 and 90. If the first is ahead by
+  priority or date, it's kept and you pay 90, even if that's over your private budget.
+
+And two things are left to you:
+- **Once a session is canceled and taken out, take its fee off `private_budget` by hand.** Nothing is
+  remembered between runs.
+- **Notice is in whole days.** If a provider asks for 48 hours, enter 2, and on the last free day
+  cancel before the session's time of day.
 
 ## Using the library
 `reassess` in src/reassess.stet takes a `Situation` and a date. It returns each invoice's funding and
@@ -135,9 +212,9 @@ A `Session` may have a `Repeats`, from src/repeats.stet. The answer has one book
 in order of entry and then of day, so its positions are those of `situation.single_sessions()`. A
 booking's `session` has its own `date`, and no `repeats`.
 
-Each `funded` list has an amount for each category of the revised plan, and then for each of the
-answer's `dropped` categories. There are only any of those if the revision starts after the year
-does, and `answer.spent(situation.revised_plan.size + n)` is what `answer.dropped[n]` pays in all.
+Each `funded` list has an amount for each of `situation.categories()`, and `answer.spent(n)` is what
+the one at position `n` pays in all. Those are the revised plan's categories, and then the answer's
+`dropped` ones, of which there are only any if the revision starts after the year does.
 
 In your own project, run `stet add THIS_FOLDER/src family/reassess`, and then:
 
@@ -163,31 +240,29 @@ one. If you're over your budget, it can grow with the cube of the number of sess
 their free days. The worst case that we found takes a second for 400 of those.
 
 ## What's proved, and what's tested
-Proved, for every answer that `reassess` returns:
+These are proved for every answer that `reassess` returns. The first three are the rules in SPEC.md.
 - No category pays more than its limit, over all invoices and bookings together. That's its revised
-  limit, or its original one if it was dropped.
-- No category pays for a service that it didn't allow on the day of that service.
-- No invoice or session that's dated outside the plan year is counted.
-- An invoice dated on or before `claims_closed_through` keeps exactly its claims, and you're asked
-  for no change to it. A session on such a day gets no funding.
-- Every session that you enter is listed. A standing booking is listed once for each day that it
-  falls on, and never for a day in its `except` or after its `until`.
+  limit, or its original one if it was dropped. Nor does it pay for a service that it didn't allow on
+  the day of that service.
 - An essential session is never proposed for cancellation.
-- No session has the same provider, service and day as an invoice, unless it's marked separate. No
-  day of a standing booking does, however it's marked.
-- Every invoice is listed, and its funded and family-paid parts add up to it exactly. So do the
-  parts of each session that goes ahead, and one to keep is funded in full.
-- By the terms of a session's own provider, canceling is free on the last free day that you're given
-  and on every day before it, and on none after it.
-- A provider's holiday is never counted as a day of notice.
+- Each invoice's funded and family-paid parts add up to it exactly. So do those of each session that
+  goes ahead, and one to keep is funded in full.
+- Every invoice and session that you enter is listed, and none is dated outside the plan year. A
+  standing booking is listed once for each day that it falls on through its `until`, apart from those
+  in its `except`.
+- No session has the same provider, service and day as an invoice, unless it's a single session that's
+  marked separate.
+- By the terms of a session's own provider, canceling is free up to the last free day that you're
+  given, and on no day after it. A provider's holiday is never counted as a day of notice.
 - A session to cancel gets no funding. It costs exactly what its provider's terms charge today, which
   is less than its price.
 - If you pay more than your private budget, your part of each session is no more than that session's
   cancellation fee, unless it's essential.
-- The plan can't pay more of any invoice, or of any session that goes ahead, unless it pays less of
-  another or a closed claim is changed.
-- Without doing one of those, it can't pay enough of a canceled session for you to afford the rest,
-  from the fee that you'd save and what's left of your private budget.
+- An invoice dated on or before `claims_closed_through` keeps exactly its claims, and you're asked
+  for no change to it. A session on such a day gets no funding.
+- Without paying less of something else or changing a closed claim, the plan can't pay more of any
+  invoice, or of any session that goes ahead. Nor can it pay enough of a canceled session for you to
+  afford the rest, from the fee that you'd save and what's left of your private budget.
 - The funding moves or repays no claim if a cent more of it could have stayed, with nothing funded
   less and no other claim moved. That needn't be the fewest changes overall.
 - No category pays more of an invoice or a session than was claimed from it, while one that's asked
@@ -195,45 +270,45 @@ Proved, for every answer that `reassess` returns:
 - Once you've made the repayments and moves that `claim_changes` lists, no new claim, made in the
   order listed, takes a category over its limit.
 
-Where the proofs stop:
-- They don't say that `reassess` returns an answer. That it accepts a sound file, and finishes
-  without crashing, is only tested.
-- They don't say which invoice or session gets the money when there's too little for all, or which
-  of them gets an earlier category that can't pay for all. Nor do they say that dropped categories are
-  asked in their original order.
-- They don't say that you stay within your private budget whenever you could. Canceling a different
-  session may cost less.
-- They take your entries as they stand. A session that's entered twice counts twice, and a category
-  that's entered under two names has two limits.
-- They cover the library's answer, and not reading the file or printing the report.
-- They take the calendar and its weekdays from Stet's `time` module, and whether two providers'
-  names are the same from its `unicode.name_key`.
+The proofs take your entries as they stand, so they don't catch the slips listed above. They take the
+calendar from Stet's `time` module, and whether two providers' names are the same from its
+`unicode.name_key`.
 
-Only tested, on generated families with any number of cents, varied notice terms and split claims,
-each with and without the two dates:
-- The order above. Which sessions go ahead, and what each invoice and session costs you, are
-  compared with a plain model.
-- If you pay more than your private budget, canceling any one more session wouldn't lower what you
-  pay in all, even with its funding spent on the rest. That leaves out essential sessions.
-- That each invoice's changes lead to its funding and touch no claim that stays, and the report's
-  order of changes. Made as printed, no new claim takes a category over its limit.
-- Each plan's shortfall.
-- Standing bookings get the same answer and report as their sessions entered one by one, in order of
-  entry and then of day.
-- If you do as you're told when a session matches an invoice, just the paid sessions are gone.
-- Which day outside the plan year a refusal names.
-- Which closed claims are refused, and what the refusal names.
-- Which services you're told to check the spelling of, and their order.
-- How many past sessions you're told to check, and the earliest.
+The rest is only tested. Most of it is tried on generated families, with any number of cents, varied
+notice terms and split claims, each with and without the two dates:
+- `reassess` accepts a sound file and finishes without crashing. It's quick even where amounts of a
+  few cents are mixed with huge ones.
+- When there's too little for all, the money goes in the order under "How it decides". Which sessions
+  go ahead, what each invoice and session costs you, and each plan's shortfall agree with a plain
+  model. Standing bookings get the same report as their sessions entered one by one.
+- If you pay more than your private budget, canceling one more session that isn't essential wouldn't
+  lower what you pay in all, even with its funding spent on the rest.
 - If you make the cancellations, take their fees off your private budget and ask again on a later
   day, you aren't told to cancel more, and the year costs the same.
-- Moving spending is quick even where amounts of a few cents are mixed with huge ones.
-- The report's rows for invoices, and the order, deadlines and costs of those for bookings.
+- The changes to claims are printed in the right order, lead to each invoice's funding, and touch no
+  claim that stays.
+- The report has the right rows for invoices, the right order, deadlines and costs for bookings, and
+  the right warnings about spelling and past sessions.
+- The right refusal is given for a day outside the plan year, a closed claim, and a booking's `until`
+  or `except`. If you do as you're told when a session matches an invoice, just the paid sessions are
+  gone.
 
-Which `until` and which days in `except` are refused is only tested, on generated bookings.
+A few things are only tested by examples. They are the other refusals and their order, reading the
+file, the order of dropped categories, which expense gets an earlier category that can't pay for all,
+and the rest of the report.
 
-Only tested by examples: which other input is accepted or refused, reading the file, the order of
-dropped categories, and the rest of the report.
+As a situation is read or built, it's checked that no amount is negative, no name is blank, a
+percentage is from 0 to 100, `every_weeks` is from 1 to 52 and the plan year doesn't end before it
+starts.
 
-Checked at run time: that no amount is negative, no name is blank, a percentage is from 0 to 100,
-`every_weeks` is from 1 to 52 and the plan year doesn't end before it starts.
+## Finding your way in the code
+Start with `reassess` and `fund_year`, at the top of src/reassess.stet. They take these steps:
+1. checks.stet refuses a situation that has a mistake, in the words of problems.stet.
+2. opening.stet sets up a `Ledger`, from ledger.stet, which can't break a plan's rules.
+3. refit.stet funds the invoices, and routes.stet makes room by moving other spending.
+4. bookings.stet chooses the sessions that go ahead, and funds them in the same way.
+5. settle.stet puts back the claims that needn't have moved, and has the earliest categories pay.
+
+promises.stet spells out what's proved of the answer. The tests of the command are in src/main.tests
+and src/scenes/, and advice.tests compares the library with the plain model in model.tests. To check
+a change, run `stet prove --thorough` and then `stet test --thorough --scripts`.
