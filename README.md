@@ -311,4 +311,5 @@ Start with `reassess` and `fund_year`, at the top of src/reassess.stet. They tak
 
 promises.stet spells out what's proved of the answer. The tests of the command are in src/main.tests
 and src/scenes/, and advice.tests compares the library with the plain model in model.tests. To check
-a change, run `stet prove --thorough` and then `stet test --thorough --scripts`.
+a change, run `stet prove --thorough` and then `stet test --thorough --scripts`. If you changed a
+public claim, also run slow/caller_proofs.sh.

@@ -8,13 +8,18 @@ cd caller
 stet add "$library" family/reassess
 cat > src/main.stet <<'END'
 import time { Date }
-import family/reassess { reassess }
+import family/reassess { InvoiceFunding, keeps_claims, reassess }
 import family/reassess/explain
 import family/reassess/notice { Provider }
 import family/reassess/plan { Category, PlanYear, Share }
 import family/reassess/repeats { Repeats }
 import family/reassess/report
 import family/reassess/situation { Invoice, Session, Situation }
+
+// These two terms have newer names, and a caller's claims may still use the old ones.
+pub spec fn uses_old_names(funding: InvoiceFunding, session: Session) -> Bool {
+  keeps_claims(funding, []) and session.would_repeat(funding.invoice)
+}
 
 fn june(day: Int) -> Date { Date { year: 2027, month: 6, day } }
 

@@ -1,5 +1,6 @@
 #!/bin/sh
-# Adds the library to a new project, which proves things of its own from the library's claims.
+# Adds the library to a new project, which proves things of its own from the library's claims. Run it
+# from an empty folder.
 set -eu
 library=$(cd "$(dirname "$0")/../src" && pwd)
 
