@@ -124,6 +124,7 @@ pub proof fn no_new_claim_overdraws(
     drawn_from(category.name, answer.invoices, changes[..at + 1]) <= category.limit
   }
 
+  // In the end, each category has paid its part of the invoices, which is within its limit.
   categories = situation.categories()
   prove categories == situation.revised_plan + answer.dropped
   prove answer.invoices.all(each => adds_up(each, categories))
@@ -166,7 +167,7 @@ pub fn moves(funding: InvoiceFunding, categories: [Category]) -> List<Move> {
   pair_off(balances_for(funding, categories))
 }
 
-// How much more of an invoice each payer should pay than it has. One that's paid too much has a
+// How much more of an invoice each payer should pay than it has. One that has paid too much has a
 // negative balance.
 type Balances = Map<Payer, Money>
 
@@ -228,7 +229,8 @@ fn balances_for(funding: InvoiceFunding, categories: [Category]) -> Balances {
   balances
 }
 
-// Has each payer that's paid too much pass the excess to those that owe, both in the order listed.
+// Has each payer that has paid too much pass the excess to those that owe, both in the order
+// listed.
 fn pair_off(take balances: Balances) -> List<Move> {
   claim if (old balances).values().sum() == 0 {
     every payer: Payer {
